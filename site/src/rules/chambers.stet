@@ -59,6 +59,19 @@ pub fn Work.at(self, chamber: Chamber) -> Int {
   }
 }
 
+// The part of one tick's work that a chamber can use. Any birds beyond enough fade for nothing.
+pub fn Work.useful(self, chamber: Chamber) -> Int { min(@at(chamber), chamber.enough) }
+
+pub fn Work.plus(self, other: Work) -> Work {
+  Work {
+    legs: @legs + other.legs,
+    fingers: @fingers + other.fingers,
+    eyes: @eyes + other.eyes,
+    ears: @ears + other.ears,
+    memory: @memory + other.memory,
+  }
+}
+
 pub fn Work.add_one(edit self, chamber: Chamber) {
   match chamber {
     :chest => {}

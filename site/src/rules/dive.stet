@@ -1,0 +1,113 @@
+// The rules of one dive. They know where each bird is working, and nothing of how it got there.
+import ./breath { Breath, flock_size, full_strength, mean_life, ticks_per_second }
+import ./chambers { Chamber, Depth, Work }
+import ./places { Place, memory_work }
+
+pub const ascent_ticks = 6 * ticks_per_second
+
+// Every dive has at least this much to spare for looking, listening and mistakes.
+pub const spare = 50 * mean_life
+
+pub type Ending = remembered | ran_low | turned_back
+
+pub type Dive {
+  pub readonly place: Place,
+  pub readonly breath: Breath,
+  // What the birds did in the latest tick, and in the whole dive.
+  pub readonly working: Work = Work {},
+  pub readonly spent: Work = Work {},
+  // The parts of that work which got her somewhere.
+  pub readonly swum: Int = 0,
+  pub readonly loosened: Int = 0,
+  pub readonly recalled: Int = 0,
+  // Once the dive has an ending, her companion is carrying her up.
+  pub readonly ending: Ending? = none,
+  pub readonly ticks_risen: Int = 0,
+}
+  claim @breath.strength() + @spent.total() == full_strength
+  claim 0 <= @swum <= min(@place.swim_work(), @spent.legs)
+  claim 0 <= @loosened <= min(@place.net_work(), @spent.fingers)
+  claim 0 <= @recalled <= min(memory_work, @spent.memory)
+  claim 0 <= @ticks_risen <= ascent_ticks
+  // She can't pass a net without loosening it, or have a place's memory anywhere else.
+  claim if @swum > @place.net_position() { @loosened == @place.net_work() }
+  claim if @recalled > 0 { @swum == @place.swim_work() }
+  claim (@ending == Ending.remembered) == (@recalled == memory_work)
+  // She's never left below with a low flock.
+  claim if @ending is none { @breath.birds > 30 and @ticks_risen == 0 }
+  claim if @ending == Ending.ran_low { @breath.birds == 30 }
+
+pub fn Dive.new(place: Place) -> Dive {
+  claim result.breath.birds == 300 and result.ending is none
+
+  Dive { place, breath: Breath() }
+}
+
+pub fn Dive.is_snagged(self) -> Bool {
+  @swum == @place.net_position() and @loosened < @place.net_work()
+}
+
+pub fn Dive.has_arrived(self) -> Bool { @swum == @place.swim_work() }
+
+pub fn Dive.has_surfaced(self) -> Bool { @ticks_risen == ascent_ticks }
+
+pub fn Dive.depth(self) -> Depth {
+  claim if @has_surfaced() { result == 0 }
+
+  reached = @place.depth * @swum / @place.swim_work()
+  reached * (ascent_ticks - @ticks_risen) / ascent_ticks
+}
+
+// The chamber that has to work for the dive to go on.
+pub fn Dive.needs(self) -> Chamber {
+  if @is_snagged() { :fingers } else if @has_arrived() { :memory } else { :legs }
+}
+
+// Moves the dive on by one tick. `posts` says where each bird is working.
+pub fn Dive.step(edit self, posts: [Chamber]) {
+  require posts.size == flock_size
+  claim @place == old @place
+
+  // No new bird appears, and no faded one comes back.
+  claim @breath.birds <= old @breath.birds
+  claim every i in 0..flock_size { @breath.lives[i] <= old @breath.lives[i] }
+
+  // The way up costs nothing, and nothing that the birds do can stop it or slow it.
+  claim if old @ending is not none {
+    @ending == old @ending
+      and identical(@breath, old @breath)
+      and @ticks_risen == min(old @ticks_risen + 1, ascent_ticks)
+  }
+
+  if @ending is not none {
+    @working = Work {}
+    @ticks_risen = min(@ticks_risen + 1, ascent_ticks)
+    return
+  }
+
+  @working = @breath.spend(posts)
+  @spent = @spent.plus(@working)
+  if @swum == @place.swim_work() {
+    @recalled = min(@recalled + @working.useful(:memory), memory_work)
+  } else if @loosened == @place.net_work() {
+    @swum = min(@swum + @working.legs, @place.swim_work())
+  } else if @swum < @place.net_position() {
+    @swum = min(@swum + @working.legs, @place.net_position())
+  } else {
+    @loosened = min(@loosened + @working.useful(:fingers), @place.net_work())
+  }
+
+  if @recalled == memory_work {
+    @ending = :remembered
+  } else if @breath.is_low() {
+    @ending = :ran_low
+  }
+}
+
+// She can ask to be taken up at any time.
+pub fn Dive.turn_back(edit self) {
+  claim @ending is not none and identical(@breath, old @breath)
+  claim if old @ending is not none { identical(self, old self) }
+
+  if @ending is none { @ending = :turned_back }
+}
