@@ -1,0 +1,70 @@
+// The player's hand. Speeds are in the body's units for each tick.
+import ../rules/chambers { Chamber, Depth }
+import ../rules/heart { Roughness }
+import ../vector { Vector }
+import ./body { Hollow, chamber_under, hollow_of }
+
+// A cupped hand that moves any faster than this is being rough.
+const gentle_speed = 10.0
+const cupped_glide_speed = 3.6
+const open_glide_speed = 18.0
+
+pub data Hand {
+  position: Vector = Vector { x: -40.0, y: 190.0 },
+  target: Vector = Vector { x: -40.0, y: 190.0 },
+  velocity: Vector = Vector {},
+  // A hand that the keyboard has sent somewhere glides there, at a pace that birds can follow.
+  is_gliding: Bool = false,
+  is_cupped: Bool = false,
+  // It takes working birds only from the chamber where it closed, so it can pass over the others.
+  closed_over: Chamber? = none,
+}
+
+pub fn Hand.follow(edit self, pointer: Vector) {
+  @target = pointer
+  @is_gliding = false
+}
+
+// A finger can land anywhere, and getting there isn't rough.
+pub fn Hand.jump_to(edit self, pointer: Vector) {
+  @follow(pointer)
+  @position = pointer
+}
+
+pub fn Hand.glide_to(edit self, chamber: Chamber) {
+  @target = hollow_of(chamber).middle()
+  @is_gliding = true
+}
+
+pub fn Hand.close(edit self, depth: Depth) {
+  @is_cupped = true
+  @closed_over = chamber_under(@position, depth)
+}
+
+pub fn Hand.move(edit self, depth: Depth) {
+  way = @target - @position
+  @velocity = if not @is_gliding {
+    way * 0.3
+  } else if @is_cupped {
+    way.limited_to(cupped_glide_speed * Hollow.waist.fold(depth))
+  } else {
+    way.limited_to(open_glide_speed)
+  }
+
+  @position += @velocity
+}
+
+// An open hand can hurry as much as it likes.
+pub fn Hand.roughness(self) -> Roughness {
+  if not @is_cupped { return 0 }
+  ((@velocity.length() - gentle_speed) * 20.0).to_int_clamped(0, 5_00)
+}
+
+test "only a hand that's both cupped and fast is rough" {
+  is_cupped = each(true, false)
+  distance = each(20.0, 200.0)
+  var hand = Hand { is_cupped }
+  hand.follow(hand.position + Vector { x: distance })
+  hand.move(0)
+  expect (hand.roughness() > 0) == (is_cupped and distance == 200.0)
+}

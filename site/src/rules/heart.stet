@@ -1,0 +1,55 @@
+// Her heart, which rough herding quickens. A pulse is in hundredths of a beat a minute.
+import ./breath { ticks_per_second }
+
+const resting_pulse = 56_00
+const racing_pulse = 96_00
+const highest_pulse = 130_00
+
+// It calms by nine beats a minute in each second.
+const calming = 15
+const whole_beat = 100 * 60 * ticks_per_second
+
+// How much one tick of herding adds to her pulse. Gentle herding adds nothing.
+pub type Roughness = Int where 0 <= it <= 5_00
+
+pub type Heart { pulse: Int, progress: Int }
+  claim resting_pulse <= @pulse <= highest_pulse and 0 <= @progress < whole_beat
+
+pub fn Heart.new() -> Heart { Heart { pulse: resting_pulse, progress: 0 } }
+
+pub fn Heart.beats_a_minute(self) -> Int { @pulse / 100 }
+
+// Each beat of a racing heart scatters the flock.
+pub fn Heart.is_racing(self) -> Bool { @pulse >= racing_pulse }
+
+// How far it is from the last beat to the next, from 0 to 1.
+pub fn Heart.phase(self) -> F64 { F64(@progress) / F64(whole_beat) }
+
+// Moves on by one tick, and returns whether it beat.
+pub fn Heart.step(edit self, roughness: Roughness) -> Bool {
+  claim if roughness > 0 { @pulse > old @pulse or @pulse == highest_pulse }
+  claim if roughness == 0 { @pulse < old @pulse or @pulse == resting_pulse }
+
+  change = if roughness > 0 { Int(roughness) } else { -calming }
+  @pulse = (@pulse + change).clamp(resting_pulse, highest_pulse)
+  has_beaten = @progress + @pulse >= whole_beat
+  @progress = (@progress + @pulse) % whole_beat
+  has_beaten
+}
+
+test "a calm heart beats 56 times in a minute" {
+  var heart = Heart(), beats = 0
+  for _ in 0..60 * ticks_per_second {
+    if heart.step(0) { beats += 1 }
+  }
+
+  expect beats == 56
+}
+
+test "even the fastest heart stops racing after four quiet seconds" {
+  var heart = Heart()
+  for _ in 0..100 { _ = heart.step(5_00) }
+  expect heart.is_racing() and heart.beats_a_minute() == 130
+  for _ in 0..4 * ticks_per_second { _ = heart.step(0) }
+  expect not heart.is_racing()
+}
