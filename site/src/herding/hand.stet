@@ -36,9 +36,14 @@ pub fn Hand.glide_to(edit self, chamber: Chamber) {
   @is_gliding = true
 }
 
+// Where the player means it to be. It trails a little behind a pointer, which is the truer guide.
+pub fn Hand.aim(self) -> Vector {
+  if @is_gliding { @position } else { @target }
+}
+
 pub fn Hand.close(edit self, depth: Depth) {
   @is_cupped = true
-  @closed_over = chamber_under(@position, depth)
+  @closed_over = chamber_under(@aim(), depth)
 }
 
 pub fn Hand.move(edit self, depth: Depth) {

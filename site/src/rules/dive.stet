@@ -6,7 +6,7 @@ import ./places { Place, memory_work }
 pub const ascent_ticks = 6 * ticks_per_second
 
 // Every dive has at least this much to spare for looking, listening and mistakes.
-pub const spare = 50 * mean_life
+pub const spare = 75 * mean_life
 
 pub type Ending = remembered | ran_low | turned_back
 

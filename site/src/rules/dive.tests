@@ -24,7 +24,7 @@ test "thirty-five birds in her legs take her halfway to the garden in twenty sec
 test "a net holds her until her fingers have loosened it, and more than enough birds are no quicker" {
   var dive = Dive(:chapel)
   keep_working(edit dive, :legs, 60, 17)
-  expect dive.is_snagged() and dive.swum == 55_200
+  expect dive.is_snagged() and dive.swum == 50_400
   keep_working(edit dive, :fingers, 25, 4)
   expect dive.needs() == :fingers
   keep_working(edit dive, :fingers, 16, 1)

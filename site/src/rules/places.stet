@@ -1,4 +1,5 @@
 // The five places, and what it costs to reach each one.
+import json { Json }
 import ./breath { mean_life, ticks_per_second }
 import ./chambers { Chamber, Depth }
 
@@ -6,11 +7,13 @@ import ./chambers { Chamber, Depth }
 // `net_after` birds along the way, and has `knots` birds' worth of work in it.
 pub table Place | depth: Depth | swim: Int | net_after: Int | knots: Int {
   garden        | 600          | 70        | 0              | 0
-  chapel        | 1400         | 110       | 46             | 4
-  wreck         | 2200         | 145       | 100            | 5
-  lanterns      | 3100         | 175       | 58             | 6
-  doorstep      | 4000         | 200       | 142            | 7
+  chapel        | 1400         | 100       | 42             | 4
+  wreck         | 2200         | 130       | 90             | 5
+  lanterns      | 3100         | 155       | 52             | 6
+  doorstep      | 4000         | 175       | 124            | 7
 }
+
+pub Place is Json
 
 // A memory takes eighteen seconds, if it has enough birds.
 pub const memory_work = 18 * ticks_per_second * Chamber.memory.enough

@@ -1,0 +1,49 @@
+// One breath as it's played: the dive's rules, joined to the flock, the hand and her heart.
+import ./herding/body { chamber_under }
+import ./herding/flock { Flock }
+import ./herding/hand { Hand }
+import ./rules/dive { Dive }
+import ./rules/heart { Heart }
+import ./rules/places { Place }
+import ./rules/wonders { Attention }
+
+pub type Game {
+  pub readonly dive: Dive,
+  pub readonly flock: Flock,
+  pub readonly heart: Heart,
+  pub readonly attention: Attention,
+  pub hand: Hand,
+}
+
+pub fn Game.new(place: Place) -> Game {
+  Game { dive: Dive(place), flock: Flock(), heart: Heart(), attention: Attention(), hand: Hand {} }
+}
+
+pub fn Game.step(edit self) {
+  // Nothing that the hand or her heart does can add a bird.
+  claim @dive.breath.birds <= old @dive.breath.birds
+
+  depth = @dive.depth()
+  @hand.move(depth)
+  has_beaten = @heart.step(@hand.roughness())
+  if has_beaten and @heart.is_racing() { @flock.scatter() }
+  @flock.step(@dive.breath, @hand, depth)
+  @dive.step(@flock.posts())
+  @attention.step(@dive)
+}
+
+pub fn Game.turn_back(edit self) { @dive.turn_back() }
+
+pub fn Game.close_hand(edit self) { @hand.close(@dive.depth()) }
+
+// The birds settle in the chamber under the hand, or go back to her chest if there's none.
+pub fn Game.open_hand(edit self) {
+  @hand.is_cupped = false
+  @flock.release(chamber_under(@hand.aim(), @dive.depth()) else :chest)
+}
+
+// A gesture that's interrupted costs nothing, since its birds go back to her chest.
+pub fn Game.drop_gesture(edit self) {
+  @hand.is_cupped = false
+  @flock.release(:chest)
+}

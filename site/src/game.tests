@@ -1,0 +1,191 @@
+import ./herding/body { Hollow, hollow_of }
+import ./rules/chambers { Chamber }
+import ./rules/dive { Ending }
+import ./rules/wonders { wonders_of }
+import ./vector { at }
+
+pub fn pass(edit game: Game, ticks: Int) {
+  for _ in 0..ticks { game.step() }
+}
+
+fn glide(edit game: Game, chamber: Chamber) {
+  game.hand.glide_to(chamber)
+  while game.hand.position.distance_to(game.hand.target) > 1.0 { game.step() }
+}
+
+// Herds a handful from one chamber to another, with only the moves that a player has.
+pub fn herd(edit game: Game, from: Chamber, to: Chamber) {
+  glide(edit game, from)
+  game.close_hand()
+  pass(edit game, 45)
+  glide(edit game, to)
+  game.open_hand()
+  pass(edit game, 60)
+}
+
+pub fn shake(edit game: Game, ticks: Int) {
+  game.close_hand()
+  for tick in 0..ticks {
+    game.hand.follow(at(if tick / 8 % 2 == 0 { -110.0 } else { 90.0 }, 0.0))
+    game.step()
+  }
+}
+
+test "a flock that's left alone rests in her chest, and doesn't fade" {
+  var game = Game(:garden)
+  pass(edit game, 600)
+  expect game.dive.spent.total() == 0 and game.dive.breath.birds == 300
+}
+
+test "a handful fills a chamber as far as it has room, and the rest fly home" {
+  (chamber, expected) = each(
+    (Chamber.legs, 40),
+    (Chamber.fingers, 28),
+    (Chamber.eyes, 26),
+    (Chamber.ears, 18),
+    (Chamber.memory, 10),
+  )
+  var game = Game(:garden)
+  herd(edit game, :chest, chamber)
+  pass(edit game, 240)
+  expect game.dive.working.at(chamber) == expected and game.dive.working.total() == expected
+  expect game.flock.birds.count(bird => bird.hollow == :chest) == 300 - expected
+  expect game.heart.beats_a_minute() == 56
+}
+
+test "birds that are led back to her chest stop fading" {
+  var game = Game(:garden)
+  herd(edit game, :chest, :eyes)
+  herd(edit game, :eyes, :chest)
+  expect game.dive.spent.eyes > 0 and game.dive.working.total() == 0
+}
+
+test "a hand that passes over a chamber leaves its birds at work" {
+  var game = Game(:garden)
+  herd(edit game, :chest, :ears)
+  glide(edit game, :eyes)
+  game.close_hand()
+  glide(edit game, :ears)
+  pass(edit game, 30)
+  expect game.flock.held() == 0 and game.dive.working.ears == 18
+}
+
+test "birds that are let go between chambers fly back to her chest" {
+  var game = Game(:garden)
+  glide(edit game, :chest)
+  game.close_hand()
+  game.hand.glide_to(:fingers)
+  pass(edit game, 65)
+  expect game.flock.birds.count(bird => bird.hollow != :chest) > 20
+  game.open_hand()
+  pass(edit game, 240)
+  expect game.flock.birds.all(bird => bird.hollow == :chest) and game.dive.spent.total() == 0
+}
+
+test "rough herding makes her heart race, which scatters working and resting birds alike" {
+  var game = Game(:garden)
+  herd(edit game, :chest, :legs)
+  glide(edit game, :chest)
+  shake(edit game, 120)
+  expect game.heart.is_racing()
+  game.open_hand()
+  pass(edit game, 480)
+  working = game.dive.working
+  expect not game.heart.is_racing()
+  expect working.legs < 20 and working.total() > working.legs
+}
+
+test "the same herding takes longer in the deep" {
+  var game = Game(:doorstep)
+  shallow = ticks_to_reach_eyes(game)
+  while game.dive.depth() < 2500 { herd(edit game, :chest, :legs) }
+  expect ticks_to_reach_eyes(game) > shallow * 5 / 4
+}
+
+fn ticks_to_reach_eyes(take game: Game) -> Int {
+  glide(edit game, :chest)
+  game.close_hand()
+  pass(edit game, 45)
+  game.hand.jump_to(hollow_of(:eyes).middle())
+  game.open_hand()
+  var ticks = 0
+  while game.dive.working.eyes < 14 {
+    game.step()
+    ticks += 1
+  }
+
+  ticks
+}
+
+test "plain herding finishes every dive with its memory, and birds to spare" {
+  var game = Game(each(Place.all))
+  while game.dive.ending is none {
+    needed = game.dive.needs()
+    if game.dive.working.at(needed) < needed.enough { herd(edit game, :chest, needed) }
+    pass(edit game, 30)
+  }
+
+  expect game.dive.ending == Ending.remembered and game.dive.breath.birds >= 45
+  expect game.attention.noticed.is_empty()
+}
+
+// Whether there's anything for birds to do in this chamber just now.
+fn is_wanted(game: Game, chamber: Chamber) -> Bool {
+  game.dive.needs() == chamber or wonders_of(game.dive.place).any(wonder => {
+    wonder.sense == chamber
+      and wonder.is_in_range(game.dive)
+      and not game.attention.noticed.has(wonder)
+  })
+}
+
+test "a herder who brings idle birds home can notice everything, and still have the memory" {
+  var game = Game(each(Place.all))
+  while game.dive.ending is none {
+    for chamber in Chamber.all[1..] {
+      working = game.dive.working.at(chamber)
+      if is_wanted(game, chamber) {
+        if working < chamber.enough / 2 { herd(edit game, :chest, chamber) }
+      } else if working > 0 {
+        herd(edit game, chamber, :chest)
+      }
+    }
+
+    pass(edit game, 30)
+  }
+
+  expect game.dive.ending == Ending.remembered
+  expect game.attention.noticed == wonders_of(game.dive.place)
+}
+
+test "keeping every sense full all the way runs the deepest dive out of breath" {
+  var game = Game(:doorstep)
+  while not game.dive.has_surfaced() {
+    for chamber in [game.dive.needs(), :eyes, :ears] { herd(edit game, :chest, chamber) }
+  }
+
+  expect game.dive.ending == Ending.ran_low and game.dive.breath.birds == 30
+}
+
+type Move = point(x: i8, y: i8) | land(x: i8, y: i8) | close | open | interrupt
+
+test "whatever the hand does, the birds stay inside her and no chamber is overfilled" (
+  moves: [Move; 8],
+) {
+  var game = Game(:doorstep)
+  for move in moves {
+    match move {
+      :point(x, y) => game.hand.follow(at(F64(x) * 4.0, F64(y) * 2.0))
+      :land(x, y) => game.hand.jump_to(at(F64(x) * 4.0, F64(y) * 2.0))
+      :close => game.close_hand()
+      :open => game.open_hand()
+      :interrupt => game.drop_gesture()
+    }
+
+    pass(edit game, 20)
+    depth = game.dive.depth()
+    game.step()
+    expect game.flock.birds.all(bird => bird.hollow.gap_to(bird.position, depth) < 0.0)
+    expect Chamber.all.all(chamber => game.dive.working.at(chamber) <= chamber.room(depth))
+    expect game.flock.held() <= if game.hand.is_cupped { 40 } else { 0 }
+  }
+}

@@ -1,0 +1,116 @@
+// Where the birds are, and how they answer to the hand. The Breath says which of them are left.
+import math { tau }
+import random
+import ../rules/breath { Breath, flock_size }
+import ../rules/chambers { Chamber, Depth }
+import ../vector { Vector, at, heading }
+import ./bird { Bird }
+import ./body { Hollow, hollow_near }
+import ./crowd { Crowd }
+import ./hand { Hand }
+
+pub const handful = 40
+const cup_radius = 52.0
+
+// A bird that falls this far behind the hand gives up, and goes back to her chest.
+const reach = 180.0
+
+// At each beat of a racing heart, one in so many working birds deserts, and one in so many of the
+// others strays into a chamber.
+const desertion_odds = 3
+const straying_odds = 50
+
+pub type Flock { pub readonly birds: List<Bird>, rng: random.Rng }
+
+pub fn Flock.new() -> Flock {
+  var rng = random.new(1)
+  birds = List.filled_by(flock_size, _ => {
+    spot = heading(rng.float() * tau) * rng.float().sqrt()
+    Bird { position: Hollow.chest.middle() + at(spot.x * 118.0, spot.y * 70.0) }
+  })
+
+  Flock { birds, rng }
+}
+
+pub fn Flock.posts(self) -> List<Chamber> { @birds.map(bird => bird.post()) }
+
+pub fn Flock.held(self) -> Int { @birds.count(bird => bird.is_held) }
+
+pub fn Flock.step(edit self, breath: Breath, hand: Hand, depth: Depth) {
+  @turn_out_surplus(breath, depth)
+  if hand.is_cupped and @held() < handful { @gather_one(breath, hand) }
+
+  var crowd = Crowd()
+  for i, bird in @birds {
+    if breath.lives[i] > 0 { crowd.add(bird.position) }
+  }
+
+  near_hand = hollow_near(hand.position, depth)
+  for i in 0..@birds.size {
+    if breath.lives[i] == 0 { continue }
+    edit bird = @birds[i]
+    if bird.is_held and bird.position.distance_to(hand.position) > reach { bird.is_held = false }
+    course = if bird.is_held {
+      bird.course_to(near_hand, hand.position, depth)
+    } else {
+      bird.course_home(depth) + parting(hand, bird.position)
+    }
+
+    bird.fly(course + crowd.push_on(bird.position) * 1.7, depth)
+  }
+}
+
+// The flock parts around an open hand.
+fn parting(hand: Hand, position: Vector) -> Vector {
+  away = position - hand.position
+  if hand.is_cupped or away.length() > cup_radius { return Vector {} }
+  away.with_length(2.2 * (1.0 - away.length() / cup_radius))
+}
+
+// Birds hop into the hand one at a time, so a short touch takes a few and a long one a handful.
+fn Flock.gather_one(edit self, breath: Breath, hand: Hand) {
+  var nearest: Int? = none, least = cup_radius
+  for i, bird in @birds {
+    if breath.lives[i] == 0 or bird.is_held or bird.fright > 0 { continue }
+    if bird.home != :chest and hand.closed_over != bird.home { continue }
+    distance = bird.position.distance_to(hand.position)
+    if distance < least {
+      nearest = i
+      least = distance
+    }
+  }
+
+  chosen = nearest else return
+  @birds[chosen].is_held = true
+  @birds[chosen].home = :chest
+}
+
+// Birds that a chamber has no room for go back to her chest.
+fn Flock.turn_out_surplus(edit self, breath: Breath, depth: Depth) {
+  var room = Chamber.all.map(chamber => chamber.room(depth))
+  for i in 0..@birds.size {
+    if breath.lives[i] == 0 { continue }
+    edit bird = @birds[i]
+    if room[Int(bird.home)] == 0 { bird.home = :chest } else { room[Int(bird.home)] -= 1 }
+  }
+}
+
+// Lets go of the birds in the hand, which then fly to `home`.
+pub fn Flock.release(edit self, home: Chamber) {
+  for edit bird in @birds {
+    if bird.is_held { bird.home = home }
+    bird.is_held = false
+  }
+}
+
+// One beat of a racing heart.
+pub fn Flock.scatter(edit self) {
+  for edit bird in @birds {
+    bird.startle(heading(@rng.float() * tau))
+    if bird.home != :chest {
+      if @rng.below(desertion_odds) == 0 { bird.home = :chest }
+    } else if @rng.below(straying_odds) == 0 {
+      bird.home = @rng.choice(Chamber.all) else :chest
+    }
+  }
+}
