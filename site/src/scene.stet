@@ -1,0 +1,96 @@
+// All that's on the stage: the game, the breath that leads into it, and how awake each sense looks.
+import ./game { Game }
+import ./rules/breath { ticks_per_second }
+import ./rules/chambers { Chamber }
+import ./rules/dive { ascent_ticks }
+import ./rules/places { Place }
+
+// The birds tumble in first, and then she ducks under.
+pub const inhale_ticks = 3 * ticks_per_second
+const duck_ticks = 2 * ticks_per_second
+
+pub type Act = afloat | inhaling(ticks: Int) | diving
+
+pub type Scene {
+  pub game: Game,
+  pub readonly act: Act = :afloat,
+  ticks: Int = 0,
+  // How far through her kicks she is, as an angle.
+  pub readonly stroke: F64 = 0.0,
+  vigours: List<F64> = List.filled(Chamber.all.size, 0.0),
+}
+
+pub fn Scene.new() -> Scene { Scene { game: Game(:garden) } }
+
+// Rises smoothly from 0 to 1 as `value` goes from `from` to `to`.
+pub fn ease(value: F64, from: F64, to: F64) -> F64 {
+  part = ((value - from) / (to - from)).clamp(0.0, 1.0)
+  part * part * (3.0 - 2.0 * part)
+}
+
+pub fn Scene.seconds(self) -> F64 { F64(@ticks) / F64(ticks_per_second) }
+
+// How fully a chamber is working, from 0 to 1. It lags a little, so that nothing flickers.
+pub fn Scene.vigour(self, chamber: Chamber) -> F64 { @vigours[Int(chamber)] }
+
+pub fn Scene.is_herding(self) -> Bool { @act == :diving and @game.dive.ending is none }
+
+// This is 0 while her head is above the water, and 1 once she's swimming below it.
+pub fn Scene.submersion(self) -> F64 {
+  match @act {
+    :afloat => 0.0
+    :inhaling(ticks) => ease(F64(ticks - inhale_ticks), 0.0, F64(duck_ticks))
+    :diving => 1.0 - ease(F64(@game.dive.ticks_risen), 60.0, F64(ascent_ticks))
+  }
+}
+
+pub fn Scene.breathe_in(edit self, place: Place) {
+  // She can only take a new breath at the surface.
+  claim if old @act != :afloat { identical(self, old self) } else { @game.dive.breath.birds == 300 }
+
+  if @act != :afloat { return }
+  @game = Game(place)
+  @act = :inhaling(0)
+}
+
+pub fn Scene.step(edit self) {
+  claim @game.dive.breath.birds <= old @game.dive.breath.birds
+  claim if @act == :afloat and old @act != :afloat { @game.dive.depth() == 0 }
+
+  @ticks += 1
+  match @act {
+    :afloat => {}
+    :inhaling(ticks) => @act = if ticks < inhale_ticks + duck_ticks {
+      :inhaling(ticks + 1)
+    } else {
+      :diving
+    }
+    :diving => {
+      @game.step()
+      if not @is_herding() { @game.drop_gesture() }
+      if @game.dive.has_surfaced() { @act = :afloat }
+    }
+  }
+
+  for chamber in Chamber.all {
+    wanted = F64(@game.dive.working.useful(chamber)) / F64(chamber.enough)
+    @vigours[Int(chamber)] += (wanted - @vigour(chamber)) * 0.03
+  }
+
+  @stroke += 0.012 + @vigour(:legs) * 0.04 + F64(@game.dive.working.legs) * 0.001
+}
+
+test "she can't take a second breath until she has surfaced" {
+  var scene = Scene()
+  scene.breathe_in(:chapel)
+  for _ in 0..400 {
+    scene.step()
+    scene.breathe_in(:wreck)
+  }
+
+  expect scene.is_herding() and scene.submersion() == 1.0 and scene.game.dive.place == :chapel
+  scene.game.turn_back()
+  for _ in 0..ascent_ticks { scene.step() }
+  scene.breathe_in(:wreck)
+  expect scene.game.dive.place == :wreck
+}
