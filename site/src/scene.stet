@@ -44,6 +44,15 @@ pub fn Scene.submersion(self) -> F64 {
   }
 }
 
+// How far her layers have opened to show the hollows inside, from 0 to 1.
+pub fn Scene.openness(self) -> F64 {
+  match @act {
+    :afloat => 0.0
+    :inhaling(ticks) => ease(F64(ticks), 0.0, 40.0)
+    :diving => ease(F64(ascent_ticks - @game.dive.ticks_risen), 0.0, 30.0)
+  }
+}
+
 pub fn Scene.breathe_in(edit self, place: Place) {
   // She can only take a new breath at the surface.
   claim if old @act != :afloat { identical(self, old self) } else { @game.dive.breath.birds == 300 }

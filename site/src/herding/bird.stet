@@ -8,6 +8,9 @@ const travel_speed = 3.4
 const circling_speed = 0.55
 const wall_margin = 4.0
 
+// This near to the hand, it's only drawn gently, so that a handful has room to flutter.
+const slack = 30.0
+
 pub data Bird {
   position: Vector,
   velocity: Vector = Vector {},
@@ -31,7 +34,8 @@ pub fn Bird.course_to(edit self, goal: Hollow, spot: Vector, depth: Depth) -> Ve
   if next.gap_to(@position, depth) <= -wall_margin { @hollow = next }
   if @hollow == goal {
     way = spot - @position
-    return way * 0.11 + way.quarter_turn().with_length(circling_speed)
+    return (way - way.limited_to(slack) * 0.7) * 0.14
+      + way.quarter_turn().with_length(circling_speed)
   }
 
   (@hollow.next_toward(goal).spine_near(@position) - @position).with_length(top_speed)

@@ -1,0 +1,114 @@
+// The paper birds, in the sky, on their way in, and inside her.
+import browser
+import math { tau }
+import ../rules/breath { mean_life }
+import ../rules/chambers { Chamber }
+import ../scene { Scene, ease, inhale_ticks }
+import ../vector { Vector, at }
+import ./colour { ink, plumage }
+import ./diver { mouth }
+import ./paper { Pen, quirk }
+
+// A fading bird's last moments, in which it shrinks away.
+const last_ticks = 30.0
+
+const lit_papers = Chamber.all.map(chamber => plumage(chamber).css())
+const shaded_papers = Chamber.all.map(chamber => plumage(chamber).toward(ink, 0.22).css())
+
+// `sky` is the point that the next breath wheels around while she's afloat.
+pub fn draw_flock(pen: Pen, scene: Scene, sky: Vector) {
+  seconds = scene.seconds()
+  for i, bird in scene.game.flock.birds {
+    flap = (seconds * 9.0 + F64(i) * 2.4).sin()
+    match scene.act {
+      :diving => {
+        life = F64(scene.game.dive.breath.lives[i])
+        if life == 0.0 { continue }
+        pen.global_alpha = min(0.25 + life / F64(mean_life), 1.0)
+        draw_bird(
+          pen,
+          bird.position,
+          bird.velocity.with_length(min(life / last_ticks, 1.0)),
+          flap,
+          bird.post(),
+        )
+      }
+      :afloat => {
+        position = sky + wheeling(i, seconds)
+        draw_bird(
+          pen,
+          position,
+          (sky + wheeling(i, seconds + 0.1) - position).with_length(1.5),
+          flap,
+          :chest,
+        )
+      }
+      :inhaling(ticks) => {
+        progress = (F64(ticks) / F64(inhale_ticks) - quirk(i, 5) * 0.55) / 0.45
+        start = sky + wheeling(i, seconds)
+        position = tumbling(i, start, bird.position, progress)
+        ahead = tumbling(
+          i,
+          sky + wheeling(i, seconds + 0.1),
+          bird.position + at(1.0, 0.0),
+          progress + 0.01,
+        )
+        draw_bird(
+          pen,
+          position,
+          (ahead - position).with_length(1.5 - 0.5 * ease(progress, 0.0, 0.5)),
+          flap,
+          :chest,
+        )
+      }
+    }
+  }
+
+  pen.global_alpha = 1
+}
+
+// The flock streams round a loose figure of eight.
+fn wheeling(index: Int, seconds: F64) -> Vector {
+  lap = quirk(index, 1) * tau + seconds * 0.42
+  bunched = lap + 0.5 * (lap - seconds * 0.3).sin()
+  stray = at(quirk(index, 2) - 0.5, quirk(index, 3) - 0.5) * (70.0 + 30.0 * (bunched * 3.0).sin())
+  at(bunched.cos() * 180.0, (bunched * 2.0).sin() * 62.0).rotated(0.55) + stray
+}
+
+// The way from the sky to her lips, down her throat and into her chest.
+fn tumbling(index: Int, start: Vector, perch: Vector, progress: F64) -> Vector {
+  if progress < 0.5 {
+    part = ease(progress, 0.0, 1.0) * 2.0
+    before_lips = mouth + at(190.0, 0.0)
+    return start.toward(before_lips, part).toward(before_lips.toward(mouth, part), part)
+  }
+
+  part = min(progress * 2.0 - 1.0, 1.0)
+  throat = at(40.0, -40.0 + 50.0 * quirk(index, 6))
+  mouth.toward(throat, part).toward(throat.toward(perch, part * part), part)
+}
+
+// The bird points along `facing`, whose length is its size.
+fn draw_bird(pen: Pen, position: Vector, facing: Vector, flap: F64, post: Chamber) {
+  // One that's flying left is mirrored, so that it isn't upside down.
+  down = facing.quarter_turn() * if facing.x < 0.0 { -1.0 } else { 1.0 }
+  pen.save()
+  pen.transform(facing.x, facing.y, down.x, down.y, position.x, position.y)
+  pen.fill_style = shaded_papers[Int(post)]
+  pen.begin_path()
+  pen.move_to(-8.0, -2.0)
+  pen.line_to(2.0, -0.6)
+  pen.line_to(4.8, -3.2)
+  pen.line_to(8.2, -1.4)
+  pen.line_to(5.6, -0.8)
+  pen.line_to(1.4, 3.8)
+  pen.fill()
+  pen.fill_style = lit_papers[Int(post)]
+  pen.begin_path()
+  pen.move_to(3.4, 0.8)
+  pen.line_to(-2.6, -5.0 - 4.6 * flap)
+  pen.line_to(-3.8, 1.4)
+  pen.line_to(1.0, 2.8)
+  pen.fill()
+  pen.restore()
+}

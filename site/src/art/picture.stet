@@ -1,0 +1,46 @@
+// Lays every sheet of the picture, from the back to the front.
+import browser
+import ../herding/body { chamber_under, hollow_of }
+import ../scene { Scene }
+import ../stage { Stage }
+import ../vector { at }
+import ./birds { draw_flock }
+import ./colour { plumage }
+import ./cupped_hand { draw_hand }
+import ./diver { draw_diver }
+import ./hollows { draw_heart, draw_hollow, draw_hollows }
+import ./paper { Pen, faded, placed }
+
+// `sharpness` is how many of the canvas's pixels there are across one of the page's.
+pub fn draw(pen: Pen, scene: Scene, stage: Stage, sharpness: F64) {
+  scale = stage.scale * sharpness
+  pen.set_transform(scale, 0, 0, scale, 0, 0)
+  pen.shadow_offset_x = 3.0 * scale
+  pen.shadow_offset_y = 5.0 * scale
+  pen.line_cap = :round
+  pen.line_join = :round
+  pen.clear_rect(0, 0, stage.width, stage.height)
+
+  pose = stage.pose(scene)
+  placed(pen, pose.origin, turn: pose.tilt, () => {
+    draw_diver(pen, scene)
+    faded(
+      pen,
+      scene.openness() * 3.0,
+      () => draw_hollows(pen, scene.game.dive.depth(), scene.openness()),
+    )
+    draw_aim(pen, scene)
+    draw_flock(pen, scene, pose.to_body(stage.spot(at(520.0, -310.0), at(60.0, -430.0))))
+    draw_heart(pen, scene.game.heart)
+    if scene.is_herding() { draw_hand(pen, scene.game.hand, pose.tilt) }
+  })
+}
+
+// Lights the chamber where the birds in the hand would settle if they were let go.
+fn draw_aim(pen: Pen, scene: Scene) {
+  depth = scene.game.dive.depth()
+  if scene.game.hand.is_cupped and chamber_under(scene.game.hand.aim(), depth) is some(chamber) {
+    hollow = hollow_of(chamber)
+    faded(pen, 0.22, () => draw_hollow(pen, plumage(chamber), hollow, hollow.radius_at(depth)))
+  }
+}

@@ -1,0 +1,41 @@
+// The canvas, and the loop that keeps it moving.
+import browser
+import ./art/picture
+import ./session
+
+pub view SeaCanvas() {
+  <canvas
+    id="sea"
+    role="img"
+    aria-label="A paper diver in a paper sea, with her breath as a flock of birds"
+    class.herding={session.now.is_herding()}
+    on.pointermove={session.move_pointer(event)}
+    on.pointerdown={session.press_pointer(event)}
+    on.pointerup={session.lift_pointer(event)}
+    on.pointercancel={session.interrupt()}
+    on.mount={await animate(element)}
+  ></canvas>
+}
+
+fn animate(canvas: HTMLCanvasElement) {
+  pen = canvas.get_context("2d") else return
+  var last_frame = await Window.next_frame()
+  loop {
+    sharpness = fit(canvas)
+    picture.draw(pen, session.now, session.layout, sharpness)
+    frame = await Window.next_frame()
+    session.advance(frame - last_frame)
+    last_frame = frame
+  }
+}
+
+// Gives the canvas as many pixels as the screen has, up to two across each of the page's.
+fn fit(canvas: HTMLCanvasElement) -> F64 {
+  sharpness = min(window.device_pixel_ratio, 2.0)
+  stage = session.layout
+  width = (stage.width * stage.scale * sharpness).round().to_int_clamped()
+  height = (stage.height * stage.scale * sharpness).round().to_int_clamped()
+  if canvas.width != width { canvas.width = width }
+  if canvas.height != height { canvas.height = height }
+  sharpness
+}

@@ -1,0 +1,74 @@
+// The page's state, and all that the player can do to it.
+import ./rules/breath { ticks_per_second }
+import ./rules/places { Place }
+import ./scene { Scene }
+import ./stage { Stage }
+import ./vector { Vector, at }
+
+// A hidden tab gets no frames, so a long gap between two counts as this many milliseconds.
+const longest_frame = 250.0
+
+pub var now = Scene()
+pub var layout = measure()
+
+// The pointer that's holding the hand closed. Any other is ignored until it lets go.
+var holder: Int? = none
+var ticks_owed = 0.0
+
+fn measure() -> Stage {
+  (width, height) = Window.size()
+  Stage(width, height)
+}
+
+task follow_window_size {
+  loop {
+    await Window.wait_for(["resize"])
+    @layout = measure()
+    interrupt()
+  }
+}
+
+// A button that's let go in another window is never reported.
+task let_go_on_leaving {
+  loop {
+    await Window.wait_for(["blur"])
+    interrupt()
+  }
+}
+
+// Runs the ticks that fit in a frame. Rounding keeps a screen of 60 Hz at one tick in every frame.
+pub fn advance(milliseconds: F64) {
+  @ticks_owed += min(milliseconds, longest_frame) * F64(ticks_per_second) / 1000.0
+  while @ticks_owed >= 0.5 {
+    @ticks_owed -= 1.0
+    @now.step()
+  }
+}
+
+pub fn breathe_in(place: Place) { @now.breathe_in(place) }
+
+fn in_body(event: PointerEvent) -> Vector {
+  @layout.swimming_pose().to_body(at(event.x, event.y) / @layout.scale)
+}
+
+pub fn move_pointer(event: PointerEvent) {
+  if @holder is none or @holder == event.id { @now.game.hand.follow(in_body(event)) }
+}
+
+pub fn press_pointer(event: PointerEvent) {
+  if @holder is not none or event.button != 0 or not @now.is_herding() { return }
+  @holder = event.id
+  @now.game.hand.jump_to(in_body(event))
+  @now.game.close_hand()
+}
+
+pub fn lift_pointer(event: PointerEvent) {
+  if @holder != event.id { return }
+  @holder = none
+  @now.game.open_hand()
+}
+
+pub fn interrupt() {
+  @holder = none
+  @now.game.drop_gesture()
+}
