@@ -106,7 +106,7 @@ fn draw_bird(pen: Pen, position: Vector, facing: Vector, flap: F64, post: Chambe
   pen.fill_style = lit_papers[Int(post)]
   pen.begin_path()
   pen.move_to(3.4, 0.8)
-  pen.line_to(-2.6, -5.0 - 4.6 * flap)
+  pen.line_to(-2.6, -6.0 - 3.8 * flap)
   pen.line_to(-3.8, 1.4)
   pen.line_to(1.0, 2.8)
   pen.fill()

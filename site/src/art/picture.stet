@@ -9,7 +9,10 @@ import ./colour { plumage }
 import ./cupped_hand { draw_hand }
 import ./diver { draw_diver }
 import ./hollows { draw_heart, draw_hollow, draw_hollows }
+import ./outlook { Outlook }
 import ./paper { Pen, faded, placed }
+import ./seabed { draw_bank }
+import ./water { draw_shoals, draw_sky, draw_specks, draw_water }
 
 // `sharpness` is how many of the canvas's pixels there are across one of the page's.
 pub fn draw(pen: Pen, scene: Scene, stage: Stage, sharpness: F64) {
@@ -19,7 +22,15 @@ pub fn draw(pen: Pen, scene: Scene, stage: Stage, sharpness: F64) {
   pen.shadow_offset_y = 5.0 * scale
   pen.line_cap = :round
   pen.line_join = :round
-  pen.clear_rect(0, 0, stage.width, stage.height)
+
+  look = Outlook(scene, stage)
+  draw_sky(pen, look)
+  draw_water(pen, look)
+  draw_bank(pen, look, :far)
+  draw_shoals(pen, look)
+  draw_bank(pen, look, :middle)
+  draw_bank(pen, look, :near)
+  draw_specks(pen, look)
 
   pose = stage.pose(scene)
   placed(pen, pose.origin, turn: pose.tilt, () => {

@@ -49,7 +49,7 @@ pub fn Bird.course_home(edit self, depth: Depth) -> Vector {
   }
 
   outward = @position - home.spine_near(@position)
-  outward.quarter_turn().with_length(circling_speed) - outward * (0.45 / home.radius_at(depth))
+  outward.quarter_turn().with_length(circling_speed) - outward * (0.28 / home.radius_at(depth))
 }
 
 // A path slows it down as much as the path has narrowed.

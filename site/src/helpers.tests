@@ -1,0 +1,50 @@
+// What a player does, for the page's tests. The window is 1280 by 800 unless a test resizes it.
+import test_tabs { BrowserTab, css, open_blank_tab, wait }
+
+pub const sea = "canvas"
+
+// Where each chamber is in that window, as measured on a screenshot.
+pub const chest = (560.0, 358.0)
+pub const legs = (310.0, 332.0)
+pub const fingers = (856.0, 529.0)
+pub const eyes = (844.0, 311.0)
+pub const ears = (777.0, 303.0)
+pub const memory = (741.0, 219.0)
+
+// A low frame rate makes the tests quick, and the game runs at the same speed.
+pub fn open_page() -> BrowserTab {
+  tab = open_blank_tab()
+  tab.visit("/")
+  tab.set_frame_rate(5)
+  tab
+}
+
+pub fn dive_in(tab: BrowserTab) {
+  tab.click("Breathe in")
+  wait(6s)
+}
+
+pub fn point(tab: BrowserTab, spot: (F64, F64)) { tab.point_at(css(sea), spot.0, spot.1) }
+
+// Gathers a handful and leads it slowly somewhere, without letting go.
+pub fn lead(tab: BrowserTab, from: (F64, F64), to: (F64, F64)) {
+  point(tab, from)
+  tab.pointer_down()
+  wait(1s)
+  for step in 1..=8 {
+    part = F64(step) / 8.0
+    point(tab, (from.0 + (to.0 - from.0) * part, from.1 + (to.1 - from.1) * part))
+    wait(200ms)
+  }
+}
+
+pub fn herd(tab: BrowserTab, from: (F64, F64), to: (F64, F64)) {
+  lead(tab, from, to)
+  tab.pointer_up()
+  wait(1s)
+}
+
+pub fn is_grey(tab: BrowserTab, spot: (F64, F64)) -> Bool {
+  colour = tab.color_at(css(sea), spot.0, spot.1)
+  (colour.r - colour.g).abs() < 12 and (colour.g - colour.b).abs() < 12
+}
