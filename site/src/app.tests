@@ -1,5 +1,5 @@
 import test_tabs { css, wait }
-import ./helpers { chest, dive_in, eyes, herd, is_grey, open_page }
+import ./helpers { chest, dive_in, ears, eyes, herd, is_grey, memory, open_page }
 
 with test_tabs
 
@@ -22,4 +22,16 @@ test "the sea has its colours only while there are birds behind her eyes" {
   herd(tab, eyes, chest)
   wait(2s)
   expect is_grey(tab, water) and is_grey(tab, sand)
+}
+
+test "her ears bring the whale, and her memory brings Nana" {
+  whale = (1070.0, 182.0)
+  nana = (415.0, 196.0)
+  tab = open_page()
+  dive_in(tab)
+  expect is_grey(tab, whale) and is_grey(tab, nana)
+  herd(tab, chest, ears)
+  expect not is_grey(tab, whale) and is_grey(tab, nana)
+  herd(tab, chest, memory)
+  expect not is_grey(tab, nana)
 }

@@ -6,9 +6,11 @@ import ../stage { Stage }
 import ../vector { at }
 import ./birds { draw_flock }
 import ./colour { plumage }
+import ./company { draw_nana, draw_seal, draw_whale }
 import ./cupped_hand { draw_hand }
 import ./diver { draw_diver }
 import ./hollows { draw_heart, draw_hollow, draw_hollows }
+import ./net { draw_net }
 import ./outlook { Outlook }
 import ./paper { Pen, faded, placed }
 import ./seabed { draw_bank }
@@ -24,17 +26,20 @@ pub fn draw(pen: Pen, scene: Scene, stage: Stage, sharpness: F64) {
   pen.line_join = :round
 
   look = Outlook(scene, stage)
+  pose = stage.pose(scene)
   draw_sky(pen, look)
   draw_water(pen, look)
+  draw_whale(pen, scene, look, pose.to_stage(hollow_of(:ears).middle()))
   draw_bank(pen, look, :far)
   draw_shoals(pen, look)
   draw_bank(pen, look, :middle)
   draw_bank(pen, look, :near)
   draw_specks(pen, look)
 
-  pose = stage.pose(scene)
+  draw_nana(pen, scene, look)
   placed(pen, pose.origin, turn: pose.tilt, () => {
     draw_diver(pen, scene)
+    draw_net(pen, scene.game.dive, look)
     faded(
       pen,
       scene.openness() * 3.0,
@@ -45,6 +50,8 @@ pub fn draw(pen: Pen, scene: Scene, stage: Stage, sharpness: F64) {
     draw_heart(pen, scene.game.heart)
     if scene.is_herding() { draw_hand(pen, scene.game.hand, pose.tilt) }
   })
+
+  draw_seal(pen, scene, look, pose)
 }
 
 // Lights the chamber where the birds in the hand would settle if they were let go.

@@ -1,0 +1,137 @@
+// Those who swim with her: Button the seal, Nana when she's remembered, and a distant whale.
+import browser
+import ../scene { Scene, ease }
+import ../stage { Pose }
+import ../vector { Vector, at }
+import ./colour { gold, plumage }
+import ./cutout { dots, draw_cutout, eye, line, shape }
+import ./outlook { Outlook, distance_on }
+import ./paper { Pen, disc, faded, placed, quirk, strip_through }
+
+const seal = [
+  shape(
+    0x66809b,
+    "M-118 8 C-140 -16 -164 -28 -182 -24 C-176 -8 -166 4 -156 10 C-168 18 -176 28 -178 42 C-158 44 -136 32 -118 18 Z",
+  ).hinged(-120, 12, 0.25),
+  shape(
+    0x8ca7bf,
+    "M-130 4 C-90 -30 -30 -54 40 -48 C70 -46 84 -62 112 -58 C136 -54 144 -40 158 -32 C168 -22 160 -4 140 0 C116 6 104 24 70 38 C10 60 -80 40 -130 18 Z",
+  ),
+  line(0xdfe9ee, 17, "M-64 26 Q30 52 92 14"),
+  dots(0x66809b, 9, [(-70, -8), (-44, -24), (-28, -4), (-4, -30), (20, -14), (44, -32)]),
+  line(0xe8573f, 10, "M74 -50 Q72 -12 100 16"),
+  shape(0x66809b, "M52 12 C50 46 24 72 -8 76 C-6 52 6 28 24 10 Z").hinged(38, 12, 0.3),
+  dots(0x1f2145, 13, [(122, -34), (158, -27)]),
+  dots(0xffffff, 4, [(124, -37)]),
+  line(0x1f2145, 2, "M156 -14 Q146 -6 136 -13"),
+  line(0xfff6e3, 2, "M140 -19 L114 -15 M140 -16 L118 -5"),
+]
+
+const nana = [
+  line(0xd9a077, 19, "M-110 0 L-176 -14 L-198 -6").hinged(-50, 4, -0.2),
+  line(0xe6d3b8, 38, "M-50 4 L-116 -2").hinged(-50, 4, -0.2),
+  line(0xf0bd8e, 20, "M-110 18 L-178 20 L-198 32").hinged(-50, 8, 0.2),
+  line(0xfff6e3, 40, "M-50 8 L-116 18").hinged(-50, 8, 0.2),
+  line(0xd9a077, 16, "M50 10 L20 62 L-28 72").hinged(50, 10, -0.15),
+  shape(0xfff6e3, "M84 -24 C50 -46 -10 -44 -56 -28 C-84 -16 -82 32 -54 38 C0 54 60 44 88 10 Z"),
+  dots(0xff9fbd, 9, [
+    (-54, -6), (-48, 22), (-4, -22), (2, 8), (0, 34), (26, -8), (30, 24), (50, -24),
+  ]),
+  line(0xff9fbd, 11, "M-26 -32 Q-18 6 -28 39"),
+  shape(
+    0xf0bd8e,
+    "M76 -30 C76 -76 146 -82 152 -38 L162 -22 L152 -18 C152 8 130 16 108 12 C88 8 76 -8 76 -30 Z",
+  ),
+  shape(
+    0xeceaf4,
+    "M150 -50 C126 -58 108 -46 100 -28 L84 -6 C68 -20 68 -46 76 -56 C42 -62 54 -106 82 -98 C94 -94 98 -84 98 -76 C120 -84 144 -72 150 -50 Z",
+  ),
+  dots(0xee9577, 16, [(124, -16)]),
+  line(0x1f2145, 3, "M128 -34 Q135 -42 143 -34 M134 -5 Q141 0 149 -7"),
+  line(0xf0bd8e, 17, "M90 40 L112 54 L168 46 L184 38").hinged(56, 12, 0.14),
+  line(0xf3e4cb, 25, "M56 12 L100 46").hinged(56, 12, 0.14),
+]
+
+pub const whale = [
+  shape(
+    0x8f7fd9,
+    "M66 -6 C78 -12 82 -26 78 -40 C90 -34 94 -26 94 -20 C102 -24 110 -22 116 -18 C104 -4 90 8 68 10 Z",
+  ).hinged(68, 2, 0.08),
+  shape(
+    0x8f7fd9,
+    "M-104 -2 C-98 -30 -40 -36 4 -24 L20 -27 L24 -18 C44 -12 58 -6 72 -8 V9 C40 32 -10 36 -44 30 C-76 26 -100 14 -104 -2 Z",
+  ),
+  line(0xe2d8ff, 2, "M-101 2 Q-74 8 -56 2 M-92 11 Q-66 20 -40 17 M-78 20 Q-58 27 -36 24"),
+  shape(0xc7b2ff, "M-36 12 C-28 38 -8 54 12 56 C4 38 -6 22 -18 10 Z").hinged(-26, 12, 0.1),
+  dots(0x1f2145, 4, [(-52, -4)]),
+]
+
+// Button keeps a little way off until the dive ends, and then slips under her to carry her up.
+pub fn draw_seal(pen: Pen, scene: Scene, look: Outlook, pose: Pose) {
+  risen = F64(scene.game.dive.ticks_risen)
+  carrying = if scene.act == :diving { ease(risen, 0.0, 70.0) } else { 1.0 - look.submersion }
+  wander = at((look.seconds * 0.4).sin() * 26.0, (look.seconds * 0.9).sin() * 9.0)
+  beside = look.stage.spot(at(-540.0, 150.0), at(-250.0, 250.0)) + wander
+  position = beside.toward(pose.to_stage(at(-60.0, 150.0)), carrying)
+  size = if look.stage.is_tall { 0.75 + 0.45 * carrying } else { 0.9 + 0.3 * carrying }
+  placed(pen, position, turn: pose.tilt, size: size, () => draw_cutout(pen, seal, look.seconds))
+}
+
+// Nana swims alongside, and goes on ahead as they come to her place.
+pub fn draw_nana(pen: Pen, scene: Scene, look: Outlook) {
+  dive = scene.game.dive
+  to_go = distance_on(look.stage, dive.place.swim_work() - dive.swum)
+  alongside = look.stage.spot(at(-290.0, -250.0), at(170.0, -330.0))
+  ahead = look.stage.spot(at(540.0, -220.0), at(190.0, -260.0))
+  position = ahead.toward(alongside, ease(to_go, 0.0, 700.0)) + at(0.0, look.seconds.sin() * 8.0)
+  faded(pen, ease(scene.vigour(:memory), 0.0, 0.5), () => {
+    placed(pen, position, turn: look.stage.swimming_pose().tilt * 0.9, () => {
+      draw_sparks(pen, look.seconds)
+      draw_cutout(pen, nana, look.seconds)
+    })
+  })
+}
+
+fn draw_sparks(pen: Pen, seconds: F64) {
+  for radius in [170.0, 130.0] {
+    faded(pen, 0.13, () => disc(pen, gold, at(30.0, -6.0), radius))
+  }
+
+  for spark in 0..24 {
+    age = (seconds * 0.2 + quirk(spark, 1)).floor_mod(1.0)
+    disc(
+      pen,
+      gold,
+      at(120.0 - age * 420.0, (quirk(spark, 2) - 0.5) * 190.0),
+      18.0 * age * (1.0 - age),
+    )
+  }
+}
+
+// The whale shows for as long as she listens, and its song winds down to her ear.
+pub fn draw_whale(pen: Pen, scene: Scene, look: Outlook, ear: Vector) {
+  position = look.stage.spot(at(570.0, -270.0), at(170.0, -480.0))
+    + at(0.0, (look.seconds * 0.5).sin() * 12.0)
+  faded(pen, scene.vigour(:ears) * 0.85, () => {
+    for strand in 0..3 {
+      strip_through(
+        pen,
+        plumage(:ears),
+        3.0,
+        song_line(position - at(150.0, 0.0), ear, look.seconds, F64(strand)),
+      )
+    }
+
+    placed(pen, position, turn: -0.1, size: 1.6, () => draw_cutout(pen, whale, look.seconds * 0.5))
+  })
+}
+
+fn song_line(from: Vector, to: Vector, seconds: F64, strand: F64) -> List<Vector> {
+  sideways = (to - from).quarter_turn().with_length(150.0)
+  List.filled_by(41, step => {
+    part = F64(step) / 40.0
+    from.toward(to, part) + sideways * (
+      part * (1.0 - part) * (part * (11.0 + strand * 3.0) - seconds * 2.5 + strand * 2.0).sin()
+    )
+  })
+}
