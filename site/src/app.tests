@@ -1,5 +1,5 @@
 import test_tabs { css, wait }
-import ./helpers { chest, dive_in, ears, eyes, herd, is_grey, memory, open_page }
+import ./helpers { chest, dive_in, ears, eyes, herd, is_grey, legs, memory, open_page }
 
 with test_tabs
 

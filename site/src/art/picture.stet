@@ -14,6 +14,7 @@ import ./net { draw_net }
 import ./outlook { Outlook }
 import ./paper { Pen, faded, placed }
 import ./seabed { draw_bank }
+import ./sights { draw_wonders }
 import ./water { draw_shoals, draw_sky, draw_specks, draw_water }
 
 // `sharpness` is how many of the canvas's pixels there are across one of the page's.
@@ -35,6 +36,7 @@ pub fn draw(pen: Pen, scene: Scene, stage: Stage, sharpness: F64) {
   draw_bank(pen, look, :middle)
   draw_bank(pen, look, :near)
   draw_specks(pen, look)
+  draw_wonders(pen, scene, look)
 
   draw_nana(pen, scene, look)
   placed(pen, pose.origin, turn: pose.tilt, () => {

@@ -1,0 +1,62 @@
+// The creatures on her way. Each drifts by as a folded packet, unless she looks at it.
+import browser
+import math { pi, tau }
+import ../rules/wonders { Wonder, range, wonders_of }
+import ../scene { Scene, ease }
+import ../vector { Vector, at }
+import ./colour { cream, ink, plumage }
+import ./creatures { cutout_of }
+import ./cutout { draw_cutout }
+import ./outlook { Outlook, distance_on }
+import ./paper { Pen, cut, disc, faded, placed, raised, strip }
+
+const notes = "M-10 16 V-18 L20 -25 V9 M-10 16 A6 5 0 1 0 -10 17 M20 9 A6 5 0 1 0 20 10"
+
+pub fn draw_wonders(pen: Pen, scene: Scene, look: Outlook) {
+  for wonder in wonders_of(look.place) {
+    lead = wonder.lead(scene.game.dive)
+    if lead.abs() > range * 3 / 2 { continue }
+    x = look.stage.width / 2.0 + distance_on(look.stage, lead)
+    y = look.ground(x) - 85.0 + (look.seconds * 1.3).sin() * 7.0
+    progress = scene.game.attention.progress(wonder)
+    placed(pen, at(x, y), () => {
+      if wonder.sense == :eyes {
+        draw_creature(pen, wonder, look, progress)
+      } else {
+        draw_song(pen, look.seconds, scene.vigour(:ears), progress)
+      }
+    })
+  }
+}
+
+fn draw_creature(pen: Pen, wonder: Wonder, look: Outlook, progress: F64) {
+  // Once she has noticed it, it stays unfolded even if it turns grey again.
+  unfolded = ease(progress, 0.0, 1.0)
+  faded(pen, 0.3, () => disc(pen, ink, Vector {}, 56.0 + 48.0 * unfolded))
+  placed(pen, Vector {}, turn: unfolded * 2.0, size: 1.0 - unfolded, () => {
+    raised(pen, () => cut(pen, cream, "M0 -40 L34 0 L0 40 L-34 0 Z"))
+    cut(pen, plumage(:eyes), "M0 -40 L34 0 H0 Z M0 40 L-34 0 H0 Z")
+  })
+
+  placed(pen, Vector {}, turn: unfolded - 1.0, size: unfolded, () => {
+    draw_cutout(pen, cutout_of(wonder), look.seconds, sight: look.sight)
+  })
+}
+
+// A ring closes around a song as she takes it in.
+fn draw_song(pen: Pen, seconds: F64, hearing: F64, progress: F64) {
+  for ripple in 0..3 {
+    age = (seconds * 0.3 + F64(ripple) / 3.0).floor_mod(1.0)
+    faded(
+      pen,
+      (1.0 - age) * 0.25,
+      () => disc(pen, plumage(:ears), Vector {}, 48.0 + age * (30.0 + 70.0 * hearing)),
+    )
+  }
+
+  faded(pen, 0.6, () => disc(pen, ink, Vector {}, 48.0))
+  strip(pen, plumage(:ears), 5.0, notes)
+  pen.begin_path()
+  pen.arc(0, 0, 48, -pi / 2.0, progress * tau - pi / 2.0)
+  pen.stroke()
+}
