@@ -10,6 +10,7 @@ import ./company { draw_nana, draw_seal, draw_whale }
 import ./cupped_hand { draw_hand }
 import ./diver { draw_diver }
 import ./hollows { draw_heart, draw_hollow, draw_hollows }
+import ./landmarks { draw_landmark }
 import ./net { draw_net }
 import ./outlook { Outlook }
 import ./paper { Pen, faded, placed }
@@ -33,6 +34,7 @@ pub fn draw(pen: Pen, scene: Scene, stage: Stage, sharpness: F64) {
   draw_whale(pen, scene, look, pose.to_stage(hollow_of(:ears).middle()))
   draw_bank(pen, look, :far)
   draw_shoals(pen, look)
+  draw_landmark(pen, scene, look)
   draw_bank(pen, look, :middle)
   draw_bank(pen, look, :near)
   draw_specks(pen, look)
