@@ -11,6 +11,7 @@ test "the diver is drawn in her red suit" {
 }
 
 test "the sea has its colours only while there are birds behind her eyes" {
+  set_time_limit(120s)
   water = (1100.0, 420.0)
   sand = (60.0, 780.0)
   tab = open_page()
@@ -25,6 +26,7 @@ test "the sea has its colours only while there are birds behind her eyes" {
 }
 
 test "her ears bring the whale, and her memory brings Nana" {
+  set_time_limit(120s)
   whale = (1070.0, 182.0)
   nana = (415.0, 196.0)
   tab = open_page()

@@ -48,3 +48,9 @@ pub fn is_grey(tab: BrowserTab, spot: (F64, F64)) -> Bool {
   colour = tab.color_at(css(sea), spot.0, spot.1)
   (colour.r - colour.g).abs() < 12 and (colour.g - colour.b).abs() < 12
 }
+
+// The tags of the chambers where birds are working, as in "Legs 40".
+pub fn at_work(tab: BrowserTab) -> List<Text> { tab.texts(css(".tags .done:not(.in-chest)")) }
+
+// The birds, the depth and her pulse.
+pub fn readings(tab: BrowserTab) -> List<Text> { tab.texts(css(".gauges dd")) }

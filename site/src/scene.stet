@@ -4,10 +4,14 @@ import ./rules/breath { ticks_per_second }
 import ./rules/chambers { Chamber }
 import ./rules/dive { ascent_ticks }
 import ./rules/places { Place }
+import ./rules/wonders { Wonder }
 
 // The birds tumble in first, and then she ducks under.
 pub const inhale_ticks = 3 * ticks_per_second
 const duck_ticks = 2 * ticks_per_second
+
+// How long she dwells on something that she has noticed.
+const dwell_ticks = 5 * ticks_per_second
 
 pub type Act = afloat | inhaling(ticks: Int) | diving
 
@@ -15,6 +19,7 @@ pub type Scene {
   pub game: Game,
   pub readonly act: Act = :afloat,
   ticks: Int = 0,
+  latest_notice: Int = 0,
   // How far through her kicks she is, as an angle.
   pub readonly stroke: F64 = 0.0,
   vigours: List<F64> = List.filled(Chamber.all.size, 0.0),
@@ -32,6 +37,10 @@ pub fn Scene.seconds(self) -> F64 { F64(@ticks) / F64(ticks_per_second) }
 
 // How fully a chamber is working, from 0 to 1. It lags a little, so that nothing flickers.
 pub fn Scene.vigour(self, chamber: Chamber) -> F64 { @vigours[Int(chamber)] }
+
+pub fn Scene.just_noticed(self) -> Wonder? {
+  if @ticks - @latest_notice < dwell_ticks { @game.attention.noticed.last() } else { none }
+}
 
 pub fn Scene.is_herding(self) -> Bool { @act == :diving and @game.dive.ending is none }
 
@@ -75,7 +84,9 @@ pub fn Scene.step(edit self) {
       :diving
     }
     :diving => {
+      noticed = @game.attention.noticed.size
       @game.step()
+      if @game.attention.noticed.size > noticed { @latest_notice = @ticks }
       if not @is_herding() { @game.drop_gesture() }
       if @game.dive.has_surfaced() { @act = :afloat }
     }

@@ -47,6 +47,8 @@ pub fn advance(milliseconds: F64) {
 
 pub fn breathe_in(place: Place) { @now.breathe_in(place) }
 
+pub fn turn_back() { @now.game.turn_back() }
+
 fn in_body(event: PointerEvent) -> Vector {
   @layout.swimming_pose().to_body(at(event.x, event.y) / @layout.scale)
 }

@@ -49,6 +49,11 @@ pub fn Dive.is_snagged(self) -> Bool {
 
 pub fn Dive.has_arrived(self) -> Bool { @swum == @place.swim_work() }
 
+// The place whose memory she has had, if she has had all of it.
+pub fn Dive.memory(self) -> Place? {
+  if @ending == Ending.remembered { @place } else { none }
+}
+
 pub fn Dive.has_surfaced(self) -> Bool { @ticks_risen == ascent_ticks }
 
 pub fn Dive.depth(self) -> Depth {

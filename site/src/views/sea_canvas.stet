@@ -1,7 +1,7 @@
 // The canvas, and the loop that keeps it moving.
 import browser
-import ./art/picture
-import ./session
+import ../art/picture
+import ../session
 
 pub view SeaCanvas() {
   <canvas

@@ -1,0 +1,101 @@
+// The words at the foot of a dive, which tell its story and say what to do next.
+import ./rules/breath { reserve }
+import ./rules/dive { Dive, Ending }
+import ./rules/wonders { wonders_of }
+import ./scene { Scene }
+import ./story
+
+const thin_flock = 2 * reserve
+
+pub data Caption { line: Text, advice: Text = "", is_memory: Bool = false }
+
+fn say(line: Str, advice: Str) -> Caption { Caption { line, advice } }
+
+// The most pressing thing to say just now.
+pub fn caption_for(scene: Scene) -> Caption {
+  dive = scene.game.dive
+  if scene.act != :diving {
+    return say(
+      "Three hundred birds. They are her breath.",
+      "There will be no more until she surfaces.",
+    )
+  }
+
+  if dive.ending is some(ending) { return on_the_way_up(dive, ending) }
+  if scene.game.heart.is_racing() {
+    return say(
+      "Her heart is racing, and the flock scatters.",
+      "Let her calm, and then lead them more slowly.",
+    )
+  }
+
+  if dive.working.memory > 0 and story.memory_line(dive) is some(line) {
+    return Caption { line, is_memory: true }
+  }
+
+  if scene.just_noticed() is some(wonder) {
+    return say("{story.name_of(wonder)}.", story.remark_on(wonder))
+  }
+
+  if dive.needs() == :legs { on_the_way(scene) } else { at_a_standstill(dive) }
+}
+
+fn on_the_way_up(dive: Dive, ending: Ending) -> Caption {
+  match ending {
+    :remembered => Caption { line: story.memory_of(dive.place)[2], is_memory: true }
+    :ran_low => say("The flock is low, and Button knows it.", "He carries her safely up.")
+    :turned_back => say("That’s enough for one breath.", "Button carries her safely up.")
+  }
+}
+
+fn at_a_standstill(dive: Dive) -> Caption {
+  waste = if dive.working.legs > 0 {
+    " Those in her legs could be resting in her chest."
+  } else {
+    ""
+  }
+
+  if dive.is_snagged() {
+    say("A lost net has snagged her.", "Lead birds to her fingers to loosen it.{waste}")
+  } else {
+    say(
+      "{story.title_of(dive.place)}. She’s here.",
+      "Let a few birds stray into her memory.{waste}",
+    )
+  }
+}
+
+fn on_the_way(scene: Scene) -> Caption {
+  dive = scene.game.dive
+  if dive.swum == 0 {
+    return say(
+      "Press and hold on her chest to cup some birds.",
+      "Lead them slowly to her legs, and let go.",
+    )
+  }
+
+  if dive.breath.birds <= thin_flock {
+    return say("The flock is getting thin.", "At {reserve} birds, Button will carry her up.")
+  }
+
+  unheeded = wonders_of(dive.place).first_where(wonder => {
+    wonder.is_in_range(dive)
+      and dive.working.at(wonder.sense) == 0
+      and not scene.game.attention.noticed.has(wonder)
+  })
+
+  if unheeded is some(wonder) {
+    or_else = if dive.working.legs == 0 { ", or to her legs to swim on" } else { "" }
+    if wonder.sense == :eyes {
+      return say("Something folded is drifting near.", "Lead birds to her eyes to see it{or_else}.")
+    }
+
+    return say("The water is trembling with a song.", "Lead birds to her ears to hear it{or_else}.")
+  }
+
+  if dive.working.legs == 0 {
+    return say("She has stopped kicking.", "Lead more birds to her legs.")
+  }
+
+  say("She swims on.", "Working birds fade. Those in her chest rest, and keep.")
+}

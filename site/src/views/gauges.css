@@ -1,0 +1,46 @@
+.gauges, .route, .tags li, .caption { position: absolute; pointer-events: none }
+
+.gauges { top: 14px; left: 14px; display: flex; gap: 6px; padding: 8px 8px 6px 16px }
+.gauges div { min-width: 62px }
+.gauges dt { font-size: 11px; letter-spacing: 0.08em; text-transform: uppercase; color: var(--pencil) }
+.gauges dd { font: 26px/1.15 var(--serif); font-variant-numeric: lining-nums tabular-nums }
+.racing dd { color: var(--red); font-weight: bold }
+
+.route { top: 14px; left: 50%; translate: -50%; width: min(440px, 100% - 520px); padding: 7px 26px 18px 18px }
+.route p { font: italic 15px/1.3 var(--serif); text-align: center }
+.way { position: relative; height: 4px; margin-top: 13px; background: #dfd2b8 }
+.swum { position: absolute; height: 100%; background: var(--red); transition: width 0.4s linear }
+.swum::after { content: ""; position: absolute; z-index: 1; top: -3px; right: -5px; width: 10px; height: 10px; rotate: 45deg; background: var(--red) }
+.way .mark { position: absolute; top: 50%; translate: -50% -50% }
+
+.tags li { translate: -50% -50%; padding: 1px 7px; border-left: 5px solid var(--plumage); border-radius: 2px; background: var(--paper); box-shadow: var(--cast); font-size: clamp(10px, 1.6vmin, 15px); white-space: nowrap }
+.tags .done { background: var(--plumage) }
+.tags .wanted { outline: 3px solid var(--plumage); outline-offset: 2px }
+
+.caption { bottom: 16px; left: 50%; translate: -50%; width: max-content; max-width: calc(100% - 28px); padding: 9px 24px 10px; text-align: center }
+.line { font: 21px/1.3 var(--serif) }
+.advice { font-size: 15px; color: var(--pencil) }
+.recalling { background: #ffe1e6; padding-block: 18px }
+.recalling .line { font-size: 24px; font-style: italic }
+
+@media (prefers-reduced-motion: no-preference) {
+  .tags .wanted { animation: beckon 0.9s infinite alternate }
+}
+@keyframes beckon { to { outline-offset: 6px; outline-color: transparent } }
+
+@media (max-width: 760px), (max-height: 520px) {
+  .gauges { gap: 0; padding: 4px 2px 2px 10px }
+  .gauges div { min-width: 47px }
+  .gauges dt { font-size: 9px }
+  .gauges dd { font-size: 18px }
+  .route { width: calc(100% - 420px); max-width: 440px; padding-block: 3px 14px }
+  .route p { font-size: 13px }
+  .way { margin-top: 11px }
+  .caption { bottom: 8px; padding: 5px 12px }
+  .line, .recalling .line { font-size: 16px }
+  .advice { font-size: 13px }
+}
+
+@media (max-width: 640px) {
+  .route { top: 62px; width: calc(100% - 28px) }
+}

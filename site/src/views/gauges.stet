@@ -1,0 +1,118 @@
+// What's laid over the sea during a dive.
+import icons { Icon }
+import ../captions { caption_for }
+import ../herding/body { hollow_of }
+import ../rules/chambers { Chamber }
+import ../rules/wonders { wonders_of }
+import ../session
+import ../story
+import ../vector { Vector, at }
+
+pub view Gauges() {
+  live dive = session.now.game.dive
+  live heart = session.now.game.heart
+
+  <dl class="gauges slip">
+    <div><dt>"Birds"</dt><dd>"{@dive.breath.birds}"</dd></div>
+    <div><dt>"Depth"</dt><dd>"{@dive.depth() / 100} m"</dd></div>
+    <div class.racing={@heart.is_racing()}>
+      <dt>"Heart"</dt><dd>"{@heart.beats_a_minute()}"</dd>
+    </div>
+  </dl>
+}
+
+// The way to the place, with what lies along it, so that the player can plan what to spend.
+pub view Route() {
+  live place = session.now.game.dive.place
+  live percent = session.now.game.dive.swum * 100 / @place.swim_work()
+
+  <div class="route slip">
+    <p>"{story.title_of(@place)}, {@place.depth / 100} m"</p>
+    <div class="way" role="progressbar" aria-label="The way there" aria-valuenow={@percent}>
+      <span class="swum" style.width="{@percent}%"></span>
+      for wonder in wonders_of(@place) {
+        <span
+          class="mark in-{wonder.sense.name}"
+          class.done={session.now.game.attention.noticed.has(wonder)}
+          style.left="{wonder.after * 100 / @place.swim}%"
+        >
+          <SenseIcon sense={wonder.sense}/>
+        </span>
+      }
+      if @place.knots > 0 {
+        <span
+          class="mark in-fingers"
+          class.done={session.now.game.dive.loosened == @place.net_work()}
+          style.left="{@place.net_after * 100 / @place.swim}%"
+        >
+          <SenseIcon sense={:fingers}/>
+        </span>
+      }
+      <span
+        class="mark in-memory"
+        class.done={session.now.game.dive.memory() is not none}
+        style.left="100%"
+      >
+        <SenseIcon sense={:memory}/>
+      </span>
+    </div>
+  </div>
+}
+
+pub view SenseIcon(sense: Chamber) {
+  match sense {
+    :eyes => <Icon name={icons.eye}/>
+    :ears => <Icon name={icons.music}/>
+    :fingers => <Icon name={icons.hash}/>
+    else => <Icon name={icons.sparkle}/>
+  }
+}
+
+// Where a chamber's tag hangs, measured from the chamber's middle.
+table tag_offset(chamber: Chamber, is_tall: Bool) -> Vector {
+  :chest   | false => at(-30.0, -128.0)
+  :legs    | false => at(0.0, -100.0)
+  :fingers | false => at(0.0, 68.0)
+  :eyes    | false => at(62.0, -66.0)
+  :ears    | false => at(28.0, -58.0)
+  :memory  | false => at(0.0, -66.0)
+  :chest   | true  => at(165.0, -70.0)
+  :legs    | true  => at(130.0, -20.0)
+  :fingers | true  => at(-125.0, 0.0)
+  :eyes    | true  => at(88.0, 58.0)
+  :ears    | true  => at(104.0, 26.0)
+  :memory  | true  => at(30.0, -68.0)
+}
+
+// Each chamber's name, and how many birds are working there.
+pub view Tags() {
+  live working = session.now.game.dive.working
+  live resting = session.now.game.dive.breath.birds - @working.total()
+
+  <ul class="tags" aria-label="Where the birds are">
+    for chamber in Chamber.all {
+      middle = session.layout.swimming_pose().to_stage(hollow_of(chamber).middle())
+      spot = (middle + tag_offset(chamber, session.layout.is_tall)) * session.layout.scale
+      count = if chamber == :chest { @resting } else { @working.at(chamber) }
+      <li
+        class="in-{chamber.name}"
+        class.done={count > 0}
+        class.wanted={count == 0 and session.now.game.dive.needs() == chamber}
+        style.left="{spot.x}px"
+        style.top="{spot.y}px"
+      >
+        {chamber.label}
+        if count > 0 { <b>" {count}"</b> }
+      </li>
+    }
+  </ul>
+}
+
+pub view Captions() {
+  live caption = caption_for(session.now)
+
+  <div class="caption slip" class.recalling={@caption.is_memory} role="status">
+    <p class="line">{@caption.line}</p>
+    if not @caption.advice.is_empty() { <p class="advice">{@caption.advice}</p> }
+  </div>
+}

@@ -1,0 +1,54 @@
+import test_tabs { css, role, wait }
+import ../helpers {
+  at_work, chest, dive_in, eyes, herd, lead, legs, open_page, point, readings, sea,
+}
+
+with test_tabs
+
+test "a handful in her legs is forty birds, which take her 40/70 of the way and are gone" {
+  set_time_limit(120s)
+  tab = open_page()
+  dive_in(tab)
+  expect readings(tab) == ["300", "0 m", "56"]
+  herd(tab, chest, legs)
+  expect tab.texts(css(".tags li")) == ["Chest 260", "Legs 40", "Fingers", "Eyes", "Ears", "Memory"]
+  wait(25s)
+  expect readings(tab) == ["260", "3 m", "56"] and at_work(tab) == []
+  expect tab.attribute(role(:progressbar), "aria-valuenow") == "57"
+}
+
+test "shaking the flock makes her heart race, and she calms when it stops" {
+  set_time_limit(120s)
+  tab = open_page()
+  dive_in(tab)
+  point(tab, chest)
+  tab.pointer_down()
+  for spot in [legs, eyes, legs, chest] {
+    point(tab, spot)
+    wait(200ms)
+  }
+
+  tab.pointer_up()
+  expect tab.is_visible("Her heart is racing, and the flock scatters.")
+  wait(9s)
+  expect readings(tab)[2] == "56"
+    and not tab.is_visible("Her heart is racing, and the flock scatters.")
+}
+
+test "a second finger doesn't steal the hand, and a touch that's interrupted costs no birds" {
+  set_time_limit(120s)
+  is_interrupted = each(false, true)
+  tab = open_page()
+  dive_in(tab)
+  tab.finger_down(css(sea), chest.0, chest.1)
+  tab.finger_down(css(sea), eyes.0, eyes.1, finger: 2)
+  tab.finger_up(finger: 2)
+  for x in [480.0, 400.0, 320.0] {
+    wait(800ms)
+    tab.finger_move(css(sea), x, 340.0)
+  }
+
+  if is_interrupted { tab.cancel_touch() } else { tab.finger_up() }
+  wait(2s)
+  expect at_work(tab).join("") == if is_interrupted { "" } else { "Legs 40" }
+}
