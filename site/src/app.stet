@@ -3,12 +3,14 @@ import icons { Icon }
 import ./session
 import ./views/gauges { Captions, Gauges, Route, Tags }
 import ./views/sea_canvas { SeaCanvas }
+import ./views/shore { Chart, Title }
 
 view Page() {
   <main class="light">
     <SeaCanvas/>
     if session.now.act == :afloat {
-      <button class="primary" on.click={session.breathe_in(:garden)}>"Breathe in"</button>
+      <Title/>
+      <Chart/>
     } else {
       if session.now.is_herding() { <Tags/> }
       <Gauges/>

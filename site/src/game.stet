@@ -32,6 +32,9 @@ pub fn Game.step(edit self) {
   @attention.step(@dive)
 }
 
+// How many things she has to write in her logbook.
+pub fn Game.finds(self) -> Int { @attention.noticed.size + if @dive.memory() is none { 0 } else { 1 } }
+
 pub fn Game.turn_back(edit self) { @dive.turn_back() }
 
 pub fn Game.close_hand(edit self) { @hand.close(@dive.depth()) }

@@ -1,5 +1,7 @@
 // The page's state, and all that the player can do to it.
+import storage
 import ./rules/breath { ticks_per_second }
+import ./rules/journal { Journal }
 import ./rules/places { Place }
 import ./scene { Scene }
 import ./stage { Stage }
@@ -10,6 +12,9 @@ const longest_frame = 250.0
 
 pub var now = Scene()
 pub var layout = measure()
+
+live saved = storage.slot("journal", Journal {})
+pub live logbook = @saved.value
 
 // The pointer that's holding the hand closed. Any other is ignored until it lets go.
 var holder: Int? = none
@@ -41,11 +46,22 @@ pub fn advance(milliseconds: F64) {
   @ticks_owed += min(milliseconds, longest_frame) * F64(ticks_per_second) / 1000.0
   while @ticks_owed >= 0.5 {
     @ticks_owed -= 1.0
+    found = @now.game.finds()
     @now.step()
+    if @now.game.finds() > found { write_down_finds() }
   }
 }
 
-pub fn breathe_in(place: Place) { @now.breathe_in(place) }
+// Each find is saved at once, so that closing the page in the middle of a dive doesn't lose it.
+fn write_down_finds() {
+  memory = @now.game.dive.memory()
+  noticed = @now.game.attention.noticed
+  @saved.change(it => it.record(memory, noticed))
+}
+
+pub fn breathe_in(place: Place) {
+  if @logbook.is_open(place) { @now.breathe_in(place) }
+}
 
 pub fn turn_back() { @now.game.turn_back() }
 

@@ -1,5 +1,4 @@
 // What's laid over the sea during a dive.
-import icons { Icon }
 import ../captions { caption_for }
 import ../herding/body { hollow_of }
 import ../rules/chambers { Chamber }
@@ -7,6 +6,7 @@ import ../rules/wonders { wonders_of }
 import ../session
 import ../story
 import ../vector { Vector, at }
+import ./mark { Mark }
 
 pub view Gauges() {
   live dive = session.now.game.dive
@@ -23,49 +23,29 @@ pub view Gauges() {
 
 // The way to the place, with what lies along it, so that the player can plan what to spend.
 pub view Route() {
-  live place = session.now.game.dive.place
-  live percent = session.now.game.dive.swum * 100 / @place.swim_work()
+  live game = session.now.game
+  live place = @game.dive.place
+  live percent = @game.dive.swum * 100 / @place.swim_work()
 
   <div class="route slip">
     <p>"{story.title_of(@place)}, {@place.depth / 100} m"</p>
     <div class="way" role="progressbar" aria-label="The way there" aria-valuenow={@percent}>
       <span class="swum" style.width="{@percent}%"></span>
       for wonder in wonders_of(@place) {
-        <span
-          class="mark in-{wonder.sense.name}"
-          class.done={session.now.game.attention.noticed.has(wonder)}
-          style.left="{wonder.after * 100 / @place.swim}%"
-        >
-          <SenseIcon sense={wonder.sense}/>
+        <span class="stop" style.left="{wonder.after * 100 / @place.swim}%">
+          <Mark chamber={wonder.sense} is_done={@game.attention.noticed.has(wonder)}/>
         </span>
       }
       if @place.knots > 0 {
-        <span
-          class="mark in-fingers"
-          class.done={session.now.game.dive.loosened == @place.net_work()}
-          style.left="{@place.net_after * 100 / @place.swim}%"
-        >
-          <SenseIcon sense={:fingers}/>
+        <span class="stop" style.left="{@place.net_after * 100 / @place.swim}%">
+          <Mark chamber={:fingers} is_done={@game.dive.loosened == @place.net_work()}/>
         </span>
       }
-      <span
-        class="mark in-memory"
-        class.done={session.now.game.dive.memory() is not none}
-        style.left="100%"
-      >
-        <SenseIcon sense={:memory}/>
+      <span class="stop" style.left="100%">
+        <Mark chamber={:memory} is_done={@game.dive.memory() is not none}/>
       </span>
     </div>
   </div>
-}
-
-pub view SenseIcon(sense: Chamber) {
-  match sense {
-    :eyes => <Icon name={icons.eye}/>
-    :ears => <Icon name={icons.music}/>
-    :fingers => <Icon name={icons.hash}/>
-    else => <Icon name={icons.sparkle}/>
-  }
 }
 
 // Where a chamber's tag hangs, measured from the chamber's middle.

@@ -1,0 +1,27 @@
+import test_tabs { css, wait }
+import ../helpers { open_page }
+
+with test_tabs
+
+test "at first only the garden is open" {
+  tab = open_page()
+  expect tab.texts(css(".place:enabled")) == ["6 m The Kitchen Garden"]
+  expect tab.count(css(".mark")) == 4 and tab.count(css(".mark.done")) == 0
+}
+
+test "the chart offers the next place, and she can still go back to an earlier one" {
+  tab = open_page()
+  tab.store(:local, "journal", `{"remembered":["garden","chapel"],"noticed":["crab"]}`)
+  expect tab.texts(css("[aria-pressed=true] .name")) == ["The Marigold"]
+  expect tab.is_disabled("The Lantern Room") and tab.count(css(".mark.done")) == 3
+  tab.click("The Kelp Chapel")
+  tab.click("Breathe in")
+  expect tab.texts(css(".route")) == ["The Kelp Chapel, 14 m"]
+}
+
+test "a logbook that can't be read starts her at the garden" {
+  tab = open_page()
+  tab.store(:local, "journal", `{"remembered":["atlantis"]}`)
+  tab.reload()
+  expect tab.texts(css("[aria-pressed=true] .name")) == ["The Kitchen Garden"]
+}
