@@ -35,3 +35,9 @@ canvas.herding { cursor: none }
 .mark { display: grid; place-items: center; width: 22px; height: 22px; border-radius: 50%; border: 2px solid var(--plumage); background: var(--paper); color: var(--pencil) }
 .mark svg { width: 12px; height: 12px }
 .mark.done { background: var(--plumage); border-color: var(--ink); color: var(--ink) }
+
+dialog.book[open] { display: block; width: 740px; max-width: calc(100% - 20px); padding: 22px clamp(14px, 3vw, 28px) 0; border: 0; border-radius: 4px; background: var(--paper); color: var(--ink); box-shadow: var(--cast); user-select: text }
+.book::backdrop { background: rgb(12 14 40 / 0.35); backdrop-filter: none }
+.book h2 { font: 32px/1.15 var(--serif); outline: none }
+.book h3 { margin: 20px 0 8px; font: 21px var(--serif) }
+.book footer { position: sticky; bottom: 0; display: flex; justify-content: end; margin: 0; padding: 12px 0 18px; border: 0; background: var(--paper) }

@@ -2,6 +2,7 @@
 import icons { Icon }
 import ./session
 import ./views/gauges { Captions, Gauges, Route, Tags }
+import ./views/logbook { Logbook, Report }
 import ./views/sea_canvas { SeaCanvas }
 import ./views/shore { Chart, Title }
 
@@ -21,6 +22,17 @@ view Page() {
       if session.now.is_herding() {
         <button on.click={session.turn_back()}><Icon name={icons.arrow_up}/>"Go up"</button>
       }
+      if session.now.act == :afloat {
+        <button aria-label="Logbook" on.click={session.show(:logbook)}>
+          <Icon name={icons.book_open}/><span class="wide-only">"Logbook"</span>
+        </button>
+      }
     </div>
+    if session.overlay is some(overlay) {
+      match overlay {
+        :report => <Report game={session.now.game} on.close={session.show(none)}/>
+        :logbook => <Logbook journal={session.logbook} on.close={session.show(none)}/>
+      }
+    }
   </main>
 }

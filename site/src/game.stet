@@ -33,7 +33,9 @@ pub fn Game.step(edit self) {
 }
 
 // How many things she has to write in her logbook.
-pub fn Game.finds(self) -> Int { @attention.noticed.size + if @dive.memory() is none { 0 } else { 1 } }
+pub fn Game.finds(self) -> Int {
+  @attention.noticed.size + if @dive.memory() is none { 0 } else { 1 }
+}
 
 pub fn Game.turn_back(edit self) { @dive.turn_back() }
 

@@ -10,6 +10,10 @@ import ./vector { Vector, at }
 // A hidden tab gets no frames, so a long gap between two counts as this many milliseconds.
 const longest_frame = 250.0
 
+// What can be laid over the page. A dive waits while one is.
+pub type Overlay = report | logbook
+
+pub var overlay: Overlay? = none
 pub var now = Scene()
 pub var layout = measure()
 
@@ -43,13 +47,25 @@ task let_go_on_leaving {
 
 // Runs the ticks that fit in a frame. Rounding keeps a screen of 60 Hz at one tick in every frame.
 pub fn advance(milliseconds: F64) {
+  if @overlay is not none and @now.act != :afloat { return }
   @ticks_owed += min(milliseconds, longest_frame) * F64(ticks_per_second) / 1000.0
   while @ticks_owed >= 0.5 {
     @ticks_owed -= 1.0
-    found = @now.game.finds()
-    @now.step()
-    if @now.game.finds() > found { write_down_finds() }
+    tick()
   }
+}
+
+fn tick() {
+  found = @now.game.finds()
+  was_diving = @now.act == :diving
+  @now.step()
+  if @now.game.finds() > found { write_down_finds() }
+  if was_diving and @now.act == :afloat { show(:report) }
+}
+
+pub fn show(wanted: Overlay?) {
+  @overlay = wanted
+  interrupt()
 }
 
 // Each find is saved at once, so that closing the page in the middle of a dive doesn't lose it.

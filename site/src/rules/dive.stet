@@ -63,6 +63,12 @@ pub fn Dive.depth(self) -> Depth {
   reached * (ascent_ticks - @ticks_risen) / ascent_ticks
 }
 
+// The share of the breath that a chamber has used, to the nearest percent. The chest has the rest.
+pub fn Dive.percent_spent(self, chamber: Chamber) -> Int {
+  shares = Chamber.all.map(other => (@spent.at(other) * 100 + full_strength / 2) / full_strength)
+  if chamber == :chest { 100 - shares.sum() } else { shares[Int(chamber)] }
+}
+
 // The chamber that has to work for the dive to go on.
 pub fn Dive.needs(self) -> Chamber {
   if @is_snagged() { :fingers } else if @has_arrived() { :memory } else { :legs }

@@ -12,7 +12,7 @@ pub const range = 14 * mean_life
 pub table Wonder | place: Place | sense: Chamber | after: Int {
   seahorse       | :garden      | :eyes          | 22
   first_song     | :garden      | :ears          | 40
-  crab           | :garden      | :eyes          | 54
+  crab           | :garden      | :eyes          | 57
   pufferfish     | :chapel      | :eyes          | 20
   hymn           | :chapel      | :ears          | 60
   turtle         | :chapel      | :eyes          | 80

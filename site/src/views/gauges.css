@@ -11,7 +11,7 @@
 .way { position: relative; height: 4px; margin-top: 13px; background: #dfd2b8 }
 .swum { position: absolute; height: 100%; background: var(--red); transition: width 0.4s linear }
 .swum::after { content: ""; position: absolute; z-index: 1; top: -3px; right: -5px; width: 10px; height: 10px; rotate: 45deg; background: var(--red) }
-.way .mark { position: absolute; top: 50%; translate: -50% -50% }
+.stop { position: absolute; top: 50%; translate: -50% -50% }
 
 .tags li { translate: -50% -50%; padding: 1px 7px; border-left: 5px solid var(--plumage); border-radius: 2px; background: var(--paper); box-shadow: var(--cast); font-size: clamp(10px, 1.6vmin, 15px); white-space: nowrap }
 .tags .done { background: var(--plumage) }
