@@ -21,6 +21,7 @@
 .in-memory { --plumage: #ff9fbd }
 
 main { position: fixed; inset: 0; overflow: hidden; background: #2b7f93; color: var(--ink); user-select: none }
+main::after { content: ""; position: absolute; inset: 0; background: url(/grain.svg); pointer-events: none; will-change: transform }
 p, dl, dd, ul, ol, h1, h2, h3 { margin: 0 }
 ul, ol { padding: 0; list-style: none }
 canvas { position: absolute; inset: 0; width: 100%; height: 100%; touch-action: none; outline: none }

@@ -37,7 +37,7 @@ pub fn Stage.swimming_pose(self) -> Pose {
 
 pub fn Stage.floating_pose(self) -> Pose {
   Pose {
-    origin: @spot(at(-30.0, -20.0), at(-90.0, -40.0)),
+    origin: @spot(at(-30.0, -20.0), at(-130.0, 60.0)),
     tilt: if @is_tall { -0.5 } else { -0.28 },
   }
 }

@@ -17,61 +17,44 @@ const shaded_papers = Chamber.all.map(chamber => plumage(chamber).toward(ink, 0.
 
 // `sky` is the point that the next breath wheels around while she's afloat.
 pub fn draw_flock(pen: Pen, scene: Scene, sky: Vector) {
-  seconds = scene.seconds()
+  match scene.act {
+    :afloat => draw_next_breath(pen, scene, sky, 0.0)
+    :inhaling(ticks) => draw_next_breath(pen, scene, sky, F64(ticks) / F64(inhale_ticks))
+    :diving => draw_held_breath(pen, scene)
+  }
+}
+
+fn draw_held_breath(pen: Pen, scene: Scene) {
   for i, bird in scene.game.flock.birds {
-    flap = (seconds * 9.0 + F64(i) * 2.4).sin()
-    match scene.act {
-      :diving => {
-        life = F64(scene.game.dive.breath.lives[i])
-        if life == 0.0 { continue }
-        pen.global_alpha = min(0.25 + life / F64(mean_life), 1.0)
-        draw_bird(
-          pen,
-          bird.position,
-          bird.velocity.with_length(min(life / last_ticks, 1.0)),
-          flap,
-          bird.post(),
-        )
-      }
-      :afloat => {
-        position = sky + wheeling(i, seconds)
-        draw_bird(
-          pen,
-          position,
-          (sky + wheeling(i, seconds + 0.1) - position).with_length(1.5),
-          flap,
-          :chest,
-        )
-      }
-      :inhaling(ticks) => {
-        progress = (F64(ticks) / F64(inhale_ticks) - quirk(i, 5) * 0.55) / 0.45
-        start = sky + wheeling(i, seconds)
-        position = tumbling(i, start, bird.position, progress)
-        ahead = tumbling(
-          i,
-          sky + wheeling(i, seconds + 0.1),
-          bird.position + at(1.0, 0.0),
-          progress + 0.01,
-        )
-        draw_bird(
-          pen,
-          position,
-          (ahead - position).with_length(1.5 - 0.5 * ease(progress, 0.0, 0.5)),
-          flap,
-          :chest,
-        )
-      }
-    }
+    life = F64(scene.game.dive.breath.lives[i])
+    if life == 0.0 { continue }
+    pen.global_alpha = min(0.3 + life / F64(mean_life), 1.0)
+    facing = bird.velocity.with_length(min(life / last_ticks, 1.0))
+    draw_bird(pen, bird.position, facing, flap_of(i, scene), bird.post())
   }
 
   pen.global_alpha = 1
 }
 
+// Each bird sets off in its own time, as `inhaled` goes from 0 to 1.
+fn draw_next_breath(pen: Pen, scene: Scene, sky: Vector, inhaled: F64) {
+  for i, bird in scene.game.flock.birds {
+    progress = (inhaled - quirk(i, 5) * 0.55) / 0.45
+    position = tumbling(i, sky + wheeling(i, scene.seconds()), bird.position, progress)
+    next_start = sky + wheeling(i, scene.seconds() + 0.1)
+    ahead = tumbling(i, next_start, bird.position + at(1.0, 0.0), progress + 0.01)
+    size = 1.5 - 0.5 * ease(progress, 0.0, 0.5)
+    draw_bird(pen, position, (ahead - position).with_length(size), flap_of(i, scene), :chest)
+  }
+}
+
+fn flap_of(index: Int, scene: Scene) -> F64 { (scene.seconds() * 9.0 + F64(index) * 2.4).sin() }
+
 // The flock streams round a loose figure of eight.
 fn wheeling(index: Int, seconds: F64) -> Vector {
   lap = quirk(index, 1) * tau + seconds * 0.42
-  bunched = lap + 0.5 * (lap - seconds * 0.3).sin()
-  stray = at(quirk(index, 2) - 0.5, quirk(index, 3) - 0.5) * (70.0 + 30.0 * (bunched * 3.0).sin())
+  bunched = lap + 0.3 * (lap - seconds * 0.3).sin()
+  stray = at(quirk(index, 2) - 0.5, quirk(index, 3) - 0.5) * (95.0 + 30.0 * (bunched * 3.0).sin())
   at(bunched.cos() * 180.0, (bunched * 2.0).sin() * 62.0).rotated(0.55) + stray
 }
 

@@ -77,15 +77,17 @@ pub fn draw_seal(pen: Pen, scene: Scene, look: Outlook, pose: Pose) {
   placed(pen, position, turn: pose.tilt, size: size, () => draw_cutout(pen, seal, look.seconds))
 }
 
-// Nana swims alongside, and goes on ahead as they come to her place.
+// Nana swims alongside. As they come to her place she goes on ahead, and turns round to wait.
 pub fn draw_nana(pen: Pen, scene: Scene, look: Outlook) {
   dive = scene.game.dive
   to_go = distance_on(look.stage, dive.place.swim_work() - dive.swum)
-  alongside = look.stage.spot(at(-290.0, -250.0), at(170.0, -330.0))
-  ahead = look.stage.spot(at(540.0, -220.0), at(190.0, -260.0))
+  alongside = look.stage.spot(at(-290.0, -255.0), at(200.0, -340.0))
+  ahead = look.stage.spot(at(530.0, -190.0), at(210.0, -290.0))
   position = ahead.toward(alongside, ease(to_go, 0.0, 700.0)) + at(0.0, look.seconds.sin() * 8.0)
-  faded(pen, ease(scene.vigour(:memory), 0.0, 0.5), () => {
-    placed(pen, position, turn: look.stage.swimming_pose().tilt * 0.9, () => {
+  faded(pen, ease(scene.vigour(:memory), 0.0, 0.2), () => {
+    placed(pen, position, () => {
+      if not look.stage.is_tall { pen.scale(2.0 * ease(to_go, 0.0, 90.0) - 1.0, 1) }
+      pen.rotate(look.stage.swimming_pose().tilt)
       draw_sparks(pen, look.seconds)
       draw_cutout(pen, nana, look.seconds)
     })
@@ -93,18 +95,14 @@ pub fn draw_nana(pen: Pen, scene: Scene, look: Outlook) {
 }
 
 fn draw_sparks(pen: Pen, seconds: F64) {
-  for radius in [170.0, 130.0] {
-    faded(pen, 0.13, () => disc(pen, gold, at(30.0, -6.0), radius))
+  for radius in [165.0, 130.0] {
+    faded(pen, 0.16, () => disc(pen, plumage(:memory), at(20.0, -6.0), radius))
   }
 
   for spark in 0..24 {
     age = (seconds * 0.2 + quirk(spark, 1)).floor_mod(1.0)
-    disc(
-      pen,
-      gold,
-      at(120.0 - age * 420.0, (quirk(spark, 2) - 0.5) * 190.0),
-      18.0 * age * (1.0 - age),
-    )
+    spot = at(120.0 - age * 420.0, (quirk(spark, 2) - 0.5) * 190.0)
+    disc(pen, gold, spot, 18.0 * age * (1.0 - age))
   }
 }
 

@@ -32,37 +32,39 @@ const shin =
 
 const fin = "M8 -17 C-40 -22 -80 -44 -128 -42 C-112 -24 -110 -10 -118 2 C-110 14 -112 28 -126 44 C-80 44 -40 24 8 17 Z"
 
+const strands = "M380 -182 Q320 -215 252 -200 M362 -208 Q310 -236 250 -222"
+  + " M320 -176 Q280 -186 246 -178 M150 -180 A40 40 0 1 1 216 -186 M168 -196 A19 19 0 1 1 198 -198"
+
+const ear =
+  "M260 -118 C246 -140 220 -124 230 -98 C234 -86 244 -74 256 -82" + " M250 -112 Q238 -112 246 -97"
+
 pub fn draw_diver(pen: Pen, scene: Scene) {
   raised(pen, () => {
     draw_far_limbs(pen, scene)
-    draw_lower_leg(pen, at(-410.0, 18.0), scene.stroke, kick_size(scene), suit, gold)
     draw_ribbons(pen, scene.seconds() + scene.stroke)
-    cut(pen, skin, head)
-    draw_her_hand(pen, scene)
-    strip(pen, suit, 60.0, "M70 46 L180 150 L312 154")
-    cut(pen, suit, torso)
-    strip(pen, cream, 9.0, "M160 -58 L190 21 M326 126 V183")
+    draw_top_sheet(pen, scene)
+  })
+
+  // Drawing it again hides the shadows that its pieces cast on one another.
+  draw_top_sheet(pen, scene)
+  raised(pen, () => {
+    strip(pen, cream, 10.0, "M160 -58 L190 21 M322 128 V181")
+    strip(pen, gold, 16.0, "M-178 -52 Q-170 0 -180 58")
     cut(pen, ink, hair)
     disc(pen, ink, at(182.0, -206.0), 62.0)
   })
 
-  // This hides the torso's shadow, so that the arm seems to be cut from the same sheet.
-  strip(pen, suit, 60.0, "M70 46 L150 122")
-  strip(
-    pen,
-    hair_shine,
-    2.5,
-    "M380 -182 Q320 -215 252 -200 M362 -208 Q310 -236 250 -222 M320 -176 Q280 -186 246 -178",
-  )
-  strip(pen, gold, 16.0, "M-178 -52 Q-170 0 -180 58")
-  strip(pen, hair_shine, 2.5, "M150 -180 A40 40 0 1 1 216 -186 M168 -196 A19 19 0 1 1 198 -198")
-  strip(
-    pen,
-    far_skin,
-    4.0,
-    "M260 -118 C246 -140 220 -124 230 -98 C234 -86 244 -74 256 -82 M250 -112 Q238 -112 246 -97",
-  )
+  strip(pen, hair_shine, 2.5, strands)
+  strip(pen, far_skin, 4.0, ear)
   draw_face(pen, scene.vigour(:eyes) + 1.0 - scene.submersion())
+}
+
+fn draw_top_sheet(pen: Pen, scene: Scene) {
+  draw_lower_leg(pen, at(-410.0, 18.0), scene.stroke, kick_size(scene), suit, gold)
+  cut(pen, skin, head)
+  strip(pen, suit, 60.0, "M70 46 L180 150 L312 154")
+  draw_her_hand(pen, scene)
+  cut(pen, suit, torso)
 }
 
 fn kick_size(scene: Scene) -> F64 { 0.25 + 0.75 * scene.vigour(:legs) }

@@ -2,8 +2,8 @@
 import browser
 import ../herding/body { chamber_under, hollow_of }
 import ../scene { Scene }
-import ../stage { Stage }
-import ../vector { at }
+import ../stage { Pose, Stage }
+import ../vector { Vector, at }
 import ./birds { draw_flock }
 import ./colour { plumage }
 import ./company { draw_nana, draw_seal, draw_whale }
@@ -14,7 +14,7 @@ import ./landmarks { draw_landmark }
 import ./net { draw_net }
 import ./outlook { Outlook }
 import ./paper { Pen, faded, placed }
-import ./seabed { draw_bank }
+import ./seabed { draw_bank, draw_plants, draw_sand }
 import ./sights { draw_wonders }
 import ./water { draw_shoals, draw_sky, draw_specks, draw_water }
 
@@ -29,33 +29,40 @@ pub fn draw(pen: Pen, scene: Scene, stage: Stage, sharpness: F64) {
 
   look = Outlook(scene, stage)
   pose = stage.pose(scene)
-  draw_sky(pen, look)
-  draw_water(pen, look)
-  draw_whale(pen, scene, look, pose.to_stage(hollow_of(:ears).middle()))
-  draw_bank(pen, look, :far)
-  draw_shoals(pen, look)
-  draw_landmark(pen, scene, look)
-  draw_bank(pen, look, :middle)
-  draw_bank(pen, look, :near)
-  draw_specks(pen, look)
-  draw_wonders(pen, scene, look)
-
-  draw_nana(pen, scene, look)
+  draw_sea(pen, scene, look, pose)
   placed(pen, pose.origin, turn: pose.tilt, () => {
     draw_diver(pen, scene)
     draw_net(pen, scene.game.dive, look)
-    faded(
-      pen,
-      scene.openness() * 3.0,
-      () => draw_hollows(pen, scene.game.dive.depth(), scene.openness()),
-    )
-    draw_aim(pen, scene)
-    draw_flock(pen, scene, pose.to_body(stage.spot(at(520.0, -310.0), at(60.0, -430.0))))
-    draw_heart(pen, scene.game.heart)
-    if scene.is_herding() { draw_hand(pen, scene.game.hand, pose.tilt) }
+    draw_insides(pen, scene, pose.to_body(stage.spot(at(530.0, -290.0), at(120.0, -330.0))))
   })
 
   draw_seal(pen, scene, look, pose)
+  if scene.is_herding() {
+    placed(pen, pose.origin, turn: pose.tilt, () => draw_hand(pen, scene.game.hand, pose.tilt))
+  }
+}
+
+fn draw_sea(pen: Pen, scene: Scene, look: Outlook, pose: Pose) {
+  draw_sky(pen, look)
+  draw_water(pen, look)
+  draw_bank(pen, look, :far)
+  draw_whale(pen, scene, look, pose.to_stage(hollow_of(:ears).middle()))
+  draw_shoals(pen, look)
+  draw_plants(pen, look, :middle)
+  draw_landmark(pen, scene, look)
+  draw_sand(pen, look, :middle)
+  draw_bank(pen, look, :near)
+  draw_specks(pen, look)
+  draw_wonders(pen, scene, look)
+  draw_nana(pen, scene, look)
+}
+
+fn draw_insides(pen: Pen, scene: Scene, sky: Vector) {
+  openness = scene.openness()
+  faded(pen, openness * 3.0, () => draw_hollows(pen, scene.game.dive.depth(), openness))
+  draw_aim(pen, scene)
+  draw_flock(pen, scene, sky)
+  draw_heart(pen, scene.game.heart)
 }
 
 // Lights the chamber where the birds in the hand would settle if they were let go.

@@ -81,6 +81,6 @@ fn draw_lanterns(pen: Pen, colour: Colour, spread: F64) {
     tip = at(F64(stalk - 1) * 44.0 * spread, -height)
     strip(pen, colour.toward(ink, 0.3), 4.0, "M0 0 Q0 {tip.y * 0.7} {tip.x} {tip.y}")
     disc(pen, colour, tip, 4.0 + 14.0 * spread)
-    disc(pen, colour.toward(cream, 0.7), tip, 8.0 * spread)
+    disc(pen, colour.toward(cream, 0.5), tip, 8.0 * spread)
   }
 }

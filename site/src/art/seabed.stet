@@ -28,29 +28,31 @@ fn Bank.height_at(self, x: F64, look: Outlook) -> F64 {
 }
 
 pub fn draw_bank(pen: Pen, look: Outlook, bank: Bank) {
+  draw_plants(pen, look, bank)
+  draw_sand(pen, look, bank)
+}
+
+pub fn draw_plants(pen: Pen, look: Outlook, bank: Bank) {
   if look.submersion == 0.0 { return }
   passed = look.travelled * bank.speed
   first = (passed / bank.spacing).to_int_clamped() - 2
   last = ((passed + look.stage.width) / bank.spacing).to_int_clamped() + 2
   for plot in first..=last {
-    draw_plot(
-      pen,
-      look,
-      bank,
-      plot,
-      (F64(plot) + quirk(plot, Int(bank)) * 0.7) * bank.spacing - passed,
-    )
+    x = (F64(plot) + quirk(plot, Int(bank)) * 0.7) * bank.spacing - passed
+    draw_plot(pen, look, bank, plot, x)
   }
+}
 
+pub fn draw_sand(pen: Pen, look: Outlook, bank: Bank) {
   sand = look.palette.sand.toward(look.palette.dark, bank.haze).seen(look.sight)
-  draw_sheet(pen, look, sand, look.ground(0.0) + 400.0, x => bank.height_at(x, look))
+  draw_sheet(pen, look, sand, look.ground(look.stage.width) + 200.0, x => bank.height_at(x, look))
 }
 
 fn draw_plot(pen: Pen, look: Outlook, bank: Bank, plot: Int, x: F64) {
   kind = (plot + (quirk(plot, 7 + Int(bank)) * 1.6).floor().to_int_clamped()).floor_mod(4)
   sight = look.sight_at(x)
-  colour =
-    look.palette.leaves[kind].toward(look.palette.dark, bank.haze * bank.haze * 1.85).seen(sight)
+  water = look.palette.dark.toward(look.palette.light, 0.4)
+  colour = look.palette.leaves[kind].toward(water, bank.haze * bank.haze * 1.9).seen(sight)
   size = bank.plant_size * (0.7 + 0.6 * quirk(plot, 4))
   sway = (look.seconds * 0.8 + F64(plot)).sin()
   placed(pen, at(x, bank.height_at(x, look) + 8.0), size: size, () => {

@@ -50,11 +50,11 @@ pub view Route() {
 
 // Where a chamber's tag hangs, measured from the chamber's middle.
 table tag_offset(chamber: Chamber, is_tall: Bool) -> Vector {
-  :chest   | false => at(-30.0, -128.0)
-  :legs    | false => at(0.0, -100.0)
+  :chest   | false => at(-30.0, 106.0)
+  :legs    | false => at(0.0, 78.0)
   :fingers | false => at(0.0, 68.0)
-  :eyes    | false => at(62.0, -66.0)
-  :ears    | false => at(28.0, -58.0)
+  :eyes    | false => at(30.0, -66.0)
+  :ears    | false => at(18.0, -58.0)
   :memory  | false => at(0.0, -66.0)
   :chest   | true  => at(165.0, -70.0)
   :legs    | true  => at(130.0, -20.0)
