@@ -5,8 +5,6 @@ import ./rules/wonders { wonders_of }
 import ./scene { Scene }
 import ./story
 
-const thin_flock = 2 * reserve
-
 pub data Caption { line: Text, advice: Text = "", is_memory: Bool = false }
 
 fn say(line: Str, advice: Str) -> Caption { Caption { line, advice } }
@@ -17,7 +15,7 @@ pub fn caption_for(scene: Scene) -> Caption {
   if scene.act != :diving {
     return say(
       "Three hundred birds. They are her breath.",
-      "There will be no more until she surfaces.",
+      "There will be no more until she surfaces. Button the seal will see that she does.",
     )
   }
 
@@ -74,8 +72,11 @@ fn on_the_way(scene: Scene) -> Caption {
     )
   }
 
-  if dive.breath.birds <= thin_flock {
-    return say("The flock is getting thin.", "At {reserve} birds, Button will carry her up.")
+  if dive.spare_birds() == 0 {
+    return say(
+      "There’s nothing left to spare.",
+      "Keep to her legs. At {reserve} birds, Button will carry her up.",
+    )
   }
 
   unheeded = wonders_of(dive.place).first_where(wonder => {

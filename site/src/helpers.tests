@@ -52,5 +52,5 @@ pub fn is_grey(tab: BrowserTab, spot: (F64, F64)) -> Bool {
 // The tags of the chambers where birds are working, as in "Legs 40".
 pub fn at_work(tab: BrowserTab) -> List<Text> { tab.texts(css(".tags .done:not(.in-chest)")) }
 
-// The birds, the depth and her pulse.
+// The birds, the spare ones, the depth and her pulse.
 pub fn readings(tab: BrowserTab) -> List<Text> { tab.texts(css(".gauges dd")) }

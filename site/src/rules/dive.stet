@@ -1,12 +1,11 @@
 // The rules of one dive. They know where each bird is working, and nothing of how it got there.
-import ./breath { Breath, flock_size, full_strength, mean_life, ticks_per_second }
+import ./breath {
+  Breath, flock_size, full_strength, longest_life, mean_life, reserve, ticks_per_second,
+}
 import ./chambers { Chamber, Depth, Work }
 import ./places { Place, memory_work }
 
 pub const ascent_ticks = 6 * ticks_per_second
-
-// Every dive has at least this much to spare for looking, listening and mistakes.
-pub const spare = 75 * mean_life
 
 pub type Ending = remembered | ran_low | turned_back
 
@@ -39,6 +38,7 @@ pub type Dive {
 
 pub fn Dive.new(place: Place) -> Dive {
   claim result.breath.birds == 300 and result.ending is none
+  claim result.spare_birds() >= 75
 
   Dive { place, breath: Breath() }
 }
@@ -61,6 +61,12 @@ pub fn Dive.depth(self) -> Depth {
 
   reached = @place.depth * @swum / @place.swim_work()
   reached * (ascent_ticks - @ticks_risen) / ascent_ticks
+}
+
+// How many birds she can still give to noticing and mistakes, and be sure of the memory.
+pub fn Dive.spare_birds(self) -> Int {
+  to_do = @place.swim_work() + @place.net_work() + memory_work - @swum - @loosened - @recalled
+  max(@breath.strength() - to_do - reserve * longest_life, 0) / mean_life
 }
 
 // The share of the breath that a chamber has used, to the nearest percent. The chest has the rest.

@@ -50,3 +50,11 @@ test "she's carried up out of a net when the flock runs low" {
   keep_working(edit dive, :legs, 300, 6)
   expect dive.has_surfaced() and dive.depth() == 0 and dive.breath.birds == 30
 }
+
+test "looking comes out of the spare birds, and swimming doesn't" {
+  var dive = Dive(:doorstep)
+  keep_working(edit dive, :legs, 40, 10)
+  expect dive.spare_birds() == 77
+  keep_working(edit dive, :eyes, 20, 10)
+  expect dive.spare_birds() == 67
+}

@@ -1,7 +1,7 @@
 // The promises that are about a whole dive, and not about one step of it.
-import ./breath { flock_size, longest_life, Life }
+import ./breath { Life, flock_size, longest_life, mean_life }
 import ./chambers { Chamber }
-import ./dive { Dive, Ending, ascent_ticks, spare }
+import ./dive { Dive, Ending, ascent_ticks }
 import ./places { Place, memory_work }
 
 // The breath that went on anything but the swim, the net and the memory.
@@ -9,9 +9,12 @@ fn extras(dive: Dive) -> Int {
   dive.spent.total() - dive.swum - dive.loosened - dive.recalled
 }
 
-// However the birds are herded, she only runs low if she has spent more than the spare on extras.
+// However the birds are herded, she never runs low while she's shown any to spare, nor until
+// more than 75 birds' worth has gone on extras.
 pub proof fn only_extras_make_her_run_low(dive: Dive) {
-  claim if dive.ending == Ending.ran_low { extras(dive) > spare }
+  claim if dive.ending == Ending.ran_low {
+    dive.spare_birds() == 0 and extras(dive) > 75 * mean_life
+  }
 
   few_birds_have_little_strength(dive.breath.lives)
 }

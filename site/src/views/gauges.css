@@ -1,12 +1,12 @@
 .gauges, .route, .tags li, .caption { position: absolute; pointer-events: none }
 
 .gauges { top: 14px; left: 14px; display: flex; gap: 6px; padding: 8px 8px 6px 16px }
-.gauges div { min-width: 62px }
+.gauges div { min-width: 62px; white-space: nowrap }
 .gauges dt { font-size: 11px; letter-spacing: 0.08em; text-transform: uppercase; color: var(--pencil) }
 .gauges dd { font: 26px/1.15 var(--serif); font-variant-numeric: lining-nums tabular-nums }
-.racing dd { color: var(--red); font-weight: bold }
+.alarming dd { color: var(--red); font-weight: bold }
 
-.route { top: 14px; left: 50%; translate: -50%; width: min(440px, 100% - 520px); padding: 7px 26px 18px 18px }
+.route { top: 14px; left: 50%; translate: -50%; width: min(440px, 100% - 640px); padding: 7px 26px 18px 18px }
 .route p { font: italic 15px/1.3 var(--serif); text-align: center }
 .way { position: relative; height: 4px; margin-top: 13px; background: #dfd2b8 }
 .swum { position: absolute; height: 100%; background: var(--red); transition: width 0.4s linear }
@@ -28,12 +28,12 @@
 }
 @keyframes beckon { to { outline-offset: 6px; outline-color: transparent } }
 
-@media (max-width: 760px), (max-height: 520px) {
+@media (max-width: 940px), (max-height: 520px) {
   .gauges { gap: 0; padding: 4px 2px 2px 10px }
-  .gauges div { min-width: 47px }
+  .gauges div { min-width: 45px }
   .gauges dt { font-size: 9px }
   .gauges dd { font-size: 18px }
-  .route { width: calc(100% - 420px); max-width: 440px; padding-block: 3px 14px }
+  .route { width: calc(100% - 450px); max-width: 440px; padding-block: 3px 14px }
   .route p { font-size: 13px }
   .way { margin-top: 11px }
   .caption { bottom: 8px; padding: 5px 12px }
@@ -41,6 +41,6 @@
   .advice { font-size: 13px }
 }
 
-@media (max-width: 640px) {
+@media (max-width: 660px) {
   .route { top: 62px; width: calc(100% - 28px) }
 }

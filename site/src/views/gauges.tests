@@ -9,11 +9,13 @@ test "a handful in her legs is forty birds, which take her 40/70 of the way and 
   set_time_limit(120s)
   tab = open_page()
   dive_in(tab)
-  expect readings(tab) == ["300", "0 m", "56"]
+
+  // The swim takes 70 birds and the memory 4.5, and 36 are set aside for the way up.
+  expect readings(tab) == ["300", "189", "0 m", "56"]
   herd(tab, chest, legs)
   expect tab.texts(css(".tags li")) == ["Chest 260", "Legs 40", "Fingers", "Eyes", "Ears", "Memory"]
   wait(25s)
-  expect readings(tab) == ["260", "3 m", "56"] and at_work(tab) == []
+  expect readings(tab) == ["260", "189", "3 m", "56"] and at_work(tab) == []
   expect tab.attribute(role(:progressbar), "aria-valuenow") == "57"
 }
 
@@ -31,7 +33,7 @@ test "shaking the flock makes her heart race, and she calms when it stops" {
   tab.pointer_up()
   expect tab.is_visible("Her heart is racing, and the flock scatters.")
   wait(9s)
-  expect readings(tab)[2] == "56"
+  expect readings(tab)[3] == "56"
     and not tab.is_visible("Her heart is racing, and the flock scatters.")
 }
 
