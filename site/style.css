@@ -42,3 +42,9 @@ dialog.book[open] { display: block; width: 740px; max-width: calc(100% - 20px); 
 .book h2 { font: 32px/1.15 var(--serif); outline: none }
 .book h3 { margin: 20px 0 8px; font: 21px var(--serif) }
 .book footer { position: sticky; bottom: 0; display: flex; justify-content: end; margin: 0; padding: 12px 0 18px; border: 0; background: var(--paper) }
+
+@media (max-width: 660px) {
+  .tools { gap: 5px }
+  .tools button { min-width: 34px; padding: 0 }
+  .tools span { display: none }
+}

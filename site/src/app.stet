@@ -2,12 +2,13 @@
 import icons { Icon }
 import ./session
 import ./views/gauges { Captions, Gauges, Route, Tags }
+import ./views/help { Help }
 import ./views/logbook { Logbook, Report }
 import ./views/sea_canvas { SeaCanvas }
 import ./views/shore { Chart, Title }
 
 view Page() {
-  <main class="light">
+  <main class="light" on.keydown={session.press_key(event)}>
     <SeaCanvas/>
     if session.now.act == :afloat {
       <Title/>
@@ -18,21 +19,29 @@ view Page() {
       <Route/>
       <Captions/>
     }
-    <div class="tools">
-      if session.now.is_herding() {
-        <button on.click={session.turn_back()}><Icon name={icons.arrow_up}/>"Go up"</button>
-      }
-      if session.now.act == :afloat {
-        <button aria-label="Logbook" on.click={session.show(:logbook)}>
-          <Icon name={icons.book_open}/><span class="wide-only">"Logbook"</span>
-        </button>
-      }
-    </div>
+    <Tools/>
     if session.overlay is some(overlay) {
       match overlay {
         :report => <Report game={session.now.game} on.close={session.show(none)}/>
         :logbook => <Logbook journal={session.logbook} on.close={session.show(none)}/>
+        :help => <Help on.close={session.show(none)}/>
       }
     }
   </main>
+}
+
+view Tools() {
+  <div class="tools">
+    if session.now.is_herding() {
+      <button aria-label="Go up" on.click={session.turn_back()}>
+        <Icon name={icons.arrow_up}/><span>"Go up"</span>
+      </button>
+    }
+    if session.now.act == :afloat {
+      <button aria-label="Logbook" on.click={session.show(:logbook)}>
+        <Icon name={icons.book_open}/><span>"Logbook"</span>
+      </button>
+    }
+    <button aria-label="Help" title="Help" on.click={session.show(:help)}>"?"</button>
+  </div>
 }

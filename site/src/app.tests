@@ -1,5 +1,7 @@
 import test_tabs { css, wait }
-import ./helpers { chest, dive_in, ears, eyes, herd, is_grey, legs, memory, open_page }
+import ./helpers {
+  at_work, chest, dive_in, ears, eyes, herd, is_grey, lead, legs, memory, open_page, readings,
+}
 
 with test_tabs
 
@@ -36,4 +38,51 @@ test "her ears bring the whale, and her memory brings Nana" {
   expect not is_grey(tab, whale) and is_grey(tab, nana)
   herd(tab, chest, memory)
   expect not is_grey(tab, nana)
+}
+
+test "the keyboard herds as well as the pointer, even just after a button was used" {
+  set_time_limit(120s)
+  tab = open_page()
+  dive_in(tab)
+  tab.click("Help")
+  tab.click("Close")
+  for key in ["1", "space"] { tab.press(key) }
+  wait(2s)
+  for key in ["3", "space"] { tab.press(key) }
+  wait(4s)
+  expect at_work(tab) == ["Fingers 28"] and readings(tab)[3] == "56"
+}
+
+test "no bird fades while the help is open or the tab is hidden" {
+  set_time_limit(120s)
+  tab = open_page()
+  dive_in(tab)
+  herd(tab, chest, legs)
+  tab.set_frame_rate(4)
+  tab.click("Help")
+  wait(25s)
+  tab.click("Close")
+  tab.hide()
+  wait(10m)
+  tab.show()
+  wait(1s)
+  expect at_work(tab) == ["Legs 40"] and readings(tab)[0] == "300"
+}
+
+test "on a phone she dives head first, and a finger finds her chambers there" {
+  set_time_limit(120s)
+  tab = open_page()
+  tab.resize(390, 800)
+  dive_in(tab)
+  tab.finger_down(css("canvas"), 168.0, 358.0)
+  for y in [300.0, 250.0, 210.0] {
+    wait(800ms)
+    tab.finger_move(css("canvas"), 168.0 - (358.0 - y) * 0.42, y)
+  }
+
+  tab.finger_up()
+  wait(2s)
+  expect at_work(tab) == ["Legs 40"]
+  expect not tab.bounding_box(css(".gauges")).overlaps(tab.bounding_box(css(".tools")))
+  expect tab.bounding_boxes(css(".tags li")).all(box => 0.0 <= box.x <= 390.0 - box.width)
 }

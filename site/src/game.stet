@@ -13,6 +13,7 @@ pub type Game {
   pub readonly heart: Heart,
   pub readonly attention: Attention,
   pub hand: Hand,
+  toggles_on_arrival: Bool = false,
 }
 
 pub fn Game.new(place: Place) -> Game {
@@ -25,6 +26,11 @@ pub fn Game.step(edit self) {
 
   depth = @dive.depth()
   @hand.move(depth)
+  if @toggles_on_arrival and @hand.has_arrived() {
+    @toggles_on_arrival = false
+    if @hand.is_cupped { @open_hand() } else { @close_hand() }
+  }
+
   has_beaten = @heart.step(@hand.roughness())
   if has_beaten and @heart.is_racing() { @flock.scatter() }
   @flock.step(@dive.breath, @hand, depth)
@@ -47,8 +53,12 @@ pub fn Game.open_hand(edit self) {
   @flock.release(chamber_under(@hand.aim(), @dive.depth()) else :chest)
 }
 
+// A key is quicker than the hand that it sends, so the hand only cups or opens once it's there.
+pub fn Game.toggle_hand_on_arrival(edit self) { @toggles_on_arrival = true }
+
 // A gesture that's interrupted costs nothing, since its birds go back to her chest.
 pub fn Game.drop_gesture(edit self) {
   @hand.is_cupped = false
+  @toggles_on_arrival = false
   @flock.release(:chest)
 }

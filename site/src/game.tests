@@ -10,7 +10,7 @@ pub fn pass(edit game: Game, ticks: Int) {
 
 fn glide(edit game: Game, chamber: Chamber) {
   game.hand.glide_to(chamber)
-  while game.hand.position.distance_to(game.hand.target) > 1.0 { game.step() }
+  while not game.hand.has_arrived() { game.step() }
 }
 
 // Herds a handful from one chamber to another, with only the moves that a player has.

@@ -1,6 +1,8 @@
 // The page's state, and all that the player can do to it.
 import storage
+import widgets/shortcuts
 import ./rules/breath { ticks_per_second }
+import ./rules/chambers { Chamber }
 import ./rules/journal { Journal }
 import ./rules/places { Place }
 import ./scene { Scene }
@@ -11,7 +13,17 @@ import ./vector { Vector, at }
 const longest_frame = 250.0
 
 // What can be laid over the page. A dive waits while one is.
-pub type Overlay = report | logbook
+pub type Overlay = report | logbook | help
+
+pub type Gesture = reach_for(Chamber) | cup_or_open
+
+pub const commands: List<shortcuts.Command<Gesture>> = Chamber.all.map(
+  chamber => shortcuts.Command {
+    id: Gesture.reach_for(chamber),
+    label: "Move the hand to her {chamber.name}",
+    keys: "{Int(chamber) + 1}",
+  }
+) + [shortcuts.Command { id: Gesture.cup_or_open, label: "Cup the hand, or let go", keys: "space" }]
 
 pub var overlay: Overlay? = none
 pub var now = Scene()
@@ -23,6 +35,7 @@ pub live logbook = @saved.value
 // The pointer that's holding the hand closed. Any other is ignored until it lets go.
 var holder: Int? = none
 var ticks_owed = 0.0
+var listener = shortcuts.Listener()
 
 fn measure() -> Stage {
   (width, height) = Window.size()
@@ -77,6 +90,7 @@ fn write_down_finds() {
 
 pub fn breathe_in(place: Place) {
   if @logbook.is_open(place) { @now.breathe_in(place) }
+  Window.focus("sea")
 }
 
 pub fn turn_back() { @now.game.turn_back() }
@@ -100,6 +114,18 @@ pub fn lift_pointer(event: PointerEvent) {
   if @holder != event.id { return }
   @holder = none
   @now.game.open_hand()
+}
+
+pub fn press_key(event: KeyEvent) {
+  if not @now.is_herding() or event.repeat or @holder is not none { return }
+  gesture = @listener.press(event, commands) else return
+
+  // Otherwise the next Space would press whichever button was used last.
+  Window.focus("sea")
+  match gesture {
+    :reach_for(chamber) => @now.game.hand.glide_to(chamber)
+    :cup_or_open => @now.game.toggle_hand_on_arrival()
+  }
 }
 
 pub fn interrupt() {

@@ -41,6 +41,8 @@ pub fn Hand.aim(self) -> Vector {
   if @is_gliding { @position } else { @target }
 }
 
+pub fn Hand.has_arrived(self) -> Bool { @position.distance_to(@target) < 1.0 }
+
 pub fn Hand.close(edit self, depth: Depth) {
   @is_cupped = true
   @closed_over = chamber_under(@aim(), depth)

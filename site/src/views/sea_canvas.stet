@@ -6,6 +6,7 @@ import ../session
 pub view SeaCanvas() {
   <canvas
     id="sea"
+    tabindex="-1"
     role="img"
     aria-label="A paper diver in a paper sea, with her breath as a flock of birds"
     class.herding={session.now.is_herding()}
