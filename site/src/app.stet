@@ -1,6 +1,7 @@
 // A Flock of One Breath: herd the birds of one breath around a diver's paper body.
 import icons { Icon }
 import ./session
+import ./sound
 import ./views/gauges { Captions, Gauges, Route, Tags }
 import ./views/help { Help }
 import ./views/logbook { Logbook, Report }
@@ -42,6 +43,9 @@ view Tools() {
         <Icon name={icons.book_open}/><span>"Logbook"</span>
       </button>
     }
+    <button aria-label="Sound" title="Sound" aria-pressed={sound.is_on} on.click={sound.toggle()}>
+      if sound.is_on { <Icon name={icons.volume_2}/> } else { <Icon name={icons.volume_x}/> }
+    </button>
     <button aria-label="Help" title="Help" on.click={session.show(:help)}>"?"</button>
   </div>
 }

@@ -86,3 +86,11 @@ test "on a phone she dives head first, and a finger finds her chambers there" {
   expect not tab.bounding_box(css(".gauges")).overlaps(tab.bounding_box(css(".tools")))
   expect tab.bounding_boxes(css(".tags li")).all(box => 0.0 <= box.x <= 390.0 - box.width)
 }
+
+test "the sound stays off once it has been turned off" {
+  tab = open_page()
+  expect tab.attribute("Sound", "aria-pressed") == "true"
+  tab.click("Sound")
+  tab.reload()
+  expect tab.attribute("Sound", "aria-pressed") == "false"
+}

@@ -31,8 +31,8 @@ pub fn Game.step(edit self) {
     if @hand.is_cupped { @open_hand() } else { @close_hand() }
   }
 
-  has_beaten = @heart.step(@hand.roughness())
-  if has_beaten and @heart.is_racing() { @flock.scatter() }
+  @heart.step(@hand.roughness())
+  if @heart.has_just_beaten() and @heart.is_racing() { @flock.scatter() }
   @flock.step(@dive.breath, @hand, depth)
   @dive.step(@flock.posts())
   @attention.step(@dive)

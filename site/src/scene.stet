@@ -18,8 +18,9 @@ pub type Act = afloat | inhaling(ticks: Int) | diving
 pub type Scene {
   pub game: Game,
   pub readonly act: Act = :afloat,
-  ticks: Int = 0,
-  latest_notice: Int = 0,
+  pub readonly ticks: Int = 0,
+  // The tick on which she last noticed something.
+  pub readonly latest_notice: Int = 0,
   // How far through her kicks she is, as an angle.
   pub readonly stroke: F64 = 0.0,
   vigours: List<F64> = List.filled(Chamber.all.size, 0.0),

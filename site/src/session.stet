@@ -6,6 +6,8 @@ import ./rules/chambers { Chamber }
 import ./rules/journal { Journal }
 import ./rules/places { Place }
 import ./scene { Scene }
+import ./score
+import ./sound
 import ./stage { Stage }
 import ./vector { Vector, at }
 
@@ -72,6 +74,7 @@ fn tick() {
   found = @now.game.finds()
   was_diving = @now.act == :diving
   @now.step()
+  for tone in score.tones_for(@now) { sound.play(tone) }
   if @now.game.finds() > found { write_down_finds() }
   if was_diving and @now.act == :afloat { show(:report) }
 }
@@ -90,6 +93,7 @@ fn write_down_finds() {
 
 pub fn breathe_in(place: Place) {
   if @logbook.is_open(place) { @now.breathe_in(place) }
+  sound.wake()
   Window.focus("sea")
 }
 

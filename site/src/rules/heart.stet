@@ -25,22 +25,22 @@ pub fn Heart.is_racing(self) -> Bool { @pulse >= racing_pulse }
 // How far it is from the last beat to the next, from 0 to 1.
 pub fn Heart.phase(self) -> F64 { F64(@progress) / F64(whole_beat) }
 
-// Moves on by one tick, and returns whether it beat.
-pub fn Heart.step(edit self, roughness: Roughness) -> Bool {
+pub fn Heart.has_just_beaten(self) -> Bool { @progress < @pulse }
+
+pub fn Heart.step(edit self, roughness: Roughness) {
   claim if roughness > 0 { @pulse > old @pulse or @pulse == highest_pulse }
   claim if roughness == 0 { @pulse < old @pulse or @pulse == resting_pulse }
 
   change = if roughness > 0 { Int(roughness) } else { -calming }
   @pulse = (@pulse + change).clamp(resting_pulse, highest_pulse)
-  has_beaten = @progress + @pulse >= whole_beat
   @progress = (@progress + @pulse) % whole_beat
-  has_beaten
 }
 
 test "a calm heart beats 56 times in a minute" {
   var heart = Heart(), beats = 0
   for _ in 0..60 * ticks_per_second {
-    if heart.step(0) { beats += 1 }
+    heart.step(0)
+    if heart.has_just_beaten() { beats += 1 }
   }
 
   expect beats == 56
@@ -48,8 +48,8 @@ test "a calm heart beats 56 times in a minute" {
 
 test "even the fastest heart stops racing after four quiet seconds" {
   var heart = Heart()
-  for _ in 0..100 { _ = heart.step(5_00) }
+  for _ in 0..100 { heart.step(5_00) }
   expect heart.is_racing() and heart.beats_a_minute() == 130
-  for _ in 0..4 * ticks_per_second { _ = heart.step(0) }
+  for _ in 0..4 * ticks_per_second { heart.step(0) }
   expect not heart.is_racing()
 }

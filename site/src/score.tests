@@ -1,0 +1,20 @@
+import ./game { herd }
+import ./rules/chambers { Chamber }
+
+test "whales sing only for her ears, and Nana's tune plays only for her memory" {
+  chamber = each(Chamber.fingers, Chamber.ears, Chamber.memory)
+  var scene = Scene(), heard = List<Tone>()
+  scene.breathe_in(:garden)
+  while not scene.is_herding() { scene.step() }
+  herd(edit scene.game, :chest, chamber)
+  for _ in 0..900 {
+    scene.step()
+    heard.extend(tones_for(scene))
+  }
+
+  expect heard.any(tone => tone.pitches.size == 3) == (chamber == :ears)
+  expect heard.any(tone => tone.pitches.size == 1) == (chamber == :memory)
+
+  // That was a quarter of a minute, at 56 beats a minute.
+  expect heard.count(tone => tone.pitches.size == 2) == 14
+}
