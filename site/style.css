@@ -27,6 +27,7 @@ ul, ol { padding: 0; list-style: none }
 canvas { position: absolute; inset: 0; width: 100%; height: 100%; touch-action: none; outline: none }
 canvas.herding { cursor: none }
 
+.slip, .tools { z-index: 1 }
 .slip { background: var(--paper); border-radius: 4px; box-shadow: var(--cast) }
 
 .tools { position: absolute; top: 14px; right: 14px; display: flex; gap: 8px }

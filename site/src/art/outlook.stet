@@ -71,5 +71,6 @@ pub fn Outlook.sight_at(self, x: F64) -> F64 {
 
 // The height of the seabed, which slopes down ahead of her and drops away as she rises.
 pub fn Outlook.ground(self, x: F64) -> F64 {
-  @stage.height - 135.0 + (x - @stage.width / 2.0) * 0.05 + (1.0 - @submersion) * 1000.0
+  clearance = if @stage.is_tall { 190.0 } else { 140.0 }
+  @stage.height - clearance + (x - @stage.width / 2.0) * 0.05 + (1.0 - @submersion) * 1000.0
 }

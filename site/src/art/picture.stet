@@ -33,13 +33,11 @@ pub fn draw(pen: Pen, scene: Scene, stage: Stage, sharpness: F64) {
   placed(pen, pose.origin, turn: pose.tilt, () => {
     draw_diver(pen, scene)
     draw_net(pen, scene.game.dive, look)
-    draw_insides(pen, scene, pose.to_body(stage.spot(at(530.0, -290.0), at(120.0, -330.0))))
   })
 
   draw_seal(pen, scene, look, pose)
-  if scene.is_herding() {
-    placed(pen, pose.origin, turn: pose.tilt, () => draw_hand(pen, scene.game.hand, pose.tilt))
-  }
+  sky = pose.to_body(stage.spot(at(530.0, -290.0), at(170.0, -370.0)))
+  placed(pen, pose.origin, turn: pose.tilt, () => draw_herding(pen, scene, pose.tilt, sky))
 }
 
 fn draw_sea(pen: Pen, scene: Scene, look: Outlook, pose: Pose) {
@@ -57,10 +55,11 @@ fn draw_sea(pen: Pen, scene: Scene, look: Outlook, pose: Pose) {
   draw_nana(pen, scene, look)
 }
 
-fn draw_insides(pen: Pen, scene: Scene, sky: Vector) {
+fn draw_herding(pen: Pen, scene: Scene, tilt: F64, sky: Vector) {
   openness = scene.openness()
   faded(pen, openness * 3.0, () => draw_hollows(pen, scene.game.dive.depth(), openness))
   draw_aim(pen, scene)
+  if scene.is_herding() { draw_hand(pen, scene.game.hand, tilt) }
   draw_flock(pen, scene, sky)
   draw_heart(pen, scene.game.heart)
 }

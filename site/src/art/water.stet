@@ -15,15 +15,17 @@ pub fn draw_sky(pen: Pen, look: Outlook) {
   (width, sight) = (look.stage.width, look.sight)
   pen.fill_style = rgb(0x6fb0d8).seen(sight).css()
   pen.fill_rect(0, 0, width, look.waterline + 30.0)
-  sun = at(width * 0.2, look.waterline - 150.0)
+  sun = at(0.0, look.waterline)
+    + if look.stage.is_tall { at(-20.0, -760.0) } else { at(width * 0.2, -150.0) }
   for ring, hex in [0x9ccbdc, 0xd3e4d3, 0xfeebc4] {
     disc(pen, rgb(hex).seen(sight), sun, 760.0 - 170.0 * F64(ring))
   }
 
+  cloud_place = if look.stage.is_tall { 0.2 } else { 0.55 }
   raised(pen, () => {
     placed(
       pen,
-      at(width * 0.55 + 30.0 * (look.seconds * 0.1).sin(), look.waterline - 330.0),
+      at(width * cloud_place + 30.0 * (look.seconds * 0.1).sin(), look.waterline - 330.0),
       () => { cut(pen, cream.seen(sight), cloud) },
     )
 

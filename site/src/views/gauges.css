@@ -44,3 +44,7 @@
 @media (max-width: 660px) {
   .route { top: 62px; width: calc(100% - 28px) }
 }
+
+@media (max-height: 640px) and (orientation: landscape) {
+  .tags .in-eyes { translate: -10% -50% }
+}

@@ -62,7 +62,7 @@ table tag_offset(chamber: Chamber, is_tall: Bool) -> Vector {
   :chest   | true  => at(165.0, -70.0)
   :legs    | true  => at(130.0, -20.0)
   :fingers | true  => at(-125.0, 0.0)
-  :eyes    | true  => at(88.0, 58.0)
+  :eyes    | true  => at(145.0, 30.0)
   :ears    | true  => at(104.0, 26.0)
   :memory  | true  => at(30.0, -68.0)
 }

@@ -20,7 +20,7 @@ pub view Help(on.close) {
     <p>
       <b>"Press and hold"</b>
       " to cup your hand, and birds hop in. Lead them slowly to a chamber, and let go. "
-      "A touch at the flock’s edge takes only a few. If you hurry them, her heart races and they scatter."
+      "A quick touch takes only a few. If you hurry them, her heart races and they scatter."
     </p>
     <dl class="uses">
       for chamber in Chamber.all {

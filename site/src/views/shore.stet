@@ -37,7 +37,7 @@ pub view Chart() {
     </ol>
     <div class="setting-off">
       <p><small>"Pencilled on her grandmother’s chart"</small><q>{story.chart_note(@place)}</q></p>
-      <button class="primary" id="breathe" on.click={session.breathe_in(@place)}>
+      <button class="primary" on.click={session.breathe_in(@place)}>
         <Icon name={icons.wind}/>"Breathe in"
       </button>
     </div>
