@@ -1,5 +1,7 @@
 // Those who swim with her: Button the seal, Nana when she's remembered, and a distant whale.
 import browser
+import ../rules/dive { Dive }
+import ../rules/places { memory_work }
 import ../scene { Scene, ease }
 import ../stage { Pose }
 import ../vector { Vector, at }
@@ -122,6 +124,34 @@ pub fn draw_whale(pen: Pen, scene: Scene, look: Outlook, ear: Vector) {
 
     placed(pen, position, turn: -0.1, size: 1.6, () => draw_cutout(pen, whale, look.seconds * 0.5))
   })
+}
+
+// At the end of the last memory the whales come back, and follow her most of the way up.
+pub fn draw_homecoming(pen: Pen, scene: Scene, look: Outlook) {
+  arrival = homecoming(scene.game.dive)
+  faded(pen, arrival * ease(look.submersion, 0.3, 0.8) * 0.7, () => {
+    for index, (across, down, size) in [
+      (0.16, 0.17, 2.2), (0.42, 0.2, 1.1), (0.8, 0.15, 1.8), (0.44, 0.68, 2.0),
+    ] {
+      swell = at((1.0 - arrival) * 160.0, (look.seconds * 0.5 + F64(index)).sin() * 14.0)
+      position = at(look.stage.width * across, look.stage.height * down) + swell
+      placed(
+        pen,
+        position,
+        size: size,
+        () => draw_cutout(pen, whale, look.seconds * 0.5 + F64(index)),
+      )
+    }
+  })
+}
+
+// This rises from 0 to 1 during the last line of the last memory.
+pub fn homecoming(dive: Dive) -> F64 {
+  if dive.place == :doorstep {
+    ease(F64(dive.recalled) / F64(memory_work), 0.64, 0.85)
+  } else {
+    0.0
+  }
 }
 
 fn song_line(from: Vector, to: Vector, seconds: F64, strand: F64) -> List<Vector> {

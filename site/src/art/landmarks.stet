@@ -3,10 +3,11 @@ import browser
 import ../rules/places { Place }
 import ../scene { Scene }
 import ../vector { at }
-import ./colour { cream }
+import ./colour { cream, gold }
+import ./company { homecoming }
 import ./cutout { Piece, dots, draw_cutout, line, shape }
 import ./outlook { Outlook, distance_on }
-import ./paper { Pen, placed }
+import ./paper { Pen, cut, disc, faded, placed }
 
 pub fn draw_landmark(pen: Pen, scene: Scene, look: Outlook) {
   dive = scene.game.dive
@@ -16,20 +17,27 @@ pub fn draw_landmark(pen: Pen, scene: Scene, look: Outlook) {
 
   // She can remember its colours, even with her eyes shut.
   sight = max(look.sight, scene.vigour(:memory))
-  placed(
-    pen,
-    at(x, look.ground(x) + 14.0),
-    size: if look.stage.is_tall { 0.8 } else { 1.0 },
-    () => {
-      draw_cutout(pen, landmark_of(dive.place), look.seconds * 0.5, sight: sight)
-      if dive.place == :wreck {
-        pen.rotate(0.13)
-        pen.font = "bold 25px Georgia, serif"
-        pen.fill_style = cream.seen(sight).css()
-        pen.fill_text("MARIGOLD", -140, -82)
-      }
-    },
-  )
+  size = if look.stage.is_tall { 0.8 } else { 1.0 }
+  placed(pen, at(x, look.ground(x) + 14.0), size: size, () => {
+    draw_cutout(pen, landmark_of(dive.place), look.seconds * 0.5, sight: sight)
+    if dive.place == :wreck { draw_boats_name(pen, sight) }
+    if dive.place == :doorstep { draw_her_stone(pen, homecoming(dive)) }
+  })
+}
+
+fn draw_boats_name(pen: Pen, sight: F64) {
+  pen.rotate(0.13)
+  pen.font = "bold 25px Georgia, serif"
+  pen.fill_style = cream.seen(sight).css()
+  pen.fill_text("MARIGOLD", -140, -82)
+}
+
+// The sixty-second stone settles on top of the others.
+fn draw_her_stone(pen: Pen, settled: F64) {
+  placed(pen, at(8.0, -302.0 - 70.0 * (1.0 - settled)), size: settled, () => {
+    faded(pen, 0.4, () => disc(pen, gold, at(0.0, 0.0), 32.0))
+    cut(pen, cream, "M-16 0 a16 13 0 1 1 0 1 Z")
+  })
 }
 
 table landmark_of(place: Place) -> List<Piece> {
@@ -101,7 +109,7 @@ const cave: List<Piece> = [
   ]).hinged(30, -140, 0.12),
 ]
 
-// There are sixty-one stones, as the story says.
+// There are sixty-one stones, as the story says, until she adds hers.
 const courses = [11, 10, 9, 8, 7, 6, 4, 3, 2, 1]
 expect courses.sum() == 61
 

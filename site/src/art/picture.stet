@@ -6,7 +6,7 @@ import ../stage { Pose, Stage }
 import ../vector { Vector, at }
 import ./birds { draw_flock }
 import ./colour { plumage }
-import ./company { draw_nana, draw_seal, draw_whale }
+import ./company { draw_homecoming, draw_nana, draw_seal, draw_whale }
 import ./cupped_hand { draw_hand }
 import ./diver { draw_diver }
 import ./hollows { draw_heart, draw_hollow, draw_hollows }
@@ -45,6 +45,7 @@ fn draw_sea(pen: Pen, scene: Scene, look: Outlook, pose: Pose) {
   draw_water(pen, look)
   draw_bank(pen, look, :far)
   draw_whale(pen, scene, look, pose.to_stage(hollow_of(:ears).middle()))
+  draw_homecoming(pen, scene, look)
   draw_shoals(pen, look)
   draw_plants(pen, look, :middle)
   draw_landmark(pen, scene, look)

@@ -6,7 +6,7 @@ blockquote { margin: 0 0 16px; padding: 12px 18px; border: 0; background: #ffe1e
 .finds b { font: 17px var(--serif) }
 .finds p { font-size: 13px; line-height: 1.35; color: var(--pencil) }
 .portrait, .blank { display: grid; place-items: center; width: 100%; height: 112px; margin-bottom: 6px; border-radius: 3px }
-.portrait { background: #1d4b73 }
+.portrait { background: #1d4b73; stroke-linecap: round; stroke-linejoin: round }
 .blank { border: 2px dashed #dfd2b8 }
 
 .bar { display: flex; height: 16px; border: 1px solid var(--pencil) }

@@ -96,22 +96,30 @@ view Finds(place: Place, is_remembered: Bool, noticed: [Wonder]) {
   </ul>
 }
 
-// The same cutout that the canvas draws.
+// Where each figure stands in a portrait, and its size. Some songs have several singers.
+table sitters(wonder: Wonder) -> List<(Int, Int, F64)> {
+  :duet    => [(-20, -42, 0.8), (20, 38, 0.8)]
+  :lullaby => [(0, -30, 1.0), (-56, 48, 0.45)]
+  :answer  => [(-50, -56, 0.6), (56, -12, 0.6), (-60, 26, 0.5), (30, 62, 0.55)]
+  _        => [(0, 0, 1.0)]
+}
+
 view Portrait(wonder: Wonder) {
-  <svg
-    class="portrait"
-    viewBox="-130 -100 260 200"
-    aria-hidden="true"
-    stroke-linecap="round"
-    stroke-linejoin="round"
-  >
-    for index, piece in cutout_of(wonder) key index {
-      (red, green, blue) = (piece.colour.red, piece.colour.green, piece.colour.blue)
-      if piece.width is some(width) {
-        <path d={piece.path} fill="none" stroke="rgb({red},{green},{blue})" stroke-width={width}/>
-      } else {
-        <path d={piece.path} fill="rgb({red},{green},{blue})"/>
-      }
+  <svg class="portrait" viewBox="-130 -100 260 200" aria-hidden="true">
+    for index, (x, y, size) in sitters(wonder) key index {
+      <g transform="translate({x} {y}) scale({size})"><Cutout wonder={wonder}/></g>
     }
   </svg>
+}
+
+// The same pieces that the canvas draws.
+view Cutout(wonder: Wonder) {
+  for index, piece in cutout_of(wonder) key index {
+    (red, green, blue) = (piece.colour.red, piece.colour.green, piece.colour.blue)
+    if piece.width is some(width) {
+      <path d={piece.path} fill="none" stroke="rgb({red},{green},{blue})" stroke-width={width}/>
+    } else {
+      <path d={piece.path} fill="rgb({red},{green},{blue})"/>
+    }
+  }
 }

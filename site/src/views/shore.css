@@ -1,4 +1,4 @@
-hgroup { position: absolute; top: 4.5vh; left: 4vw; width: min(38vw, 62vh); pointer-events: none }
+hgroup { position: absolute; top: 4.5vh; left: 4vw; width: min(40vw, max(62vh, 340px)); pointer-events: none }
 h1 { font: min(5vw, 8vh)/0.98 var(--serif); letter-spacing: -0.02em; color: var(--ink) }
 h1 em { display: block; color: var(--red) }
 hgroup p { margin-top: 0.7em; font: max(13px, min(1.45vw, 2.4vh))/1.35 var(--serif); color: var(--ink) }
