@@ -46,11 +46,13 @@ test "the keyboard herds as well as the pointer, even just after a button was us
   dive_in(tab)
   tab.click("Help")
   tab.click("Close")
-  for key in ["1", "space"] { tab.press(key) }
-  wait(2s)
-  for key in ["3", "space"] { tab.press(key) }
-  wait(4s)
-  expect at_work(tab) == ["Fingers 28"] and readings(tab)[3] == "56"
+
+  // The keys are typed well ahead of the hand, and the mouse is nudged on the way.
+  for key in ["1", "space", "3", "space", "1", "space", "5", "space"] { tab.press(key) }
+  wait(1s)
+  tab.point_at(css("canvas"), 100.0, 700.0)
+  wait(6s)
+  expect at_work(tab) == ["Fingers 28", "Ears 18"] and readings(tab)[3] == "56"
 }
 
 test "no bird fades while the help is open or the tab is hidden" {

@@ -2,10 +2,16 @@
 import ./herding/body { chamber_under }
 import ./herding/flock { Flock }
 import ./herding/hand { Hand }
+import ./rules/chambers { Chamber }
 import ./rules/dive { Dive }
 import ./rules/heart { Heart }
 import ./rules/places { Place }
 import ./rules/wonders { Attention }
+
+const most_orders = 8
+
+// What a key tells the hand to do.
+pub type Order = reach_for(Chamber) | cup_or_open
 
 pub type Game {
   pub readonly dive: Dive,
@@ -13,7 +19,7 @@ pub type Game {
   pub readonly heart: Heart,
   pub readonly attention: Attention,
   pub hand: Hand,
-  toggles_on_arrival: Bool = false,
+  orders: List<Order> = [],
 }
 
 pub fn Game.new(place: Place) -> Game {
@@ -26,11 +32,7 @@ pub fn Game.step(edit self) {
 
   depth = @dive.depth()
   @hand.move(depth)
-  if @toggles_on_arrival and @hand.has_arrived() {
-    @toggles_on_arrival = false
-    if @hand.is_cupped { @open_hand() } else { @close_hand() }
-  }
-
+  if @hand.has_arrived() { @take_next_order() }
   @heart.step(@hand.roughness())
   if @heart.has_just_beaten() and @heart.is_racing() { @flock.scatter() }
   @flock.step(@dive.breath, @hand, depth)
@@ -53,12 +55,24 @@ pub fn Game.open_hand(edit self) {
   @flock.release(chamber_under(@hand.aim(), @dive.depth()) else :chest)
 }
 
-// A key is quicker than the hand that it sends, so the hand only cups or opens once it's there.
-pub fn Game.toggle_hand_on_arrival(edit self) { @toggles_on_arrival = true }
+// Keys are quicker than the hand, so each order waits until the one before it has been carried out.
+pub fn Game.give_order(edit self, order: Order) {
+  if @orders.size < most_orders { @orders.push(order) }
+}
+
+pub fn Game.is_hand_busy(self) -> Bool { @hand.is_cupped or not @orders.is_empty() }
+
+fn Game.take_next_order(edit self) {
+  if @orders.is_empty() { return }
+  match @orders.remove(0) {
+    :reach_for(chamber) => @hand.glide_to(chamber)
+    :cup_or_open => if @hand.is_cupped { @open_hand() } else { @close_hand() }
+  }
+}
 
 // A gesture that's interrupted costs nothing, since its birds go back to her chest.
 pub fn Game.drop_gesture(edit self) {
   @hand.is_cupped = false
-  @toggles_on_arrival = false
+  @orders.clear()
   @flock.release(:chest)
 }

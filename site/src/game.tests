@@ -1,5 +1,4 @@
 import ./herding/body { Hollow, hollow_of }
-import ./rules/chambers { Chamber }
 import ./rules/dive { Ending }
 import ./rules/wonders { wonders_of }
 import ./vector { at }
@@ -51,6 +50,14 @@ test "a handful fills a chamber as far as it has room, and the rest fly home" {
   expect game.dive.working.at(chamber) == expected and game.dive.working.total() == expected
   expect game.flock.birds.count(bird => bird.hollow == :chest) == 300 - expected
   expect game.heart.beats_a_minute() == 56
+}
+
+test "a quick touch takes only a few" {
+  var game = Game(:garden)
+  game.hand.jump_to(Hollow.chest.middle())
+  game.close_hand()
+  pass(edit game, 6)
+  expect game.flock.held() == 6
 }
 
 test "birds that are led back to her chest stop fading" {

@@ -1,8 +1,8 @@
 // The page's state, and all that the player can do to it.
 import storage
 import widgets/shortcuts
+import ./keys
 import ./rules/breath { ticks_per_second }
-import ./rules/chambers { Chamber }
 import ./rules/journal { Journal }
 import ./rules/places { Place }
 import ./scene { Scene }
@@ -16,16 +16,6 @@ const longest_frame = 250.0
 
 // What can be laid over the page. A dive waits while one is.
 pub type Overlay = report | logbook | help
-
-pub type Gesture = reach_for(Chamber) | cup_or_open
-
-pub const commands: List<shortcuts.Command<Gesture>> = Chamber.all.map(
-  chamber => shortcuts.Command {
-    id: Gesture.reach_for(chamber),
-    label: "Move the hand to her {chamber.name}",
-    keys: "{Int(chamber) + 1}",
-  }
-) + [shortcuts.Command { id: Gesture.cup_or_open, label: "Cup the hand, or let go", keys: "space" }]
 
 pub var overlay: Overlay? = none
 pub var now = Scene()
@@ -104,11 +94,14 @@ fn in_body(event: PointerEvent) -> Vector {
 }
 
 pub fn move_pointer(event: PointerEvent) {
-  if @holder is none or @holder == event.id { @now.game.hand.follow(in_body(event)) }
+  // A nudge of the mouse mustn't snatch the hand from the keyboard.
+  is_free = @holder is none and not @now.game.is_hand_busy()
+  if is_free or @holder == event.id { @now.game.hand.follow(in_body(event)) }
 }
 
 pub fn press_pointer(event: PointerEvent) {
   if @holder is not none or event.button != 0 or not @now.is_herding() { return }
+  interrupt()
   @holder = event.id
   @now.game.hand.jump_to(in_body(event))
   @now.game.close_hand()
@@ -122,14 +115,11 @@ pub fn lift_pointer(event: PointerEvent) {
 
 pub fn press_key(event: KeyEvent) {
   if not @now.is_herding() or event.repeat or @holder is not none { return }
-  gesture = @listener.press(event, commands) else return
+  order = @listener.press(event, keys.commands) else return
 
   // Otherwise the next Space would press whichever button was used last.
   Window.focus("sea")
-  match gesture {
-    :reach_for(chamber) => @now.game.hand.glide_to(chamber)
-    :cup_or_open => @now.game.toggle_hand_on_arrival()
-  }
+  @now.game.give_order(order)
 }
 
 pub fn interrupt() {

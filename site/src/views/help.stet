@@ -1,9 +1,9 @@
 // How to play.
 import widgets/dialog
 import widgets/shortcuts
+import ../keys
 import ../rules/breath { reserve }
 import ../rules/chambers { Chamber }
-import ../session
 
 table use_of(chamber: Chamber) -> Str {
   :chest   => "They rest here, and don’t fade."
@@ -36,7 +36,7 @@ pub view Help(on.close) {
     </p>
     <details>
       <summary>"With a keyboard"</summary>
-      <shortcuts.Sheet commands={session.commands}/>
+      <shortcuts.Sheet commands={keys.commands}/>
     </details>
     <footer><button class="primary" on.click={on.close()}>"Close"</button></footer>
   </dialog.Dialog>
