@@ -96,3 +96,8 @@ test "the sound stays off once it has been turned off" {
   tab.reload()
   expect tab.attribute("Sound", "aria-pressed") == "false"
 }
+
+test "clicking about at random never breaks the page" {
+  set_time_limit(5m)
+  expect open_page().run_random_steps(30) succeeds
+}

@@ -62,9 +62,11 @@ test "a quick touch takes only a few" {
 
 test "birds that are led back to her chest stop fading" {
   var game = Game(:garden)
-  herd(edit game, :chest, :eyes)
-  herd(edit game, :eyes, :chest)
-  expect game.dive.spent.eyes > 0 and game.dive.working.total() == 0
+  chamber = each(Chamber.all[1..])
+  herd(edit game, :chest, chamber)
+  pass(edit game, 300)
+  herd(edit game, chamber, :chest)
+  expect game.dive.spent.at(chamber) > 0 and game.dive.working.total() == 0
 }
 
 test "a hand that passes over a chamber leaves its birds at work" {

@@ -12,6 +12,9 @@ import ./hand { Hand }
 pub const handful = 40
 const cup_radius = 52.0
 
+// In the chamber where it closed, the hand calls birds from further off, so that it can empty it.
+const calling_radius = 100.0
+
 // A bird that falls this far behind the hand gives up, and goes back to her chest.
 const reach = 180.0
 
@@ -69,12 +72,12 @@ fn parting(hand: Hand, position: Vector) -> Vector {
 
 // Birds hop into the hand one at a time, so a short touch takes a few and a long one a handful.
 fn Flock.gather_one(edit self, breath: Breath, hand: Hand) {
-  var nearest: Int? = none, least = cup_radius
+  var nearest: Int? = none, least = calling_radius
   for i, bird in @birds {
     if breath.lives[i] == 0 or bird.is_held or bird.fright > 0 { continue }
-    if bird.home != :chest and hand.closed_over != bird.home { continue }
     distance = bird.position.distance_to(hand.position)
-    if distance < least {
+    is_swept_up = bird.home == :chest and distance < cup_radius
+    if distance < least and (is_swept_up or hand.closed_over == bird.home) {
       nearest = i
       least = distance
     }

@@ -11,7 +11,7 @@ pub view Title() {
     <h1>"A Flock of " <em>"One Breath"</em></h1>
     <p>
       if session.logbook.next_place() is none {
-        "She has been everywhere that Nana loved. There’s always more to notice."
+        "She has been everywhere that Nana loved. She can always go back."
       } else {
         "Her breath is three hundred paper birds. Herd them to where she swims, sees, hears and remembers."
       }
