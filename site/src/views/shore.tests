@@ -25,3 +25,16 @@ test "a logbook that can't be read starts her at the garden" {
   tab.reload()
   expect tab.texts(css("[aria-pressed=true] .name")) == ["The Kitchen Garden"]
 }
+
+test "the route marks each wonder, the net and the memory where she'll meet them" {
+  tab = open_page()
+  tab.store(:local, "journal", `{"remembered":["garden","chapel"]}`)
+  tab.click("Breathe in")
+  way = tab.bounding_box(css(".way"))
+  percents = tab.bounding_boxes(css(".stop")).map(stop => {
+    ((stop.x + stop.width / 2.0 - way.x) / way.width * 100.0).round()
+  })
+
+  // They come after 24, 48, 70, 112, 90 and all of the swim's 130 birds.
+  expect percents == [18.0, 36.0, 53.0, 86.0, 69.0, 100.0]
+}
