@@ -3,7 +3,7 @@ import ./herding/body { chamber_under }
 import ./herding/flock { Flock }
 import ./herding/hand { Hand }
 import ./rules/chambers { Chamber }
-import ./rules/dive { Dive }
+import ./rules/dive { Dive, has_risen_a_tick }
 import ./rules/heart { Heart }
 import ./rules/places { Place }
 import ./rules/wonders { Attention }
@@ -29,6 +29,9 @@ pub fn Game.new(place: Place) -> Game {
 pub fn Game.step(edit self) {
   // Nothing that the hand or her heart does can add a bird.
   claim @dive.breath.birds <= old @dive.breath.birds
+
+  // Nor can they hold up her rescue.
+  claim if old @dive.ending is not none { has_risen_a_tick(old @dive, @dive) }
 
   depth = @dive.depth()
   @hand.move(depth)

@@ -1,8 +1,9 @@
 // All that's on the stage: the game, the breath that leads into it, and how awake each sense looks.
 import ./game { Game }
+import ./herding/hand { Hand }
 import ./rules/breath { ticks_per_second }
 import ./rules/chambers { Chamber }
-import ./rules/dive { ascent_ticks }
+import ./rules/dive { ascent_ticks, has_risen_a_tick }
 import ./rules/places { Place }
 import ./rules/wonders { Wonder }
 
@@ -76,6 +77,19 @@ pub fn Scene.step(edit self) {
   claim @game.dive.breath.birds <= old @game.dive.breath.birds
   claim if @act == :afloat and old @act != :afloat { @game.dive.depth() == 0 }
 
+  // The game waits until she's under, and she never sets off unasked.
+  claim if old @act != :diving { identical(@game, old @game) }
+  claim if old @act == :afloat { @act == :afloat }
+
+  // Every tick moves a rescue on, and she comes afloat just when it ends.
+  claim if old @act == :diving and old @game.dive.ending is not none {
+    has_risen_a_tick(old @game.dive, @game.dive)
+  }
+
+  claim if old @act == :diving {
+    @act == if @game.dive.ticks_risen == ascent_ticks { Act.afloat } else { Act.diving }
+  }
+
   @ticks += 1
   match @act {
     :afloat => {}
@@ -99,6 +113,28 @@ pub fn Scene.step(edit self) {
   }
 
   @stroke += 0.012 + @vigour(:legs) * 0.04 + F64(@game.dive.working.legs) * 0.001
+}
+
+// The whole rescue, by the step that the page takes. Whatever her heart is doing, and whatever the
+// hand does before each tick, a diver whose flock is low is afloat within six seconds.
+pub fn come_afloat(edit scene: Scene, hand_by_tick: [Hand]) {
+  require scene.act == :diving and scene.game.dive.breath.birds <= 30
+  require hand_by_tick.size == 6 * 60
+  claim scene.act == :afloat and scene.game.dive.depth() == 0
+  claim identical(scene.game.dive.breath, old scene.game.dive.breath)
+
+  for tick, hand in hand_by_tick {
+    invariant identical(scene.game.dive.breath, old scene.game.dive.breath)
+    invariant scene.game.dive.ticks_risen >= tick
+    invariant if scene.act == :afloat {
+      scene.game.dive.has_surfaced()
+    } else {
+      scene.act == :diving and tick < ascent_ticks
+    }
+
+    scene.game.hand = hand
+    scene.step()
+  }
 }
 
 test "she can't take a second breath until she has surfaced" {

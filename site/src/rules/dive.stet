@@ -80,6 +80,14 @@ pub fn Dive.needs(self) -> Chamber {
   if @is_snagged() { :fingers } else if @has_arrived() { :memory } else { :legs }
 }
 
+// Whether her companion has carried her one tick further up, at no cost.
+pub spec fn has_risen_a_tick(was: Dive, now: Dive) -> Bool {
+  now.ending == was.ending
+    and identical(now.breath, was.breath)
+    and now.ticks_risen == min(was.ticks_risen + 1, ascent_ticks)
+    and now.depth() <= was.depth()
+}
+
 // Moves the dive on by one tick. `posts` says where each bird is working.
 pub fn Dive.step(edit self, posts: [Chamber]) {
   require posts.size == flock_size
@@ -90,11 +98,7 @@ pub fn Dive.step(edit self, posts: [Chamber]) {
   claim every i in 0..flock_size { @breath.lives[i] <= old @breath.lives[i] }
 
   // The way up costs nothing, and nothing that the birds do can stop it or slow it.
-  claim if old @ending is not none {
-    @ending == old @ending
-      and identical(@breath, old @breath)
-      and @ticks_risen == min(old @ticks_risen + 1, ascent_ticks)
-  }
+  claim if old @ending is not none { has_risen_a_tick(old self, self) }
 
   if @ending is not none {
     @working = Work {}

@@ -1,4 +1,4 @@
-import test_tabs { css, role, wait }
+import test_tabs { BrowserTab, css, role, wait }
 import ../helpers {
   at_work, chest, dive_in, eyes, herd, lead, legs, open_page, point, readings, sea,
 }
@@ -19,10 +19,7 @@ test "a handful in her legs is forty birds, which take her 40/70 of the way and 
   expect tab.attribute(role(:progressbar), "aria-valuenow") == "57"
 }
 
-test "shaking the flock makes her heart race, and she calms when it stops" {
-  set_time_limit(120s)
-  tab = open_page()
-  dive_in(tab)
+fn shake(tab: BrowserTab) {
   point(tab, chest)
   tab.pointer_down()
   for spot in [legs, eyes, legs, chest] {
@@ -31,10 +28,33 @@ test "shaking the flock makes her heart race, and she calms when it stops" {
   }
 
   tab.pointer_up()
+}
+
+test "shaking the flock makes her heart race, and she calms when it stops" {
+  set_time_limit(120s)
+  tab = open_page()
+  dive_in(tab)
+  shake(tab)
   expect tab.is_visible("Her heart is racing, and the flock scatters.")
   wait(9s)
   expect readings(tab)[3] == "56"
     and not tab.is_visible("Her heart is racing, and the flock scatters.")
+}
+
+test "the way up takes six seconds by the clock, even while her heart races" {
+  set_time_limit(120s)
+  tab = open_page()
+  dive_in(tab)
+  herd(tab, chest, legs)
+  wait(6s)
+  shake(tab)
+  expect tab.is_visible("Her heart is racing, and the flock scatters.")
+  expect readings(tab)[2] == "1 m"
+  tab.click("Go up")
+  wait(5600ms)
+  expect not tab.is_visible("She turned back. The place will keep.")
+  wait(800ms)
+  expect tab.is_visible("She turned back. The place will keep.")
 }
 
 test "a second finger doesn't steal the hand, and a touch that's interrupted costs no birds" {
