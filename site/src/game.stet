@@ -1,9 +1,11 @@
 // One breath as it's played: the dive's rules, joined to the flock, the hand and her heart.
+import ./herding/bird { Bird }
 import ./herding/body { chamber_under }
 import ./herding/flock { Flock }
 import ./herding/hand { Hand }
+import ./rules/breath { faded_in, flock_size }
 import ./rules/chambers { Chamber }
-import ./rules/dive { Dive, has_risen_a_tick }
+import ./rules/dive { Dive, has_faded_fairly, has_risen_a_tick }
 import ./rules/heart { Heart }
 import ./rules/places { Place }
 import ./rules/wonders { Attention }
@@ -26,9 +28,27 @@ pub fn Game.new(place: Place) -> Game {
   Game { dive: Dive(place), flock: Flock(), heart: Heart(), attention: Attention(), hand: Hand {} }
 }
 
+// Whether a tick has left every resting bird as it was, and turned a tick of each other bird's life
+// into work in the chamber where it is.
+pub spec fn only_workers_faded(was: Game, now: Game) -> Bool {
+  every i, bird in now.flock.birds {
+    has_faded_fairly(was.dive, now.dive, i, not bird.is_resting())
+  }
+    and every chamber: Chamber {
+      now.dive.working.at(chamber) == faded_in(
+        chamber,
+        now.flock.birds.map(bird => bird.post()),
+        was.dive.breath.lives,
+        now.dive.breath.lives,
+      )
+    }
+}
+
 pub fn Game.step(edit self) {
-  // Nothing that the hand or her heart does can add a bird.
+  // Nothing that the hand or her heart does can add a bird, or give one back any life.
   claim @dive.breath.birds <= old @dive.breath.birds
+  claim every i in 0..flock_size { @dive.breath.lives[i] <= old @dive.breath.lives[i] }
+  claim only_workers_faded(old self, self)
 
   // Nor can they hold up her rescue.
   claim if old @dive.ending is not none { has_risen_a_tick(old @dive, @dive) }
@@ -75,6 +95,10 @@ fn Game.take_next_order(edit self) {
 
 // A gesture that's interrupted costs nothing, since its birds go back to her chest.
 pub fn Game.drop_gesture(edit self) {
+  claim every i, was in old @flock.birds {
+    identical(@flock.birds[i], Bird { ..was, is_held: false })
+  }
+
   @hand.is_cupped = false
   @orders.clear()
   @flock.release(:chest)

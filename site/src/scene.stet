@@ -1,7 +1,7 @@
 // All that's on the stage: the game, the breath that leads into it, and how awake each sense looks.
-import ./game { Game }
+import ./game { Game, only_workers_faded }
 import ./herding/hand { Hand }
-import ./rules/breath { ticks_per_second }
+import ./rules/breath { flock_size, ticks_per_second }
 import ./rules/chambers { Chamber }
 import ./rules/dive { ascent_ticks, has_risen_a_tick }
 import ./rules/places { Place }
@@ -74,14 +74,17 @@ pub fn Scene.breathe_in(edit self, place: Place) {
 }
 
 pub fn Scene.step(edit self) {
+  // No tick adds a bird or gives one back any life, and only working birds lose any.
   claim @game.dive.breath.birds <= old @game.dive.breath.birds
-  claim if @act == :afloat and old @act != :afloat { @game.dive.depth() == 0 }
+  claim every i in 0..flock_size { @game.dive.breath.lives[i] <= old @game.dive.breath.lives[i] }
+  claim if old @act == :diving { only_workers_faded(old @game, @game) }
 
   // The game waits until she's under, and she never sets off unasked.
   claim if old @act != :diving { identical(@game, old @game) }
   claim if old @act == :afloat { @act == :afloat }
 
   // Every tick moves a rescue on, and she comes afloat just when it ends.
+  claim if @act == :afloat and old @act != :afloat { @game.dive.depth() == 0 }
   claim if old @act == :diving and old @game.dive.ending is not none {
     has_risen_a_tick(old @game.dive, @game.dive)
   }

@@ -23,8 +23,15 @@ pub data Bird {
   fright: Int = 0,
 }
 
+// A bird rests in the hand, in her chest, and all the way to the chamber that it was sent to.
+pub spec fn Bird.is_resting(self) -> Bool {
+  @is_held or @hollow == :chest or @hollow.is_path() or @hollow != hollow_of(@home)
+}
+
 // A bird works once it has reached its home. Until then it counts as resting.
 pub fn Bird.post(self) -> Chamber {
+  claim result == :chest or hollow_of(result) == @hollow
+
   if @hollow == hollow_of(@home) { @home } else { :chest }
 }
 

@@ -24,6 +24,11 @@ const desertion_odds = 3
 const straying_odds = 50
 
 pub type Flock { pub readonly birds: List<Bird>, rng: random.Rng }
+  claim @birds.size == flock_size
+  // A bird in the hand has left its work.
+  claim every bird in @birds {
+    if bird.is_held { bird.home == :chest }
+  }
 
 pub fn Flock.new() -> Flock {
   var rng = random.new(1)
@@ -100,6 +105,10 @@ fn Flock.turn_out_surplus(edit self, breath: Breath, depth: Depth) {
 
 // Lets go of the birds in the hand, which then fly to `home`.
 pub fn Flock.release(edit self, home: Chamber) {
+  claim every i, was in old @birds {
+    identical(@birds[i], if was.is_held { Bird { ..was, home, is_held: false } } else { was })
+  }
+
   for edit bird in @birds {
     if bird.is_held { bird.home = home }
     bird.is_held = false

@@ -41,6 +41,11 @@ pub fn Breath.strength(self) -> Int { @lives.sum(life => Int(life)) }
 
 pub fn Breath.is_low(self) -> Bool { @birds <= reserve }
 
+// How many of the birds that are posted to a chamber have lost some life.
+pub spec fn faded_in(chamber: Chamber, posts: [Chamber], was: [Life], now: [Life]) -> Int {
+  range_list(0, posts.size).count(i => posts[i] == chamber and now[i] < was[i])
+}
+
 // Has each bird work for one tick in the chamber that `posts` gives for it.
 pub fn Breath.spend(edit self, posts: [Chamber]) -> Work {
   require posts.size == flock_size
@@ -63,6 +68,9 @@ pub fn Breath.spend(edit self, posts: [Chamber]) -> Work {
   // All that fades becomes work, and only where there are birds to do it.
   claim @strength() + result.total() == old @strength()
   claim every chamber: Chamber { result.at(chamber) <= posts.count(post => post == chamber) }
+  claim every chamber: Chamber {
+    result.at(chamber) == faded_in(chamber, posts, old @lives, @lives)
+  }
 
   var work = Work {}
   for i, post in posts {

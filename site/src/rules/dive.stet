@@ -1,6 +1,6 @@
 // The rules of one dive. They know where each bird is working, and nothing of how it got there.
 import ./breath {
-  Breath, flock_size, full_strength, longest_life, mean_life, reserve, ticks_per_second,
+  Breath, faded_in, flock_size, full_strength, longest_life, mean_life, reserve, ticks_per_second,
 }
 import ./chambers { Chamber, Depth, Work }
 import ./places { Place, memory_work }
@@ -80,6 +80,16 @@ pub fn Dive.needs(self) -> Chamber {
   if @is_snagged() { :fingers } else if @has_arrived() { :memory } else { :legs }
 }
 
+// Whether one tick has cost a bird just what it should.
+pub spec fn has_faded_fairly(was: Dive, now: Dive, bird: Int, is_working: Bool) -> Bool {
+  lost = was.breath.lives[bird] - now.breath.lives[bird]
+  if is_working and was.breath.lives[bird] > 0 and was.ending is none {
+    lost == 1 or (lost == 0 and now.breath.birds == 30)
+  } else {
+    lost == 0
+  }
+}
+
 // Whether her companion has carried her one tick further up, at no cost.
 pub spec fn has_risen_a_tick(was: Dive, now: Dive) -> Bool {
   now.ending == was.ending
@@ -96,6 +106,14 @@ pub fn Dive.step(edit self, posts: [Chamber]) {
   // No new bird appears, and no faded one comes back.
   claim @breath.birds <= old @breath.birds
   claim every i in 0..flock_size { @breath.lives[i] <= old @breath.lives[i] }
+
+  // A resting bird loses no life. A working one loses a tick of it, until the flock is low.
+  claim every i in 0..flock_size { has_faded_fairly(old self, self, i, posts[i] != :chest) }
+
+  // The work in each chamber is a count of the birds that faded there.
+  claim every chamber: Chamber {
+    @working.at(chamber) == faded_in(chamber, posts, old @breath.lives, @breath.lives)
+  }
 
   // The way up costs nothing, and nothing that the birds do can stop it or slow it.
   claim if old @ending is not none { has_risen_a_tick(old self, self) }
