@@ -8,7 +8,7 @@ import ./rules/chambers { Chamber }
 import ./rules/dive { Dive, has_faded_fairly, has_risen_a_tick }
 import ./rules/heart { Heart }
 import ./rules/places { Place }
-import ./rules/wonders { Attention }
+import ./rules/wonders { Attention, has_paid_a_tick }
 
 const most_orders = 8
 
@@ -52,6 +52,9 @@ pub fn Game.step(edit self) {
 
   // Nor can they hold up her rescue.
   claim if old @dive.ending is not none { has_risen_a_tick(old @dive, @dive) }
+
+  // What she notices follows from this tick's work.
+  claim has_paid_a_tick(old @attention, @attention, @dive)
 
   depth = @dive.depth()
   @hand.move(depth)

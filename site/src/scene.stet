@@ -5,7 +5,7 @@ import ./rules/breath { flock_size, ticks_per_second }
 import ./rules/chambers { Chamber }
 import ./rules/dive { ascent_ticks, has_risen_a_tick }
 import ./rules/places { Place }
-import ./rules/wonders { Wonder }
+import ./rules/wonders { Wonder, has_paid_a_tick }
 
 // The birds tumble in first, and then she ducks under.
 pub const inhale_ticks = 3 * ticks_per_second
@@ -78,6 +78,11 @@ pub fn Scene.step(edit self) {
   claim @game.dive.breath.birds <= old @game.dive.breath.birds
   claim every i in 0..flock_size { @game.dive.breath.lives[i] <= old @game.dive.breath.lives[i] }
   claim if old @act == :diving { only_workers_faded(old @game, @game) }
+
+  // What she notices follows from this tick's work.
+  claim if old @act == :diving {
+    has_paid_a_tick(old @game.attention, @game.attention, @game.dive)
+  }
 
   // The game waits until she's under, and she never sets off unasked.
   claim if old @act != :diving { identical(@game, old @game) }
