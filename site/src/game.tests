@@ -1,4 +1,5 @@
 import ./herding/body { Hollow, hollow_of }
+import ./rules/chambers { Depth }
 import ./rules/dive { Ending }
 import ./rules/wonders { wonders_of }
 import ./vector { at }
@@ -20,6 +21,50 @@ pub fn herd(edit game: Game, from: Chamber, to: Chamber) {
   glide(edit game, to)
   game.open_hand()
   pass(edit game, 60)
+}
+
+// Gathers a handful with the pointer and drags it in a straight line, without letting go. The page
+// hears where the pointer is once in each frame.
+fn drag(edit game: Game, from: Chamber, to: Chamber, ticks: Int, ticks_a_frame: Int = 1) {
+  (start, end) = (hollow_of(from).middle(), hollow_of(to).middle())
+  game.hand.jump_to(start)
+  game.close_hand()
+  pass(edit game, 45)
+  frames = ticks / ticks_a_frame
+  for frame in 1..=frames {
+    game.hand.follow(start.toward(end, F64(frame) / F64(frames)))
+    pass(edit game, ticks_a_frame)
+  }
+}
+
+// The keyboard's glide waits for the birds. A pointer takes two seconds, however deep she is.
+type Control = keyboard | pointer(ticks_a_frame: Int)
+
+const controls = [Control.keyboard, :pointer(1), :pointer(6)]
+
+fn herd_by(control: Control, edit game: Game, from: Chamber, to: Chamber) {
+  match control {
+    :keyboard => herd(edit game, from, to)
+    :pointer(ticks_a_frame) => {
+      drag(edit game, from, to, 120, ticks_a_frame: ticks_a_frame)
+      game.open_hand()
+      pass(edit game, 60)
+    }
+  }
+}
+
+// Tops up the chamber that the dive needs, if it's short of birds.
+fn press_on(control: Control, edit game: Game) {
+  needed = game.dive.needs()
+  if game.dive.working.at(needed) < needed.enough { herd_by(control, edit game, :chest, needed) }
+  pass(edit game, 30)
+}
+
+// The deepest dive, played until she's this far down.
+fn played_to(depth: Depth) -> Game {
+  var game = Game(:doorstep)
+  while game.dive.depth() < depth { press_on(:keyboard, edit game) }
+  game
 }
 
 pub fn shake(edit game: Game, ticks: Int) {
@@ -126,14 +171,59 @@ fn ticks_to_reach_eyes(take game: Game) -> Int {
   ticks
 }
 
-test "plain herding finishes every dive with its memory, and birds to spare" {
-  var game = Game(each(Place.all))
-  while game.dive.ending is none {
-    needed = game.dive.needs()
-    if game.dive.working.at(needed) < needed.enough { herd(edit game, :chest, needed) }
-    pass(edit game, 30)
+test "at forty metres, a drag of two seconds fills any chamber" {
+  set_time_limit(120s)
+  deep = played_to(4000)
+  rooms = [(Chamber.legs, 36), (:fingers, 16), (:eyes, 15), (:ears, 10), (:memory, 6)]
+  for (chamber, room) in rooms {
+    var game = copy deep
+    drag(edit game, :chest, chamber, 120)
+    game.open_hand()
+
+    // An open hand that hovers over a full chamber keeps the last bird waiting at its door.
+    game.hand.follow(at(0.0, 300.0))
+    game.step()
+    expect living(game).count(bird => bird.home == chamber) == room
+
+    // Some have worked before, and fade while the rest are arriving.
+    pass(edit game, 240)
+    expect game.dive.working.at(chamber) == living(game).count(bird => bird.home == chamber)
+    expect game.dive.working.at(chamber) >= room - 2 and game.heart.beats_a_minute() == 56
+  }
+}
+
+test "a drag that suits the surface leaves the birds behind at forty metres, but costs none" {
+  set_time_limit(120s)
+  var shallow = Game(:doorstep), deep = played_to(4000)
+  while deep.dive.working.legs > 0 { herd(edit deep, :legs, :chest) }
+  strength = deep.dive.breath.strength()
+  hurry_to_fingers(edit shallow)
+  hurry_to_fingers(edit deep)
+  expect shallow.dive.working.fingers == 28 and deep.dive.working.fingers == 0
+  expect deep.dive.breath.strength() == strength
+  expect living(deep).all(bird => bird.hollow == :chest)
+}
+
+fn hurry_to_fingers(edit game: Game) {
+  drag(edit game, :chest, :fingers, 60)
+  game.open_hand()
+  pass(edit game, 240)
+}
+
+fn living(game: Game) -> List<Bird> {
+  var birds = List<Bird>()
+  for i, bird in game.flock.birds {
+    if game.dive.breath.lives[i] > 0 { birds.push(bird) }
   }
 
+  birds
+}
+
+test "plain herding finishes every dive with its memory, and birds to spare" {
+  set_time_limit(5m)
+  control = each(controls)
+  var game = Game(each(Place.all))
+  while game.dive.ending is none { press_on(control, edit game) }
   expect game.dive.ending == Ending.remembered and game.dive.breath.birds >= 45
   expect game.attention.noticed.is_empty()
 }
@@ -148,14 +238,16 @@ fn is_wanted(game: Game, chamber: Chamber) -> Bool {
 }
 
 test "a herder who brings idle birds home can notice everything, and still have the memory" {
+  set_time_limit(5m)
+  control = each(controls)
   var game = Game(each(Place.all))
   while game.dive.ending is none {
     for chamber in Chamber.all[1..] {
       working = game.dive.working.at(chamber)
       if is_wanted(game, chamber) {
-        if working < chamber.enough / 2 { herd(edit game, :chest, chamber) }
+        if working < chamber.enough / 2 { herd_by(control, edit game, :chest, chamber) }
       } else if working > 0 {
-        herd(edit game, chamber, :chest)
+        herd_by(control, edit game, chamber, :chest)
       }
     }
 

@@ -20,7 +20,8 @@ pub view Help(on.close) {
     <p>
       <b>"Press and hold"</b>
       " to cup your hand, and birds hop in. Lead them slowly to a chamber, and let go. "
-      "A quick touch takes only a few. If you hurry them, her heart races and they scatter."
+      "A quick touch takes only a few. If you hurry them, her heart races and they scatter. "
+      "The deeper she is, the slower they follow, and any that you leave behind fly home."
     </p>
     <dl class="uses">
       for chamber in Chamber.all {

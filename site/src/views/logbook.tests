@@ -1,5 +1,5 @@
-import test_tabs { becomes_true, css, wait }
-import ../helpers { at_work, chest, dive_in, ears, eyes, herd, legs, memory, open_page, readings }
+import test_tabs { BrowserTab, becomes_true, css, wait }
+import ../helpers { at_work, chest, dive_in, ears, eyes, fingers, herd, legs, memory, open_page, readings }
 
 with test_tabs
 
@@ -32,6 +32,33 @@ test "a whole dive fills in the report and the logbook, and opens the next place
   tab.click("Logbook")
   expect tab.is_visible("1 of 5 memories, and 1 of 18 wonders.")
   expect tab.count(css("blockquote")) == 1 and tab.has_text(css("blockquote"), "she poured.")
+}
+
+// Keeps her legs supplied until the caption says that she has stopped.
+fn swim_until(tab: BrowserTab, caption: Str) {
+  for _ in 0..12 {
+    herd(tab, chest, legs)
+    if becomes_true(6s, () => tab.is_visible(caption)) { break }
+  }
+
+  expect tab.is_visible(caption)
+}
+
+test "the deepest dive can be finished with a mouse" {
+  set_time_limit(10m)
+  tab = open_page()
+  tab.store(:local, "journal", `{"remembered":["garden","chapel","wreck","lanterns"]}`)
+  dive_in(tab)
+  swim_until(tab, "A lost net has snagged her.")
+  expect readings(tab)[2] == "28 m"
+  herd(tab, chest, fingers)
+  swim_until(tab, "The Whales’ Doorstep. She’s here.")
+  expect readings(tab)[2] == "40 m"
+  herd(tab, chest, memory)
+  expect becomes_true(40s, () => tab.is_visible("Back to the chart"))
+  expect tab.has_text(css(".outcome"), "That was the last place on the chart.")
+  tab.click("Back to the chart")
+  expect tab.is_visible("She has been everywhere that Nana loved. She can always go back.")
 }
 
 test "going up early gives no memory, and the next breath is a whole one" {
