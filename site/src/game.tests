@@ -1,6 +1,7 @@
+import random
 import ./herding/body { Hollow, hollow_of }
 import ./rules/chambers { Depth }
-import ./rules/dive { Ending }
+import ./rules/dive { Ending, keep_working }
 import ./rules/wonders { wonders_of }
 import ./vector { at }
 
@@ -267,26 +268,125 @@ test "keeping every sense full all the way runs the deepest dive out of breath" 
   expect game.dive.ending == Ending.ran_low and game.dive.breath.birds == 30
 }
 
-type Move = point(x: i8, y: i8) | land(x: i8, y: i8) | close | open | interrupt
+type Move =
+  | point(x: i8, y: i8)
+  | land(x: i8, y: i8)
+  | close
+  | open
+  | interrupt
+  | press(Order)
+  | fill(Chamber)
+  | shake
+
+// Takes a step, and checks all that has to hold of the flock after any tick.
+fn step_and_check(edit game: Game) {
+  depth = game.dive.depth()
+  before = copy game.flock.birds
+  game.step()
+  for i, bird in game.flock.birds {
+    if game.dive.breath.lives[i] == 0 {
+      expect not bird.is_held
+      continue
+    }
+
+    // It's inside her, and it flew there. A wall that folds can add a little to its top speed of 7.
+    was = before[i]
+    expect bird.hollow.gap_to(bird.position, depth) < 0.0
+    expect bird.position.distance_to(was.position) < 8.0
+    expect bird.hollow == was.hollow
+      or bird.hollow == was.hollow.parent
+      or bird.hollow.parent == was.hollow
+  }
+
+  expect Chamber.all.all(chamber => game.dive.working.at(chamber) <= chamber.room(depth))
+  expect game.flock.held() <= if game.hand.is_cupped { 40 } else { 0 }
+}
+
+fn make_move(edit game: Game, move: Move) {
+  match move {
+    :point(x, y) => game.hand.follow(at(F64(x) * 4.0, F64(y) * 2.0))
+    :land(x, y) => game.hand.jump_to(at(F64(x) * 4.0, F64(y) * 2.0))
+    :close => game.close_hand()
+    :open => game.open_hand()
+    :interrupt => game.drop_gesture()
+    :press(order) => game.give_order(order)
+    // Moves at random seldom add up to a whole handful in one chamber, or to a racing heart.
+    :fill(chamber) => {
+      game.hand.jump_to(Hollow.chest.middle())
+      game.close_hand()
+      for _ in 0..45 { step_and_check(edit game) }
+      game.hand.jump_to(hollow_of(chamber).middle())
+      game.open_hand()
+    }
+    :shake => {
+      game.close_hand()
+      for tick in 0..24 {
+        game.hand.follow(at(if tick / 4 % 2 == 0 { -110.0 } else { 90.0 }, 0.0))
+        step_and_check(edit game)
+      }
+
+      expect game.heart.is_racing()
+    }
+  }
+
+  for _ in 0..21 { step_and_check(edit game) }
+}
+
+// The deepest dive after some seconds of very hard work. Skipping the herding makes this quick.
+fn hurried_down(seconds: Int) -> Game {
+  var game = Game(:doorstep)
+  for _ in 0..seconds {
+    needed = game.dive.needs()
+    keep_working(edit game.dive, needed, if needed == :legs { 100 } else { needed.enough }, 1)
+  }
+
+  // This brings the birds inside her chest, which has folded.
+  game.step()
+  game
+}
+
+// The surface, the way down, the net and the bottom.
+const stages = [0, 20, 26, 45]
+
+test "the stages of a hurried dive fold her, and fade the flock" {
+  dives = stages.map(seconds => hurried_down(seconds).dive)
+  expect dives.map(dive => dive.depth() / 100) == [0, 22, 28, 40]
+  expect dives.map(dive => dive.needs()) == [:legs, :legs, :fingers, :memory]
+  expect dives[1].breath.birds < 270 and dives[3].breath.birds < 200
+}
 
 test "whatever the hand does, the birds stay inside her and no chamber is overfilled" (
   moves: [Move; 8],
 ) {
-  var game = Game(:doorstep)
-  for move in moves {
-    match move {
-      :point(x, y) => game.hand.follow(at(F64(x) * 4.0, F64(y) * 2.0))
-      :land(x, y) => game.hand.jump_to(at(F64(x) * 4.0, F64(y) * 2.0))
-      :close => game.close_hand()
-      :open => game.open_hand()
-      :interrupt => game.drop_gesture()
-    }
+  set_time_limit(5m)
+  for seconds in stages {
+    var game = hurried_down(seconds)
+    for move in moves { make_move(edit game, move) }
+  }
+}
 
-    pass(edit game, 20)
-    depth = game.dive.depth()
-    game.step()
-    expect game.flock.birds.all(bird => bird.hollow.gap_to(bird.position, depth) < 0.0)
-    expect Chamber.all.all(chamber => game.dive.working.at(chamber) <= chamber.room(depth))
-    expect game.flock.held() <= if game.hand.is_cupped { 40 } else { 0 }
+fn random_move(edit rng: random.Rng, needed: Chamber) -> Move {
+  (x, y) = (i8(rng.below(256) - 128), i8(rng.below(256) - 128))
+  chamber = Chamber.all[rng.below(Chamber.all.size)]
+  if rng.below(30) == 0 { return :shake }
+  match rng.below(12) {
+    0 | 1 => :point(x, y)
+    2 => :land(x, y)
+    3 => :close
+    4 => :open
+    5 => :interrupt
+    6 => :press(:reach_for(chamber))
+    7 => :press(:cup_or_open)
+    8 => :fill(chamber)
+    else => :fill(needed)
+  }
+}
+
+test "the same holds through a whole dive that's played at random, and all the way up" {
+  set_time_limit(5m)
+  var rng = random.new(each(0..3))
+  var game = hurried_down(each(stages))
+  while not game.dive.has_surfaced() {
+    make_move(edit game, random_move(edit rng, game.dive.needs()))
   }
 }
