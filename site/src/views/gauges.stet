@@ -81,7 +81,7 @@ pub view Tags() {
         class="in-{chamber.name}"
         class.done={count > 0}
         class.wanted={count == 0 and session.now.game.dive.needs() == chamber}
-        style.left="{spot.x}px"
+        style.--x="{spot.x}px"
         style.top="{spot.y}px"
       >
         {chamber.label}

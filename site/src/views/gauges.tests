@@ -1,6 +1,7 @@
 import test_tabs { BrowserTab, css, role, wait }
 import ../helpers {
-  at_work, chest, dive_in, eyes, herd, lead, legs, open_page, point, readings, sea,
+  at_work, chest, dive_in, ears, eyes, fingers, herd, lead, legs, memory, open_page, point,
+  readings, sea,
 }
 
 with test_tabs
@@ -73,4 +74,43 @@ test "a second finger doesn't steal the hand, and a touch that's interrupted cos
   if is_interrupted { tab.cancel_touch() } else { tab.finger_up() }
   wait(2s)
   expect at_work(tab).join("") == if is_interrupted { "" } else { "Legs 40" }
+}
+
+const screens = [
+  (320, 568), (360, 640), (375, 667), (360, 800), (390, 800), (768, 1024), (800, 1280),
+]
+
+test "with birds in every chamber, each tag shows whole on screens held either way" {
+  set_time_limit(5m)
+  tab = open_page()
+  dive_in(tab)
+  for chamber in [fingers, eyes, ears, memory, legs] { herd(tab, chest, chamber) }
+  expect at_work(tab).size == 5
+
+  // The help stops the dive, so that no bird fades while the window changes.
+  tab.click("Help")
+  for (short, long) in screens {
+    for (width, height) in [(short, long), (long, short)] {
+      tab.resize(width, height)
+      wait(200ms)
+      expect (width, height, misplaced_tags(tab, width, height)) == (width, height, [])
+    }
+  }
+}
+
+// The tags that are partly off the screen, or under a panel or another tag.
+fn misplaced_tags(tab: BrowserTab, width: Int, height: Int) -> List<Text> {
+  boxes = tab.bounding_boxes(css(".tags li"))
+  panels = tab.bounding_boxes(css(".gauges, .route, .caption, .tools"))
+  expect boxes.size == 6 and panels.size == 4
+  expect panels.all(panel => panels.count(other => other.overlaps(panel)) == 1)
+  var misplaced = List<Text>()
+  for i, box in boxes {
+    fits = 0.0 <= box.x <= F64(width) - box.width and 0.0 <= box.y <= F64(height) - box.height
+    if not fits or (boxes + panels).count(other => other.overlaps(box)) > 1 {
+      misplaced.push(Chamber.all[i].label)
+    }
+  }
+
+  misplaced
 }

@@ -1,5 +1,7 @@
 import test_tabs { BrowserTab, becomes_true, css, wait }
-import ../helpers { at_work, chest, dive_in, ears, eyes, fingers, herd, legs, memory, open_page, readings }
+import ../helpers {
+  at_work, chest, dive_in, ears, eyes, fingers, herd, legs, memory, open_page, readings,
+}
 
 with test_tabs
 
