@@ -14,6 +14,8 @@ const duck_ticks = 2 * ticks_per_second
 // How long she dwells on something that she has noticed.
 const dwell_ticks = 5 * ticks_per_second
 
+const chamber_count = Chamber.all.size
+
 pub type Act = afloat | inhaling(ticks: Int) | diving
 
 pub type Scene {
@@ -24,7 +26,7 @@ pub type Scene {
   pub readonly latest_notice: Int = 0,
   // How far through her kicks she is, as an angle.
   pub readonly stroke: F64 = 0.0,
-  vigours: List<F64> = List.filled(Chamber.all.size, 0.0),
+  vigours: [F64; chamber_count] = [0.0; chamber_count],
 }
 
 pub fn Scene.new() -> Scene { Scene { game: Game(:garden) } }
@@ -73,7 +75,14 @@ pub fn Scene.breathe_in(edit self, place: Place) {
   @act = :inhaling(0)
 }
 
+// This would overflow after five billion years.
+fn Scene.count_tick(edit self) { @ticks += 1 }
+
 pub fn Scene.step(edit self) {
+  // A tick that hung or panicked would leave her below.
+  claim terminates
+  claim never panics except [Scene.count_tick]
+
   // No tick adds a bird or gives one back any life, and only working birds lose any.
   claim @game.dive.breath.birds <= old @game.dive.breath.birds
   claim every i in 0..flock_size { @game.dive.breath.lives[i] <= old @game.dive.breath.lives[i] }
@@ -98,7 +107,7 @@ pub fn Scene.step(edit self) {
     @act == if @game.dive.ticks_risen == ascent_ticks { Act.afloat } else { Act.diving }
   }
 
-  @ticks += 1
+  @count_tick()
   match @act {
     :afloat => {}
     :inhaling(ticks) => @act = if ticks < inhale_ticks + duck_ticks {

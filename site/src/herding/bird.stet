@@ -20,7 +20,7 @@ pub data Bird {
   home: Chamber = :chest,
   is_held: Bool = false,
   // A startled bird takes no notice of the hand for this many ticks.
-  fright: Int = 0,
+  fright: Size = 0,
 }
 
 // A bird rests in the hand, in her chest, and all the way to the chamber that it was sent to.

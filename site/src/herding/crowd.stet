@@ -11,6 +11,14 @@ const rows = 36
 
 // Each square has the index of its latest point, and each point that of the one before it there.
 pub type Crowd { points: List<Vector>, latest: List<Int?>, earlier: List<Int?> }
+  claim @latest.size == columns * rows and @earlier.size == @points.size
+  // Each link leads to an earlier point, so every chain of them ends.
+  claim every link in @latest {
+    if link is some(index) { 0 <= index < @points.size }
+  }
+  claim every i, link in @earlier {
+    if link is some(index) { 0 <= index < i }
+  }
 
 pub fn Crowd.new() -> Crowd {
   Crowd { points: [], latest: List.filled(columns * rows, none), earlier: [] }
@@ -37,6 +45,8 @@ pub fn Crowd.push_on(self, point: Vector) -> Vector {
     for column in -1..=1 {
       var next = @latest[middle + row * columns + column]
       while next is some(index) {
+        decreases (next else -1) + 1
+
         away = point - @points[index]
         distance = away.length()
         if 0.0 < distance < elbow_room { push += away * (1.0 / distance - 1.0 / elbow_room) }

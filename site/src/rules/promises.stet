@@ -28,6 +28,7 @@ proof fn few_birds_have_little_strength(lives: [Life]) {
 // Every dive can be finished with its memory. Here is one way, which uses a bird at a time.
 pub fn finish_thriftily(place: Place) -> Dive {
   claim terminates
+  claim never panics
   claim result.place == place and result.ending == Ending.remembered
 
   var dive = Dive(place)
