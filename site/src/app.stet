@@ -1,5 +1,8 @@
 // A Flock of One Breath: herd the birds of one breath around a diver's paper body.
 import icons { Icon }
+import ./rules/breath { Breath }
+import ./rules/dive { Dive }
+import ./scene { Scene }
 import ./session
 import ./sound
 import ./views/gauges { Captions, Gauges, Route, Tags }
@@ -7,6 +10,10 @@ import ./views/help { Help }
 import ./views/logbook { Logbook, Report }
 import ./views/sea_canvas { SeaCanvas }
 import ./views/shore { Chart, Title }
+
+// Birds are made only for a diver who's afloat, and only the scene's tick moves a dive on.
+claim never uses Breath.new except [Scene.breathe_in, Scene.new]
+claim never uses Dive.step except [Scene.step]
 
 view Page() {
   <main class="light" on.keydown={session.press_key(event)}>

@@ -23,6 +23,9 @@ pub type Game {
   pub hand: Hand,
   orders: List<Order> = [],
 }
+  // Between ticks, the player can turn back, and do nothing else to the dive or to what she noticed.
+  claim every method except [step, turn_back] { identical(@dive, old @dive) }
+  claim every method except [step] { identical(@attention, old @attention) }
 
 pub fn Game.new(place: Place) -> Game {
   Game { dive: Dive(place), flock: Flock(), heart: Heart(), attention: Attention(), hand: Hand {} }
@@ -71,7 +74,12 @@ pub fn Game.finds(self) -> Int {
   @attention.noticed.size + if @dive.memory() is none { 0 } else { 1 }
 }
 
-pub fn Game.turn_back(edit self) { @dive.turn_back() }
+pub fn Game.turn_back(edit self) {
+  claim @dive.ending is not none and identical(@dive.breath, old @dive.breath)
+  claim if old @dive.ending is not none { identical(@dive, old @dive) }
+
+  @dive.turn_back()
+}
 
 pub fn Game.close_hand(edit self) { @hand.close(@dive.depth()) }
 

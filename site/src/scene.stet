@@ -29,7 +29,11 @@ pub type Scene {
   vigours: [F64; chamber_count] = [0.0; chamber_count],
 }
 
-pub fn Scene.new() -> Scene { Scene { game: Game(:garden) } }
+pub fn Scene.new() -> Scene {
+  claim result.act == :afloat
+
+  Scene { game: Game(:garden) }
+}
 
 // Rises smoothly from 0 to 1 as `value` goes from `from` to `to`.
 pub fn ease(value: F64, from: F64, to: F64) -> F64 {
@@ -69,6 +73,10 @@ pub fn Scene.openness(self) -> F64 {
 pub fn Scene.breathe_in(edit self, place: Place) {
   // She can only take a new breath at the surface.
   claim if old @act != :afloat { identical(self, old self) } else { @game.dive.breath.birds == 300 }
+  claim if old @act == :afloat {
+    dive = @game.dive
+    @act == :inhaling(0) and dive.place == place and dive.ending is none and dive.depth() == 0 and dive.spare_birds() >= 75
+  }
 
   if @act != :afloat { return }
   @game = Game(place)
@@ -96,6 +104,9 @@ pub fn Scene.step(edit self) {
   // The game waits until she's under, and she never sets off unasked.
   claim if old @act != :diving { identical(@game, old @game) }
   claim if old @act == :afloat { @act == :afloat }
+  claim if old @act is :inhaling(ticks) {
+    @act == if ticks < inhale_ticks + duck_ticks { Act.inhaling(ticks + 1) } else { Act.diving }
+  }
 
   // Every tick moves a rescue on, and she comes afloat just when it ends.
   claim if @act == :afloat and old @act != :afloat { @game.dive.depth() == 0 }
