@@ -6,7 +6,7 @@ import ./herding/hand { Hand }
 import ./rules/breath { faded_in, flock_size }
 import ./rules/chambers { Chamber }
 import ./rules/dive { Dive, has_faded_fairly, has_risen_a_tick }
-import ./rules/heart { Heart }
+import ./rules/heart { Heart, has_felt_the_hand }
 import ./rules/places { Place }
 import ./rules/wonders { Attention, has_paid_a_tick }
 
@@ -23,7 +23,8 @@ pub type Game {
   pub hand: Hand,
   orders: List<Order> = [],
 }
-  // Between ticks, the player can turn back, and do nothing else to the dive or to what she noticed.
+  // Between ticks, the player can turn back, and do nothing else to the dive or to what she
+  // noticed.
   claim every method except [step, turn_back] { identical(@dive, old @dive) }
   claim every method except [step] { identical(@attention, old @attention) }
 
@@ -55,6 +56,12 @@ pub fn Game.step(edit self) {
 
   // Nor can they hold up her rescue.
   claim if old @dive.ending is not none { has_risen_a_tick(old @dive, @dive) }
+
+  // Only a hand that's cupped can quicken her heart.
+  claim has_felt_the_hand(old @heart, @heart, @hand.is_cupped and @hand.roughness() > 0)
+
+  // No more birds work in a chamber than it has room for.
+  claim every chamber: Chamber { @dive.working.at(chamber) <= chamber.room(old @dive.depth()) }
 
   // What she notices follows from this tick's work.
   claim has_paid_a_tick(old @attention, @attention, @dive)

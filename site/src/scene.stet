@@ -75,7 +75,11 @@ pub fn Scene.breathe_in(edit self, place: Place) {
   claim if old @act != :afloat { identical(self, old self) } else { @game.dive.breath.birds == 300 }
   claim if old @act == :afloat {
     dive = @game.dive
-    @act == :inhaling(0) and dive.place == place and dive.ending is none and dive.depth() == 0 and dive.spare_birds() >= 75
+    @act == :inhaling(0)
+      and dive.place == place
+      and dive.ending is none
+      and dive.depth() == 0
+      and dive.spare_birds() >= 75
   }
 
   if @act != :afloat { return }
@@ -95,6 +99,13 @@ pub fn Scene.step(edit self) {
   claim @game.dive.breath.birds <= old @game.dive.breath.birds
   claim every i in 0..flock_size { @game.dive.breath.lives[i] <= old @game.dive.breath.lives[i] }
   claim if old @act == :diving { only_workers_faded(old @game, @game) }
+
+  // No more birds work in a chamber than it has room for.
+  claim if old @act == :diving {
+    every chamber: Chamber {
+      @game.dive.working.at(chamber) <= chamber.room(old @game.dive.depth())
+    }
+  }
 
   // What she notices follows from this tick's work.
   claim if old @act == :diving {

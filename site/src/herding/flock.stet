@@ -44,7 +44,14 @@ pub fn Flock.posts(self) -> List<Chamber> { @birds.map(bird => bird.post()) }
 
 pub fn Flock.held(self) -> Int { @birds.count(bird => bird.is_held) }
 
+// How many of the birds that are left have their home in a chamber.
+pub spec fn lodgers(birds: [Bird], breath: Breath, chamber: Chamber) -> Int {
+  range_list(0, birds.size).count(i => breath.lives[i] > 0 and birds[i].home == chamber)
+}
+
 pub fn Flock.step(edit self, breath: Breath, hand: Hand, depth: Depth) {
+  claim every chamber: Chamber { lodgers(@birds, breath, chamber) <= chamber.room(depth) }
+
   @turn_out_surplus(breath, depth)
   if hand.is_cupped and @held() < handful { @gather_one(breath, hand) }
 
@@ -95,8 +102,16 @@ fn Flock.gather_one(edit self, breath: Breath, hand: Hand) {
 
 // Birds that a chamber has no room for go back to her chest.
 fn Flock.turn_out_surplus(edit self, breath: Breath, depth: Depth) {
+  claim every chamber: Chamber { lodgers(@birds, breath, chamber) <= chamber.room(depth) }
+
   var room = Chamber.all.map(chamber => chamber.room(depth))
   for i in 0..@birds.size {
+    invariant every chamber: Chamber {
+      left = room[Int(chamber)]
+      chamber == :chest
+        or (left >= 0 and lodgers(@birds[..i], breath, chamber) + left == chamber.room(depth))
+    }
+
     if breath.lives[i] == 0 { continue }
     edit bird = @birds[i]
     if room[Int(bird.home)] == 0 { bird.home = :chest } else { room[Int(bird.home)] -= 1 }

@@ -27,9 +27,17 @@ pub fn Heart.phase(self) -> F64 { F64(@progress) / F64(whole_beat) }
 
 pub fn Heart.has_just_beaten(self) -> Bool { @progress < @pulse }
 
+// Whether a tick has quickened it if the hand was rough, and calmed it otherwise.
+pub spec fn has_felt_the_hand(was: Heart, now: Heart, is_rough: Bool) -> Bool {
+  if is_rough {
+    now.pulse > was.pulse or now.pulse == highest_pulse
+  } else {
+    now.pulse < was.pulse or now.pulse == resting_pulse
+  }
+}
+
 pub fn Heart.step(edit self, roughness: Roughness) {
-  claim if roughness > 0 { @pulse > old @pulse or @pulse == highest_pulse }
-  claim if roughness == 0 { @pulse < old @pulse or @pulse == resting_pulse }
+  claim has_felt_the_hand(old self, self, roughness > 0)
 
   change = if roughness > 0 { Int(roughness) } else { -calming }
   @pulse = (@pulse + change).clamp(resting_pulse, highest_pulse)
