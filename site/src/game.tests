@@ -150,6 +150,31 @@ test "rough herding makes her heart race, which scatters working and resting bir
   expect working.legs < 20 and working.total() > working.legs
 }
 
+test "a beat of a racing heart flings the birds from the hand, and they shy from it for a moment" {
+  var game = Game(:garden)
+  game.hand.jump_to(Hollow.chest.middle())
+  shake(edit game, 120)
+  game.hand.jump_to(Hollow.chest.middle())
+  while not game.heart.has_just_beaten() { game.step() }
+  expect game.flock.birds.count(bird => bird.velocity.length() > 6.0) == 300
+  pass(edit game, 20)
+  expect game.flock.held() == 0
+  pass(edit game, 6)
+  expect game.heart.is_racing() and game.flock.held() > 0
+}
+
+test "an interruption forgets the keys that were typed ahead" {
+  is_interrupted = each(false, true)
+  var game = Game(:garden)
+  for order in [Order.reach_for(:chest), :cup_or_open, :reach_for(:legs), :cup_or_open] {
+    game.give_order(order)
+  }
+
+  if is_interrupted { game.drop_gesture() }
+  pass(edit game, 300)
+  expect (game.dive.spent.total() == 0) == is_interrupted
+}
+
 test "the same herding takes longer in the deep" {
   var game = Game(:doorstep)
   shallow = ticks_to_reach_eyes(game)

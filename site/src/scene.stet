@@ -190,3 +190,16 @@ test "she can't take a second breath until she has surfaced" {
   scene.breathe_in(:wreck)
   expect scene.game.dive.place == :wreck
 }
+
+test "a rescue opens the hand" {
+  var scene = Scene()
+  scene.breathe_in(:garden)
+  while not scene.is_herding() { scene.step() }
+  scene.game.give_order(:reach_for(:chest))
+  scene.game.give_order(:cup_or_open)
+  for _ in 0..90 { scene.step() }
+  expect scene.game.flock.held() == 40
+  scene.game.turn_back()
+  scene.step()
+  expect scene.game.flock.held() == 0 and not scene.game.hand.is_cupped
+}

@@ -75,3 +75,14 @@ test "only a hand that's both cupped and fast is rough" {
   hand.move(0)
   expect (hand.roughness() > 0) == (is_cupped and distance == 200.0)
 }
+
+test "a steady drag turns rough at about six hundred units a second" {
+  units_a_second = each(570.0, 630.0)
+  var hand = Hand { is_cupped: true }
+  for _ in 0..30 {
+    hand.follow(hand.target + Vector { x: units_a_second / 60.0 })
+    hand.move(0)
+  }
+
+  expect (hand.roughness() > 0) == (units_a_second > 600.0)
+}

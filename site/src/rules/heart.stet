@@ -61,3 +61,11 @@ test "even the fastest heart stops racing after four quiet seconds" {
   for _ in 0..4 * ticks_per_second { heart.step(0) }
   expect not heart.is_racing()
 }
+
+test "her heart races from 96 beats a minute" {
+  var heart = Heart()
+  for _ in 0..39 { heart.step(1_00) }
+  expect heart.beats_a_minute() == 95 and not heart.is_racing()
+  heart.step(1_00)
+  expect heart.is_racing()
+}
