@@ -54,6 +54,16 @@ fn herd_by(control: Control, edit game: Game, from: Chamber, to: Chamber) {
   }
 }
 
+// Plays turns until `is_done`. A herder who gets nowhere fails here, well before any time limit.
+fn play_until(edit game: Game, is_done: fn(Dive) -> Bool, turn: fn(edit Game)) {
+  for _ in 0..500 {
+    if is_done(game.dive) { break }
+    turn(edit game)
+  }
+
+  expect is_done(game.dive)
+}
+
 // Tops up the chamber that the dive needs, if it's short of birds.
 fn press_on(control: Control, edit game: Game) {
   needed = game.dive.needs()
@@ -64,7 +74,7 @@ fn press_on(control: Control, edit game: Game) {
 // The deepest dive, played until she's this far down.
 fn played_to(depth: Depth) -> Game {
   var game = Game(:doorstep)
-  while game.dive.depth() < depth { press_on(:keyboard, edit game) }
+  play_until(edit game, dive => dive.depth() >= depth, (edit it) => press_on(:keyboard, edit it))
   game
 }
 
@@ -221,7 +231,7 @@ test "at forty metres, a drag of two seconds fills any chamber" {
 test "a drag that suits the surface leaves the birds behind at forty metres, but costs none" {
   set_time_limit(120s)
   var shallow = Game(:doorstep), deep = played_to(4000)
-  while deep.dive.working.legs > 0 { herd(edit deep, :legs, :chest) }
+  play_until(edit deep, dive => dive.working.legs == 0, (edit it) => herd(edit it, :legs, :chest))
   strength = deep.dive.breath.strength()
   hurry_to_fingers(edit shallow)
   hurry_to_fingers(edit deep)
@@ -249,7 +259,7 @@ test "plain herding finishes every dive with its memory, and birds to spare" {
   set_time_limit(5m)
   control = each(controls)
   var game = Game(each(Place.all))
-  while game.dive.ending is none { press_on(control, edit game) }
+  play_until(edit game, dive => dive.ending is not none, (edit it) => press_on(control, edit it))
   expect game.dive.ending == Ending.remembered and game.dive.breath.birds >= 45
   expect game.attention.noticed.is_empty()
 }
@@ -263,23 +273,25 @@ fn is_wanted(game: Game, chamber: Chamber) -> Bool {
   })
 }
 
+// Tops up each chamber that has work to do, and empties the others.
+fn tend(control: Control, edit game: Game) {
+  for chamber in Chamber.all[1..] {
+    working = game.dive.working.at(chamber)
+    if is_wanted(game, chamber) {
+      if working < chamber.enough / 2 { herd_by(control, edit game, :chest, chamber) }
+    } else if working > 0 {
+      herd_by(control, edit game, chamber, :chest)
+    }
+  }
+
+  pass(edit game, 30)
+}
+
 test "a herder who brings idle birds home can notice everything, and still have the memory" {
   set_time_limit(5m)
   control = each(controls)
   var game = Game(each(Place.all))
-  while game.dive.ending is none {
-    for chamber in Chamber.all[1..] {
-      working = game.dive.working.at(chamber)
-      if is_wanted(game, chamber) {
-        if working < chamber.enough / 2 { herd_by(control, edit game, :chest, chamber) }
-      } else if working > 0 {
-        herd_by(control, edit game, chamber, :chest)
-      }
-    }
-
-    pass(edit game, 30)
-  }
-
+  play_until(edit game, dive => dive.ending is not none, (edit it) => tend(control, edit it))
   expect game.dive.ending == Ending.remembered
   expect game.attention.noticed == wonders_of(game.dive.place)
 }
