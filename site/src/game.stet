@@ -5,7 +5,7 @@ import ./herding/flock { Flock }
 import ./herding/hand { Hand }
 import ./rules/breath { faded_in, flock_size }
 import ./rules/chambers { Chamber }
-import ./rules/dive { Dive, has_faded_fairly, has_risen_a_tick }
+import ./rules/dive { Dive, Ending, has_faded_fairly, has_risen_a_tick }
 import ./rules/heart { Heart, has_felt_the_hand }
 import ./rules/places { Place }
 import ./rules/wonders { Attention, has_paid_a_tick }
@@ -56,6 +56,9 @@ pub fn Game.step(edit self) {
 
   // Nor can they hold up her rescue.
   claim if old @dive.ending is not none { has_risen_a_tick(old @dive, @dive) }
+
+  // Nor turn her back unasked.
+  claim if @dive.ending == Ending.turned_back { old @dive.ending == Ending.turned_back }
 
   // Only a hand that's cupped can quicken her heart.
   claim has_felt_the_hand(old @heart, @heart, @hand.is_cupped and @hand.roughness() > 0)

@@ -115,6 +115,17 @@ pub fn Dive.step(edit self, posts: [Chamber]) {
     @working.at(chamber) == faded_in(chamber, posts, old @breath.lives, @breath.lives)
   }
 
+  // Only the chamber that she needs gets her on. Every kick counts, as far as the net or the place.
+  spec needed = old @needs()
+  spec goal = old @place
+  spec stop = if old @loosened < goal.net_work() { goal.net_position() } else { goal.swim_work() }
+  claim @swum == min(old @swum + if needed == :legs { @working.legs } else { 0 }, stop)
+  claim if needed != :fingers { @loosened == old @loosened }
+  claim if needed != :memory { @recalled == old @recalled }
+
+  // A tick never turns her back unasked.
+  claim if @ending == Ending.turned_back { old @ending == Ending.turned_back }
+
   // The way up costs nothing, and nothing that the birds do can stop it or slow it.
   claim if old @ending is not none { has_risen_a_tick(old self, self) }
 
