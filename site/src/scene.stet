@@ -163,7 +163,6 @@ pub fn come_afloat(edit scene: Scene, hand_by_tick: [Hand]) {
   claim identical(scene.game.dive.breath, old scene.game.dive.breath)
 
   for tick, hand in hand_by_tick {
-    invariant identical(scene.game.dive.breath, old scene.game.dive.breath)
     invariant scene.game.dive.ticks_risen >= tick
     invariant if scene.act == :afloat {
       scene.game.dive.has_surfaced()

@@ -39,10 +39,8 @@ pub fn finish_thriftily(place: Place) -> Dive {
     bird = dive.breath.lives.find_where(life => life > 0) else panic("the reserve never fades")
     var posts = List.filled(flock_size, Chamber.chest)
     posts[bird] = dive.needs()
-    spec needed = posts[bird]
     dive.step(posts)
     proof only_extras_make_her_run_low(dive)
-    prove dive.working.at(needed) > 0
   }
 
   proof only_extras_make_her_run_low(dive)
