@@ -23,8 +23,7 @@ pub type Game {
   pub hand: Hand,
   orders: List<Order> = [],
 }
-  // Between ticks, the player can turn back, and do nothing else to the dive or to what she
-  // noticed.
+  // Between ticks, turning back is all that can happen to the dive or to her attention.
   claim every method except [step, turn_back] { identical(@dive, old @dive) }
   claim every method except [step] { identical(@attention, old @attention) }
 

@@ -4,6 +4,7 @@ import ./herding/hand { Hand }
 import ./rules/breath { flock_size, ticks_per_second }
 import ./rules/chambers { Chamber }
 import ./rules/dive { ascent_ticks, has_risen_a_tick }
+import ./rules/heart { has_felt_the_hand }
 import ./rules/places { Place }
 import ./rules/wonders { Wonder, has_paid_a_tick }
 
@@ -80,6 +81,7 @@ pub fn Scene.breathe_in(edit self, place: Place) {
       and dive.ending is none
       and dive.depth() == 0
       and dive.spare_birds() >= 75
+      and every wonder: Wonder { @game.attention.paid_to(wonder) == 0 }
   }
 
   if @act != :afloat { return }
@@ -105,6 +107,11 @@ pub fn Scene.step(edit self) {
     every chamber: Chamber {
       @game.dive.working.at(chamber) <= chamber.room(old @game.dive.depth())
     }
+  }
+
+  // Her heart follows the hand.
+  claim if old @act == :diving and @game.dive.ending is none {
+    has_felt_the_hand(old @game.heart, @game.heart, @game.hand.roughness() > 0)
   }
 
   // What she notices follows from this tick's work.

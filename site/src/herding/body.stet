@@ -34,6 +34,8 @@ pub table hollow_of(chamber: Chamber) -> Hollow {
 }
 
 pub fn Hollow.is_path(self) -> Bool {
+  claim result == every chamber: Chamber { hollow_of(chamber) != self }
+
   self is not (:chest | :legs | :fingers | :eyes | :ears | :memory)
 }
 
