@@ -173,6 +173,14 @@ test "a beat of a racing heart flings the birds from the hand, and they shy from
   expect game.heart.is_racing() and game.flock.held() > 0
 }
 
+test "the keyboard leads birds from her fingers to her eyes" {
+  var game = Game(:garden)
+  herd(edit game, :chest, :fingers)
+  herd(edit game, :fingers, :eyes)
+  pass(edit game, 360)
+  expect game.dive.working.eyes == 26
+}
+
 test "an interruption forgets the keys that were typed ahead" {
   is_interrupted = each(false, true)
   var game = Game(:garden)
