@@ -181,6 +181,24 @@ test "the keyboard leads birds from her fingers to her eyes" {
   expect game.dive.working.eyes == 26
 }
 
+test "the keyboard brings every bird that it has cupped, from any chamber to any other" {
+  set_time_limit(5m)
+  from = each(Chamber.all)
+  var cupped = hurried_down(each(stages))
+  herd(edit cupped, :chest, from)
+  cupped.close_hand()
+  pass(edit cupped, 45)
+  expect cupped.flock.held() > 0
+  for to in Chamber.all {
+    var game = copy cupped
+    glide(edit game, to)
+    game.open_hand()
+    for i, bird in cupped.flock.birds {
+      if bird.is_held { expect game.flock.birds[i].home == to }
+    }
+  }
+}
+
 test "an interruption forgets the keys that were typed ahead" {
   is_interrupted = each(false, true)
   var game = Game(:garden)
