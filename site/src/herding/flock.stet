@@ -15,9 +15,6 @@ const cup_radius = 52.0
 // In the chamber where it closed, the hand calls birds from further off, so that it can empty it.
 const calling_radius = 100.0
 
-// A bird that falls this far behind the hand gives up, and goes back to her chest.
-const reach = 180.0
-
 // At each beat of a racing heart, one in so many working birds deserts, and one in so many of the
 // others strays into a chamber.
 const desertion_odds = 3
@@ -64,7 +61,7 @@ pub fn Flock.step(edit self, breath: Breath, hand: Hand, depth: Depth) {
   for i in 0..@birds.size {
     if breath.lives[i] == 0 { continue }
     edit bird = @birds[i]
-    if bird.is_held and bird.position.distance_to(hand.position) > reach { bird.is_held = false }
+    if bird.is_held and hand.has_left_behind(bird.position) { bird.is_held = false }
     course = if bird.is_held {
       bird.course_to(near_hand, hand.position, depth)
     } else {

@@ -9,6 +9,9 @@ const gentle_speed = 10.0
 const cupped_glide_speed = 3.6
 const open_glide_speed = 18.0
 
+// A bird that falls this far behind a pointer gives up, and goes back to her chest.
+const reach = 180.0
+
 pub data Hand {
   position: Vector = Vector { x: -40.0, y: 190.0 },
   target: Vector = Vector { x: -40.0, y: 190.0 },
@@ -42,6 +45,11 @@ pub fn Hand.aim(self) -> Vector {
 }
 
 pub fn Hand.has_arrived(self) -> Bool { @position.distance_to(@target) < 1.0 }
+
+// Keys can't steer the hand along her paths, so birds follow a glide however far round they go.
+pub fn Hand.has_left_behind(self, spot: Vector) -> Bool {
+  not @is_gliding and spot.distance_to(@position) > reach
+}
 
 pub fn Hand.close(edit self, depth: Depth) {
   @is_cupped = true
