@@ -199,13 +199,33 @@ test "the keyboard brings every bird that it has cupped, from any chamber to any
   }
 }
 
+// The four keys that take birds from one chamber to another.
+fn trip(from: Chamber, to: Chamber) -> List<Order> {
+  [:reach_for(from), :cup_or_open, :reach_for(to), :cup_or_open]
+}
+
+// Types some keys, and waits until the hand has come to the last of them.
+fn type_keys(edit game: Game, orders: [Order], ticks_apart: Int = 0) {
+  for order in orders {
+    game.give_order(order)
+    pass(edit game, ticks_apart)
+  }
+
+  while not game.orders.is_empty() { game.step() }
+}
+
+test "keys that are typed ahead bring a whole handful home from her legs" {
+  var game = Game(:garden)
+  herd(edit game, :chest, :legs)
+  type_keys(edit game, trip(:legs, :chest))
+  pass(edit game, 120)
+  expect game.dive.working.legs == 0
+}
+
 test "an interruption forgets the keys that were typed ahead" {
   is_interrupted = each(false, true)
   var game = Game(:garden)
-  for order in [Order.reach_for(:chest), :cup_or_open, :reach_for(:legs), :cup_or_open] {
-    game.give_order(order)
-  }
-
+  for order in trip(:chest, :legs) { game.give_order(order) }
   if is_interrupted { game.drop_gesture() }
   pass(edit game, 300)
   expect (game.dive.spent.total() == 0) == is_interrupted
