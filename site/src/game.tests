@@ -222,6 +222,21 @@ test "keys that are typed ahead bring a whole handful home from her legs" {
   expect game.dive.working.legs == 0
 }
 
+test "four keys empty any chamber into any other, however quickly they're typed" {
+  set_time_limit(5m)
+  from = each(Chamber.all[1..])
+  var filled = hurried_down(each(stages))
+  herd(edit filled, :chest, from)
+  expect filled.dive.working.at(from) > 0
+  for to in Chamber.all.filter(chamber => chamber != from) {
+    for ticks_apart in [0, 6, 45] {
+      var game = copy filled
+      type_keys(edit game, trip(from, to), ticks_apart: ticks_apart)
+      expect living(game).count(bird => bird.home == from) == 0
+    }
+  }
+}
+
 test "an interruption forgets the keys that were typed ahead" {
   is_interrupted = each(false, true)
   var game = Game(:garden)
