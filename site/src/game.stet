@@ -70,7 +70,7 @@ pub fn Game.step(edit self) {
 
   depth = @dive.depth()
   @hand.move(depth)
-  if @hand.has_arrived() { @take_next_order() }
+  if not @orders.is_empty() and @is_hand_ready() { @take_next_order() }
   @heart.step(@hand.roughness())
   if @heart.has_just_beaten() and @heart.is_racing() { @flock.scatter() }
   @flock.step(@dive.breath, @hand, depth)
@@ -105,8 +105,12 @@ pub fn Game.give_order(edit self, order: Order) {
 
 pub fn Game.is_hand_busy(self) -> Bool { @hand.is_cupped or not @orders.is_empty() }
 
+// Whether the hand has got where it was sent, and has all the birds that are going to hop in.
+fn Game.is_hand_ready(self) -> Bool {
+  @hand.has_arrived() and @flock.next_to_hop(@dive.breath, @hand) is none
+}
+
 fn Game.take_next_order(edit self) {
-  if @orders.is_empty() { return }
   match @orders.remove(0) {
     :reach_for(chamber) => @hand.glide_to(chamber)
     :cup_or_open => if @hand.is_cupped { @open_hand() } else { @close_hand() }

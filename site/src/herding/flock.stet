@@ -50,7 +50,10 @@ pub fn Flock.step(edit self, breath: Breath, hand: Hand, depth: Depth) {
   claim every chamber: Chamber { lodgers(@birds, breath, chamber) <= chamber.room(depth) }
 
   @turn_out_surplus(breath, depth)
-  if hand.is_cupped and @held() < handful { @gather_one(breath, hand) }
+  if @next_to_hop(breath, hand) is some(i) {
+    @birds[i].is_held = true
+    @birds[i].home = :chest
+  }
 
   var crowd = Crowd()
   for i, bird in @birds {
@@ -80,7 +83,8 @@ fn parting(hand: Hand, position: Vector) -> Vector {
 }
 
 // Birds hop into the hand one at a time, so a short touch takes a few and a long one a handful.
-fn Flock.gather_one(edit self, breath: Breath, hand: Hand) {
+pub fn Flock.next_to_hop(self, breath: Breath, hand: Hand) -> Int? {
+  if not hand.is_cupped or @held() >= handful { return none }
   var nearest: Int? = none, least = calling_radius
   for i, bird in @birds {
     if breath.lives[i] == 0 or bird.is_held or bird.fright > 0 { continue }
@@ -92,9 +96,7 @@ fn Flock.gather_one(edit self, breath: Breath, hand: Hand) {
     }
   }
 
-  chosen = nearest else return
-  @birds[chosen].is_held = true
-  @birds[chosen].home = :chest
+  nearest
 }
 
 // Birds that a chamber has no room for go back to her chest.
