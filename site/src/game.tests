@@ -237,6 +237,14 @@ test "four keys empty any chamber into any other, however quickly they're typed"
   }
 }
 
+test "three trips that are typed at once fill three chambers" {
+  var game = Game(:garden)
+  type_keys(edit game, trip(:chest, :fingers) + trip(:chest, :eyes) + trip(:chest, :ears))
+  pass(edit game, 120)
+  working = game.dive.working
+  expect (working.fingers, working.eyes, working.ears) == (28, 26, 18)
+}
+
 test "an interruption forgets the keys that were typed ahead" {
   is_interrupted = each(false, true)
   var game = Game(:garden)
