@@ -26,6 +26,8 @@ pub type Game {
   // Between ticks, turning back is all that can happen to the dive or to her attention.
   claim every method except [step, turn_back] { identical(@dive, old @dive) }
   claim every method except [step] { identical(@attention, old @attention) }
+  // Only an interruption forgets a key.
+  claim every pub method except [step, give_order, drop_gesture] { @orders == old @orders }
 
 pub fn Game.new(place: Place) -> Game {
   Game { dive: Dive(place), flock: Flock(), heart: Heart(), attention: Attention(), hand: Hand {} }
@@ -68,6 +70,9 @@ pub fn Game.step(edit self) {
   // What she notices follows from this tick's work.
   claim has_paid_a_tick(old @attention, @attention, @dive)
 
+  // Keys are taken in the order that they were typed, and one at a time.
+  claim @orders == old @orders or (old @orders.size > 0 and @orders == (old @orders)[1..])
+
   depth = @dive.depth()
   @hand.move(depth)
   if not @orders.is_empty() and @is_hand_ready() { @take_next_order() }
@@ -100,6 +105,8 @@ pub fn Game.open_hand(edit self) {
 
 // Keys are quicker than the hand, so each order waits until the one before it has been carried out.
 pub fn Game.give_order(edit self, order: Order) {
+  claim @orders == old @orders + [order]
+
   if @orders.size < most_orders { @orders.push(order) }
 }
 
