@@ -10,8 +10,6 @@ import ./rules/heart { Heart, has_felt_the_hand }
 import ./rules/places { Place }
 import ./rules/wonders { Attention, has_paid_a_tick }
 
-const most_orders = 8
-
 // What a key tells the hand to do.
 pub type Order = reach_for(Chamber) | cup_or_open
 
@@ -107,7 +105,7 @@ pub fn Game.open_hand(edit self) {
 pub fn Game.give_order(edit self, order: Order) {
   claim @orders == old @orders + [order]
 
-  if @orders.size < most_orders { @orders.push(order) }
+  @orders.push(order)
 }
 
 pub fn Game.is_hand_busy(self) -> Bool { @hand.is_cupped or not @orders.is_empty() }
