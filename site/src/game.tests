@@ -297,6 +297,16 @@ test "at forty metres, a drag of two seconds fills any chamber" {
   }
 }
 
+test "a finger that lifts just short of her memory still fills it, at forty metres" {
+  set_time_limit(120s)
+  var game = played_to(4000)
+  drag(edit game, :chest, :memory, 120)
+  game.hand.follow(Hollow.memory.middle() + at(0.0, 30.0))
+  game.open_hand()
+  pass(edit game, 300)
+  expect game.dive.working.memory == 6
+}
+
 test "a drag that suits the surface leaves the birds behind at forty metres, but costs none" {
   set_time_limit(120s)
   var shallow = Game(:doorstep), deep = played_to(4000)
