@@ -284,9 +284,6 @@ test "at forty metres, a drag of two seconds fills any chamber" {
     var game = copy deep
     drag(edit game, :chest, chamber, 120)
     game.open_hand()
-
-    // An open hand that hovers over a full chamber keeps the last bird waiting at its door.
-    game.hand.follow(at(0.0, 300.0))
     game.step()
     expect living(game).count(bird => bird.home == chamber) == room
 
@@ -305,6 +302,19 @@ test "a finger that lifts just short of her memory still fills it, at forty metr
   game.open_hand()
   pass(edit game, 300)
   expect game.dive.working.memory == 6
+}
+
+test "every bird gets to where it was sent, wherever in her the open hand is left" {
+  set_time_limit(5m)
+  hollow = each(Hollow.all)
+  var sent = hurried_down(each(stages))
+  for chamber in Chamber.all[1..] { make_move(edit sent, :fill(chamber)) }
+  for part in [0.2, 0.5, 0.8] {
+    var game = copy sent
+    game.hand.jump_to(hollow.from.toward(hollow.to, part))
+    pass(edit game, 480)
+    expect living(game).count(bird => bird.hollow != hollow_of(bird.home)) == 0
+  }
 }
 
 test "a drag that suits the surface leaves the birds behind at forty metres, but costs none" {
