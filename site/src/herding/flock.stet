@@ -5,7 +5,7 @@ import ../rules/breath { Breath, flock_size }
 import ../rules/chambers { Chamber, Depth }
 import ../vector { Vector, at, heading }
 import ./bird { Bird }
-import ./body { Hollow, hollow_near }
+import ./body { Hollow, hollow_near, hollow_of }
 import ./crowd { Crowd }
 import ./hand { Hand }
 
@@ -68,16 +68,17 @@ pub fn Flock.step(edit self, breath: Breath, hand: Hand, depth: Depth) {
     course = if bird.is_held {
       bird.course_to(near_hand, hand.position, depth)
     } else {
-      bird.course_home(depth) + parting(hand, bird.position)
+      bird.course_home(depth) + parting(hand, bird)
     }
 
     bird.fly(course + crowd.push_on(bird.position) * 1.7, depth)
   }
 }
 
-// The flock parts around an open hand.
-fn parting(hand: Hand, position: Vector) -> Vector {
-  away = position - hand.position
+// The flock parts around an open hand. A bird on its way doesn't, since a path has no way round.
+fn parting(hand: Hand, bird: Bird) -> Vector {
+  if bird.hollow != hollow_of(bird.home) { return Vector {} }
+  away = bird.position - hand.position
   if hand.is_cupped or away.length() > cup_radius { return Vector {} }
   away.with_length(2.2 * (1.0 - away.length() / cup_radius))
 }
