@@ -20,6 +20,20 @@ test "a handful in her legs is forty birds, which take her 40/70 of the way and 
   expect tab.attribute(role(:progressbar), "aria-valuenow") == "57"
 }
 
+test "her chest's tag holds steady while the birds in her legs fade" {
+  set_time_limit(120s)
+  tab = open_page()
+  dive_in(tab)
+  herd(tab, chest, legs)
+  wait(14s)
+  for _ in 0..50 {
+    wait(200ms)
+    expect tab.texts(css(".tags .in-chest")) == ["Chest 260"]
+  }
+
+  expect readings(tab)[0] == "260"
+}
+
 fn shake(tab: BrowserTab) {
   point(tab, chest)
   tab.pointer_down()
