@@ -81,6 +81,20 @@ pub fn Game.step(edit self) {
   @attention.step(@dive)
 }
 
+// How many of the birds that are left are at work in a chamber. Her chest has all that are resting.
+pub fn Game.birds_in(self, chamber: Chamber) -> Int {
+  claim result == range_list(0, flock_size).count(i => {
+    bird = @flock.birds[i]
+    @dive.breath.lives[i] > 0 and chamber == if bird.is_resting() { :chest } else { bird.home }
+  })
+
+  if chamber == :chest {
+    @dive.breath.birds - @dive.working.total()
+  } else {
+    @dive.working.at(chamber)
+  }
+}
+
 // How many things she has to write in her logbook.
 pub fn Game.finds(self) -> Int {
   @attention.noticed.size + if @dive.memory() is none { 0 } else { 1 }

@@ -69,14 +69,11 @@ table tag_offset(chamber: Chamber, is_tall: Bool) -> Vector {
 
 // Each chamber's name, and how many birds are working there.
 pub view Tags() {
-  live working = session.now.game.dive.working
-  live resting = session.now.game.dive.breath.birds - @working.total()
-
   <ul class="tags" aria-label="Where the birds are">
     for chamber in Chamber.all {
       middle = session.layout.swimming_pose().to_stage(hollow_of(chamber).middle())
       spot = (middle + tag_offset(chamber, session.layout.is_tall)) * session.layout.scale
-      count = if chamber == :chest { @resting } else { @working.at(chamber) }
+      count = session.now.game.birds_in(chamber)
       <li
         class="in-{chamber.name}"
         class.done={count > 0}
