@@ -88,11 +88,12 @@ pub fn Game.birds_in(self, chamber: Chamber) -> Int {
     @dive.breath.lives[i] > 0 and chamber == if bird.is_resting() { :chest } else { bird.home }
   })
 
-  if chamber == :chest {
-    @dive.breath.birds - @dive.working.total()
-  } else {
-    @dive.working.at(chamber)
+  var count = 0
+  for i, bird in @flock.birds {
+    if @dive.breath.lives[i] > 0 and bird.post() == chamber { count += 1 }
   }
+
+  count
 }
 
 // How many things she has to write in her logbook.
