@@ -38,3 +38,11 @@ test "the route marks each wonder, the net and the memory where she'll meet them
   // They come after 24, 48, 70, 112, 90 and all of the swim's 130 birds.
   expect percents == [18.0, 36.0, 53.0, 86.0, 69.0, 100.0]
 }
+
+test "the last place stays on a small phone that's held sideways" {
+  tab = open_page()
+  tab.store(:local, "journal", `{"remembered":["garden","chapel","wreck","lanterns"]}`)
+  tab.resize(568, 320)
+  last = tab.bounding_box("The Whales’ Doorstep")
+  expect last.x + last.width <= 568.0
+}
