@@ -1,5 +1,5 @@
 // What a player does, for the page's tests. The window is 1280 by 800 unless a test resizes it.
-import test_tabs { BrowserTab, css, open_blank_tab, wait }
+import test_tabs { BoundingBox, BrowserTab, css, open_blank_tab, wait }
 
 pub const sea = "canvas"
 
@@ -10,6 +10,17 @@ pub const fingers = (856.0, 529.0)
 pub const eyes = (844.0, 311.0)
 pub const ears = (777.0, 303.0)
 pub const memory = (741.0, 219.0)
+
+// Some phones and tablets, held either way.
+pub const windows = screens + screens.map(((short, long)) => (long, short))
+
+const screens = [
+  (320, 568), (360, 640), (375, 667), (360, 800), (390, 800), (768, 1024), (800, 1280),
+]
+
+pub fn fits(box: BoundingBox, width: Int, height: Int) -> Bool {
+  0.0 <= box.x <= F64(width) - box.width and 0.0 <= box.y <= F64(height) - box.height
+}
 
 // A low frame rate makes the tests quick, and the game runs at the same speed.
 pub fn open_page() -> BrowserTab {

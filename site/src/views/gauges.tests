@@ -1,7 +1,7 @@
 import test_tabs { BrowserTab, css, role, wait }
 import ../helpers {
-  at_work, chest, dive_in, ears, eyes, fingers, herd, lead, legs, memory, open_page, point,
-  readings, sea,
+  at_work, chest, dive_in, ears, eyes, fingers, fits, herd, lead, legs, memory, open_page, point,
+  readings, sea, windows,
 }
 
 with test_tabs
@@ -90,10 +90,6 @@ test "a second finger doesn't steal the hand, and a touch that's interrupted cos
   expect at_work(tab).join("") == if is_interrupted { "" } else { "Legs 40" }
 }
 
-const screens = [
-  (320, 568), (360, 640), (375, 667), (360, 800), (390, 800), (768, 1024), (800, 1280),
-]
-
 test "with birds in every chamber, each tag shows whole on screens held either way" {
   set_time_limit(5m)
   tab = open_page()
@@ -103,12 +99,10 @@ test "with birds in every chamber, each tag shows whole on screens held either w
 
   // The help stops the dive, so that no bird fades while the window changes.
   tab.click("Help")
-  for (short, long) in screens {
-    for (width, height) in [(short, long), (long, short)] {
-      tab.resize(width, height)
-      wait(200ms)
-      expect (width, height, misplaced_tags(tab, width, height)) == (width, height, [])
-    }
+  for (width, height) in windows {
+    tab.resize(width, height)
+    wait(200ms)
+    expect (width, height, misplaced_tags(tab, width, height)) == (width, height, [])
   }
 }
 
@@ -120,8 +114,7 @@ fn misplaced_tags(tab: BrowserTab, width: Int, height: Int) -> List<Text> {
   expect panels.all(panel => panels.count(other => other.overlaps(panel)) == 1)
   var misplaced = List<Text>()
   for i, box in boxes {
-    fits = 0.0 <= box.x <= F64(width) - box.width and 0.0 <= box.y <= F64(height) - box.height
-    if not fits or (boxes + panels).count(other => other.overlaps(box)) > 1 {
+    if not fits(box, width, height) or (boxes + panels).count(other => other.overlaps(box)) > 1 {
       misplaced.push(Chamber.all[i].label)
     }
   }

@@ -1,5 +1,8 @@
+import json
 import test_tabs { css, wait }
-import ../helpers { open_page }
+import ../helpers { fits, open_page, windows }
+import ../rules/journal { Journal }
+import ../rules/wonders { Wonder }
 
 with test_tabs
 
@@ -45,4 +48,24 @@ test "the last place stays on a small phone that's held sideways" {
   tab.resize(568, 320)
   last = tab.bounding_box("The Whales’ Doorstep")
   expect last.x + last.width <= 568.0
+}
+
+test "the chart, the logbook and the help fit every window, with nothing found or everything" {
+  set_time_limit(5m)
+  journal = each(Journal {}, Journal { remembered: Place.all, noticed: Wonder.all })
+  tab = open_page()
+  tab.store(:local, "journal", json.encode(journal))
+  for (width, height) in windows {
+    tab.resize(width, height)
+    expect tab.bounding_boxes(css("hgroup, .chart, button, .mark"))
+      .all(box => fits(box, width, height))
+    expect not tab.overflows_horizontally(css(".chart, .chart ol, .place"))
+    expect not tab.bounding_box(css(".chart")).overlaps(tab.bounding_box(css("hgroup")))
+    for book in ["Logbook", "Help"] {
+      tab.click(book)
+      expect fits(tab.bounding_box("Close"), width, height)
+      expect not tab.overflows_horizontally(css("dialog"))
+      tab.click("Close")
+    }
+  }
 }
