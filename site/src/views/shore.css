@@ -9,7 +9,7 @@ ol { display: grid; grid-template-columns: repeat(5, 1fr); gap: 8px }
 .place:enabled:hover { background: white }
 .place[aria-pressed="true"] { border: 2px solid var(--red); background: white }
 .name { font: 17px/1.15 var(--serif) }
-.marks { display: flex; align-items: center; gap: 3px; min-height: 24px }
+.marks { display: flex; flex-wrap: wrap; align-items: center; gap: 3px; min-height: 24px }
 small { color: var(--pencil) }
 
 .setting-off { display: flex; align-items: center; justify-content: space-between; gap: 14px; margin: 12px 0 0 6px }
@@ -31,6 +31,11 @@ q { display: block; font: italic 20px/1.2 var(--serif) }
   .setting-off { margin-top: 6px }
   q { font-size: 15px }
   .primary { height: 42px; padding-inline: 14px; font-size: 15px }
+}
+
+@media (max-width: 640px) and (orientation: landscape) {
+  .place { padding-inline: 4px }
+  .marks { zoom: 0.7 }
 }
 
 @media (max-width: 640px) and (orientation: portrait) {
