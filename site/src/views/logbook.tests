@@ -19,6 +19,7 @@ test "a whole dive fills in the report and the logbook, and opens the next place
 
   // Her eyes have emptied by now, so she swims past the crab without seeing it.
   herd(tab, chest, legs)
+  expect at_work(tab) == ["Legs 40"]
   expect becomes_true(30s, () => tab.is_visible("The Kitchen Garden. She’s here."))
   herd(tab, chest, memory)
   expect tab.has_text(css(".caption"), "I was six")
@@ -26,8 +27,9 @@ test "a whole dive fills in the report and the logbook, and opens the next place
   expect tab.texts(css(".finds b")) == ["A seahorse"]
 
   // Of 300 birds, 80 went to her legs and 25 to her eyes, and 10 spent 18 of their 20 seconds.
+  // Lives differ, and those 80 come to a little over 79 average ones.
   expect tab.texts(css(".shares li"))
-    == ["Swimming 27%", "Seeing 8%", "Remembering 3%", "Unspent 62%"]
+    == ["Swimming 26%", "Seeing 8%", "Remembering 3%", "Unspent 63%"]
   tab.click("Back to the chart")
   expect tab.texts(css("[aria-pressed=true] .name")) == ["The Kelp Chapel"]
   tab.reload()
