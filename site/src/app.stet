@@ -1,5 +1,6 @@
 // A Flock of One Breath: herd the birds of one breath around a diver's paper body.
 import icons { Icon }
+import ./present
 import ./rules/breath { Breath }
 import ./rules/dive { Dive }
 import ./scene { Scene }
@@ -18,11 +19,11 @@ claim never uses Dive.step except [Scene.step]
 view Page() {
   <main class="light" on.keydown={session.press_key(event)}>
     <SeaCanvas/>
-    if session.now.act == :afloat {
+    if present.now.act == :afloat {
       <Title/>
       <Chart/>
     } else {
-      if session.now.is_herding() { <Tags/> }
+      if present.now.is_herding() { <Tags/> }
       <Gauges/>
       <Route/>
       <Captions/>
@@ -30,7 +31,7 @@ view Page() {
     <Tools/>
     if session.overlay is some(overlay) {
       match overlay {
-        :report => <Report game={session.now.game} on.close={session.show(none)}/>
+        :report => <Report game={present.now.game} on.close={session.show(none)}/>
         :logbook => <Logbook journal={session.logbook} on.close={session.show(none)}/>
         :help => <Help on.close={session.show(none)}/>
       }
@@ -40,12 +41,12 @@ view Page() {
 
 view Tools() {
   <div class="tools">
-    if session.now.is_herding() {
+    if present.now.is_herding() {
       <button aria-label="Go up" on.click={session.turn_back()}>
         <Icon name={icons.arrow_up}/><span>"Go up"</span>
       </button>
     }
-    if session.now.act == :afloat {
+    if present.now.act == :afloat {
       <button aria-label="Logbook" on.click={session.show(:logbook)}>
         <Icon name={icons.book_open}/><span>"Logbook"</span>
       </button>

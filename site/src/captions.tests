@@ -1,13 +1,6 @@
-import ./game { herd }
 import ./rules/chambers { Chamber }
 import ./rules/places { Place }
-
-fn under_way(place: Place) -> Scene {
-  var scene = Scene()
-  scene.breathe_in(place)
-  while not scene.is_herding() { scene.step() }
-  scene
-}
+import ./scene { send_handful, under_way }
 
 test "someone who does only what the captions say is told every line of the memory, in order" {
   place = each(Place.garden, Place.chapel)
@@ -17,7 +10,7 @@ test "someone who does only what the captions say is told every line of the memo
     if caption.is_memory and not told.has(caption.line) { told.push(caption.line) }
     named = Chamber.all.first_where(chamber => caption.advice.contains("to her {chamber.name}"))
     if named is some(chamber) and scene.game.dive.working.at(chamber) == 0 {
-      herd(edit scene.game, :chest, chamber)
+      send_handful(edit scene, chamber)
     }
 
     scene.step()

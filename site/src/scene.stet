@@ -1,5 +1,5 @@
 // All that's on the stage: the game, the breath that leads into it, and how awake each sense looks.
-import ./game { Game, only_workers_faded }
+import ./game { Game, Order, only_workers_faded }
 import ./herding/hand { Hand }
 import ./rules/breath { flock_size, ticks_per_second }
 import ./rules/chambers { Chamber }
@@ -7,6 +7,7 @@ import ./rules/dive { ascent_ticks, has_risen_a_tick }
 import ./rules/heart { has_felt_the_hand }
 import ./rules/places { Place }
 import ./rules/wonders { Wonder, has_paid_a_tick }
+import ./vector { Vector }
 
 // The birds tumble in first, and then she ducks under.
 pub const inhale_ticks = 3 * ticks_per_second
@@ -19,8 +20,11 @@ const chamber_count = Chamber.all.size
 
 pub type Act = afloat | inhaling(ticks: Int) | diving
 
+// All that a player can do to a dive between two ticks.
+pub type Gesture = point(Vector) | press(Vector) | lift | key(Order) | interrupt | turn_back
+
 pub type Scene {
-  pub game: Game,
+  pub readonly game: Game,
   pub readonly act: Act = :afloat,
   pub readonly ticks: Int = 0,
   // The tick on which she last noticed something.
@@ -29,6 +33,12 @@ pub type Scene {
   pub readonly stroke: F64 = 0.0,
   vigours: [F64; chamber_count] = [0.0; chamber_count],
 }
+  // Only a tick or a new breath changes the birds' lives or the act, or touches a rescue.
+  claim every method except [step, breathe_in] {
+    @act == old @act
+      and identical(@game.dive.breath, old @game.dive.breath)
+      and (old @game.dive.ending is none or identical(@game.dive, old @game.dive))
+  }
 
 pub fn Scene.new() -> Scene {
   claim result.act == :afloat
@@ -87,6 +97,20 @@ pub fn Scene.breathe_in(edit self, place: Place) {
   if @act != :afloat { return }
   @game = Game(place)
   @act = :inhaling(0)
+}
+
+pub fn Scene.answer(edit self, gesture: Gesture) {
+  match gesture {
+    :point(spot) => @game.hand.follow(spot)
+    :press(spot) => {
+      @game.hand.jump_to(spot)
+      @game.close_hand()
+    }
+    :lift => @game.open_hand()
+    :key(order) => @game.give_order(order)
+    :interrupt => @game.drop_gesture()
+    :turn_back => @game.turn_back()
+  }
 }
 
 // This would overflow after five billion years.

@@ -1,12 +1,10 @@
-import ./game { herd }
 import ./rules/chambers { Chamber }
+import ./scene { send_handful, under_way }
 
 test "whales sing only for her ears, and Nana's tune plays only for her memory" {
   chamber = each(Chamber.fingers, Chamber.ears, Chamber.memory)
-  var scene = Scene(), heard = List<Tone>()
-  scene.breathe_in(:garden)
-  while not scene.is_herding() { scene.step() }
-  herd(edit scene.game, :chest, chamber)
+  var scene = under_way(:garden), heard = List<Tone>()
+  send_handful(edit scene, chamber)
   for _ in 0..900 {
     scene.step()
     heard.extend(tones_for(scene))

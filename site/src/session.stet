@@ -1,11 +1,11 @@
-// The page's state, and all that the player can do to it.
+// All that the player can do, and the page's state apart from the scene.
 import storage
 import widgets/shortcuts
 import ./keys
+import ./present
 import ./rules/breath { ticks_per_second }
 import ./rules/journal { Journal }
 import ./rules/places { Place }
-import ./scene { Scene }
 import ./score
 import ./sound
 import ./stage { Stage }
@@ -18,7 +18,6 @@ const longest_frame = 250.0
 pub type Overlay = report | logbook | help
 
 pub var overlay: Overlay? = none
-pub var now = Scene()
 pub var layout = measure()
 
 live saved = storage.slot("journal", Journal {})
@@ -52,7 +51,7 @@ task let_go_on_leaving {
 
 // Runs the ticks that fit in a frame. Rounding keeps a screen of 60 Hz at one tick in every frame.
 pub fn advance(milliseconds: F64) {
-  if @overlay is not none and @now.act != :afloat { return }
+  if @overlay is not none and present.now.act != :afloat { return }
   @ticks_owed += min(milliseconds, longest_frame) * F64(ticks_per_second) / 1000.0
   while @ticks_owed >= 0.5 {
     @ticks_owed -= 1.0
@@ -61,12 +60,12 @@ pub fn advance(milliseconds: F64) {
 }
 
 fn tick() {
-  found = @now.game.finds()
-  was_diving = @now.act == :diving
-  @now.step()
-  for tone in score.tones_for(@now) { sound.play(tone) }
-  if @now.game.finds() > found { write_down_finds() }
-  if was_diving and @now.act == :afloat { show(:report) }
+  found = present.now.game.finds()
+  was_diving = present.now.act == :diving
+  present.step()
+  for tone in score.tones_for(present.now) { sound.play(tone) }
+  if present.now.game.finds() > found { write_down_finds() }
+  if was_diving and present.now.act == :afloat { show(:report) }
 }
 
 pub fn show(wanted: Overlay?) {
@@ -76,18 +75,18 @@ pub fn show(wanted: Overlay?) {
 
 // Each find is saved at once, so that closing the page in the middle of a dive doesn't lose it.
 fn write_down_finds() {
-  memory = @now.game.dive.memory()
-  noticed = @now.game.attention.noticed
+  memory = present.now.game.dive.memory()
+  noticed = present.now.game.attention.noticed
   @saved.change(it => it.record(memory, noticed))
 }
 
 pub fn breathe_in(place: Place) {
-  if @logbook.is_open(place) { @now.breathe_in(place) }
+  if @logbook.is_open(place) { present.breathe_in(place) }
   sound.wake()
   Window.focus("sea")
 }
 
-pub fn turn_back() { @now.game.turn_back() }
+pub fn turn_back() { present.answer(:turn_back) }
 
 fn in_body(event: PointerEvent) -> Vector {
   @layout.swimming_pose().to_body(at(event.x, event.y) / @layout.scale)
@@ -95,34 +94,33 @@ fn in_body(event: PointerEvent) -> Vector {
 
 pub fn move_pointer(event: PointerEvent) {
   // A nudge of the mouse mustn't snatch the hand from the keyboard.
-  is_free = @holder is none and not @now.game.is_hand_busy()
-  if is_free or @holder == event.id { @now.game.hand.follow(in_body(event)) }
+  is_free = @holder is none and not present.now.game.is_hand_busy()
+  if is_free or @holder == event.id { present.answer(:point(in_body(event))) }
 }
 
 pub fn press_pointer(event: PointerEvent) {
-  if @holder is not none or event.button != 0 or not @now.is_herding() { return }
+  if @holder is not none or event.button != 0 or not present.now.is_herding() { return }
   interrupt()
   @holder = event.id
-  @now.game.hand.jump_to(in_body(event))
-  @now.game.close_hand()
+  present.answer(:press(in_body(event)))
 }
 
 pub fn lift_pointer(event: PointerEvent) {
   if @holder != event.id { return }
   @holder = none
-  @now.game.open_hand()
+  present.answer(:lift)
 }
 
 pub fn press_key(event: KeyEvent) {
-  if not @now.is_herding() or event.repeat or @holder is not none { return }
+  if not present.now.is_herding() or event.repeat or @holder is not none { return }
   order = @listener.press(event, keys.commands) else return
 
   // Otherwise the next Space would press whichever button was used last.
   Window.focus("sea")
-  @now.game.give_order(order)
+  present.answer(:key(order))
 }
 
 pub fn interrupt() {
   @holder = none
-  @now.game.drop_gesture()
+  present.answer(:interrupt)
 }

@@ -1,6 +1,7 @@
 // What's laid over the sea during a dive.
 import ../captions { caption_for }
 import ../herding/body { hollow_of }
+import ../present
 import ../rules/chambers { Chamber }
 import ../rules/wonders { wonders_of }
 import ../session
@@ -9,8 +10,8 @@ import ../vector { Vector, at }
 import ./mark { Mark }
 
 pub view Gauges() {
-  live dive = session.now.game.dive
-  live heart = session.now.game.heart
+  live dive = present.now.game.dive
+  live heart = present.now.game.heart
 
   <dl class="gauges slip">
     <div><dt>"Birds"</dt><dd>"{@dive.breath.birds}"</dd></div>
@@ -26,7 +27,7 @@ pub view Gauges() {
 
 // The way to the place, with what lies along it, so that the player can plan what to spend.
 pub view Route() {
-  live game = session.now.game
+  live game = present.now.game
   live place = @game.dive.place
   live percent = @game.dive.swum * 100 / @place.swim_work()
 
@@ -73,11 +74,11 @@ pub view Tags() {
     for chamber in Chamber.all {
       middle = session.layout.swimming_pose().to_stage(hollow_of(chamber).middle())
       spot = (middle + tag_offset(chamber, session.layout.is_tall)) * session.layout.scale
-      count = session.now.game.birds_in(chamber)
+      count = present.now.game.birds_in(chamber)
       <li
         class="in-{chamber.name}"
         class.done={count > 0}
-        class.wanted={count == 0 and session.now.game.dive.needs() == chamber}
+        class.wanted={count == 0 and present.now.game.dive.needs() == chamber}
         style.--x="{spot.x}px"
         style.top="{spot.y}px"
       >
@@ -89,7 +90,7 @@ pub view Tags() {
 }
 
 pub view Captions() {
-  live caption = caption_for(session.now)
+  live caption = caption_for(present.now)
 
   <div class="caption slip" class.recalling={@caption.is_memory} role="status">
     <p class="line">{@caption.line}</p>

@@ -1,6 +1,7 @@
 // The canvas, and the loop that keeps it moving.
 import browser
 import ../art/picture
+import ../present
 import ../session
 
 pub view SeaCanvas() {
@@ -9,7 +10,7 @@ pub view SeaCanvas() {
     tabindex="-1"
     role="img"
     aria-label="A paper diver in a paper sea, with her breath as a flock of birds"
-    class.herding={session.now.is_herding()}
+    class.herding={present.now.is_herding()}
     on.pointermove={session.move_pointer(event)}
     on.pointerdown={session.press_pointer(event)}
     on.pointerup={session.lift_pointer(event)}
@@ -23,7 +24,7 @@ fn animate(canvas: HTMLCanvasElement) {
   var last_frame = await Window.next_frame()
   loop {
     sharpness = fit(canvas)
-    picture.draw(pen, session.now, session.layout, sharpness)
+    picture.draw(pen, present.now, session.layout, sharpness)
     frame = await Window.next_frame()
     session.advance(frame - last_frame)
     last_frame = frame
