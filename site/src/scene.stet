@@ -3,7 +3,7 @@ import ./game { Game, Order, only_workers_faded }
 import ./herding/hand { Hand }
 import ./rules/breath { flock_size, ticks_per_second }
 import ./rules/chambers { Chamber }
-import ./rules/dive { ascent_ticks, has_risen_a_tick }
+import ./rules/dive { Ending, ascent_ticks, has_risen_a_tick }
 import ./rules/heart { has_felt_the_hand }
 import ./rules/places { Place }
 import ./rules/wonders { Wonder, has_paid_a_tick }
@@ -149,6 +149,9 @@ pub fn Scene.step(edit self) {
   claim if old @act is :inhaling(ticks) {
     @act == if ticks < inhale_ticks + duck_ticks { Act.inhaling(ticks + 1) } else { Act.diving }
   }
+
+  // Nor does she turn back unasked.
+  claim if @game.dive.ending == Ending.turned_back { old @game.dive.ending == Ending.turned_back }
 
   // Every tick moves a rescue on, and she comes afloat just when it ends.
   claim if @act == :afloat and old @act != :afloat { @game.dive.depth() == 0 }

@@ -120,8 +120,12 @@ pub fn Dive.step(edit self, posts: [Chamber]) {
   spec goal = old @place
   spec stop = if old @loosened < goal.net_work() { goal.net_position() } else { goal.swim_work() }
   claim @swum == min(old @swum + if needed == :legs { @working.legs } else { 0 }, stop)
-  claim if needed != :fingers { @loosened == old @loosened }
-  claim if needed != :memory { @recalled == old @recalled }
+
+  // So do up to sixteen birds at a net, and five at a memory.
+  spec at_net = if needed == :fingers { 16 } else { 0 }
+  spec at_memory = if needed == :memory { 5 } else { 0 }
+  claim @loosened == min(old @loosened + min(@working.fingers, at_net), goal.net_work())
+  claim @recalled == min(old @recalled + min(@working.memory, at_memory), memory_work)
 
   // A tick never turns her back unasked.
   claim if @ending == Ending.turned_back { old @ending == Ending.turned_back }

@@ -13,6 +13,10 @@ pub fn Journal.is_open(self, place: Place) -> Bool {
 
 // The first place whose memory she hasn't found.
 pub fn Journal.next_place(self) -> Place? {
+  // She's never locked out of the rest of the chart.
+  claim (result is none) == every place: Place { @remembered.has(place) }
+  claim if result is some(place) { @is_open(place) }
+
   Place.all.first_where(place => not @remembered.has(place))
 }
 
