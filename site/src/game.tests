@@ -1,6 +1,6 @@
 import random
 import ./herding/body { Hollow, hollow_of }
-import ./rules/chambers { Depth }
+import ./rules/chambers { Depth, Work }
 import ./rules/dive { Ending, keep_working }
 import ./rules/wonders { wonders_of }
 import ./vector { at }
@@ -89,7 +89,7 @@ pub fn shake(edit game: Game, ticks: Int) {
 test "a flock that's left alone rests in her chest, and doesn't fade" {
   var game = Game(:garden)
   pass(edit game, 600)
-  expect game.dive.spent.total() == 0 and game.dive.breath.birds == 300
+  expect game.dive.spent == Work {} and game.dive.breath.birds == 300
 }
 
 test "a handful fills a chamber as far as it has room, and the rest fly home" {
@@ -103,7 +103,10 @@ test "a handful fills a chamber as far as it has room, and the rest fly home" {
   var game = Game(:garden)
   herd(edit game, :chest, chamber)
   pass(edit game, 240)
-  expect game.dive.working.at(chamber) == expected and game.dive.working.total() == expected
+  for other in Chamber.all {
+    expect game.dive.working.at(other) == if other == chamber { expected } else { 0 }
+  }
+
   expect game.flock.birds.count(bird => bird.hollow == :chest) == 300 - expected
   expect game.heart.beats_a_minute() == 56
 }
@@ -122,7 +125,7 @@ test "birds that are led back to her chest stop fading" {
   herd(edit game, :chest, chamber)
   pass(edit game, 300)
   herd(edit game, chamber, :chest)
-  expect game.dive.spent.at(chamber) > 0 and game.dive.working.total() == 0
+  expect game.dive.spent.at(chamber) > 0 and game.dive.working == Work {}
 }
 
 test "a hand that passes over a chamber leaves its birds at work" {
@@ -144,7 +147,7 @@ test "birds that are let go between chambers fly back to her chest" {
   expect game.flock.birds.count(bird => bird.hollow != :chest) > 20
   game.open_hand()
   pass(edit game, 240)
-  expect game.flock.birds.all(bird => bird.hollow == :chest) and game.dive.spent.total() == 0
+  expect game.flock.birds.all(bird => bird.hollow == :chest) and game.dive.spent == Work {}
 }
 
 test "rough herding makes her heart race, which scatters working and resting birds alike" {
@@ -157,7 +160,7 @@ test "rough herding makes her heart race, which scatters working and resting bir
   pass(edit game, 480)
   working = game.dive.working
   expect not game.heart.is_racing()
-  expect working.legs < 20 and working.total() > working.legs
+  expect working.legs < 20 and working != Work { legs: working.legs }
 }
 
 test "a beat of a racing heart flings the birds from the hand, and they shy from it for a moment" {
@@ -251,7 +254,7 @@ test "an interruption forgets the keys that were typed ahead" {
   for order in trip(:chest, :legs) { game.give_order(order) }
   if is_interrupted { game.drop_gesture() }
   pass(edit game, 300)
-  expect (game.dive.spent.total() == 0) == is_interrupted
+  expect (game.dive.spent == Work {}) == is_interrupted
 }
 
 test "the same herding takes longer in the deep" {

@@ -86,5 +86,5 @@ pub fn chamber_under(point: Vector, depth: Depth) -> Chamber? {
 
 // Where birds go to follow a hand at this point.
 pub fn hollow_near(point: Vector, depth: Depth) -> Hollow {
-  Hollow.all.min_by(hollow => hollow.gap_to(point, depth)) else :chest
+  Hollow.all.min_by(hollow => hollow.gap_to(point, depth)) else panic("she has hollows")
 }

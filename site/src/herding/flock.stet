@@ -137,7 +137,7 @@ pub fn Flock.scatter(edit self) {
     if bird.home != :chest {
       if @rng.below(desertion_odds) == 0 { bird.home = :chest }
     } else if @rng.below(straying_odds) == 0 {
-      bird.home = @rng.choice(Chamber.all) else :chest
+      bird.home = @rng.choice(Chamber.all) else panic("she has chambers")
     }
   }
 }

@@ -46,7 +46,7 @@ pub proof fn depth_folds_her(chamber: Chamber, shallow: Depth, deep: Depth) {
 pub data Work { legs: Int = 0, fingers: Int = 0, eyes: Int = 0, ears: Int = 0, memory: Int = 0 }
   where legs >= 0 and fingers >= 0 and eyes >= 0 and ears >= 0 and memory >= 0
 
-pub fn Work.total(self) -> Int { @legs + @fingers + @eyes + @ears + @memory }
+pub spec fn Work.total(self) -> Int { @legs + @fingers + @eyes + @ears + @memory }
 
 pub fn Work.at(self, chamber: Chamber) -> Int {
   match chamber {

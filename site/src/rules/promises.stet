@@ -5,7 +5,7 @@ import ./dive { Dive, Ending, ascent_ticks }
 import ./places { Place, memory_work }
 
 // The breath that went on anything but the swim, the net and the memory.
-fn extras(dive: Dive) -> Int {
+spec fn extras(dive: Dive) -> Int {
   dive.spent.total() - dive.swum - dive.loosened - dive.recalled
 }
 
