@@ -388,6 +388,27 @@ test "a herder who brings idle birds home can notice everything, and still have 
   expect game.attention.noticed == wonders_of(game.dive.place)
 }
 
+// Brings idle birds home first, and fills the chamber that the dive needs only once it's empty.
+fn scrimp(edit game: Game) {
+  (needed, working) = (game.dive.needs(), game.dive.working)
+  idle = Chamber.all.first_where(chamber => chamber != needed and working.at(chamber) > 0)
+  if idle is some(chamber) {
+    herd(edit game, chamber, :chest)
+  } else if working.at(needed) == 0 {
+    herd(edit game, :chest, needed)
+  }
+
+  pass(edit game, 30)
+}
+
+test "a thrifty herder has the memory even after spending all but one of the spare birds" {
+  set_time_limit(5m)
+  var game = Game(each(Place.all))
+  while game.dive.spare_birds() > 1 { keep_working(edit game.dive, :eyes, 20, 1) }
+  play_until(edit game, dive => dive.ending is not none, scrimp)
+  expect game.dive.ending == Ending.remembered
+}
+
 test "keeping every sense full all the way runs the deepest dive out of breath" {
   var game = Game(:doorstep)
   while not game.dive.has_surfaced() {

@@ -20,7 +20,7 @@ pub view Help(on.close) {
     <p>
       <b>"Press and hold"</b>
       " to cup your hand, and birds hop in. Lead them slowly to a chamber, and let go. "
-      "A quick touch takes only a few. If you hurry them, her heart races and they scatter. "
+      "If you hurry them, her heart races and they scatter. "
       "The deeper she is, the slower they follow, and any that you leave behind fly home."
     </p>
     <dl class="uses">
@@ -32,7 +32,8 @@ pub view Help(on.close) {
     <p>
       "A working bird fades in about twenty seconds, so lead it home when its job is done. "
       <b>"Spare"</b>
-      " counts the birds that you can spend on noticing, and still be sure of the memory. "
+      " counts the birds that the way and the memory don’t need. Noticing spends them, and so does "
+      "every bird that works for nothing, so keep a few back. "
       "When only {reserve} birds are left, Button the seal carries her up."
     </p>
     <details>
