@@ -3,6 +3,7 @@ import ./herding/body { Hollow, hollow_of }
 import ./rules/chambers { Depth, Work }
 import ./rules/dive { Ending, keep_working }
 import ./rules/wonders { wonders_of }
+import ./scene { ease }
 import ./vector { at }
 
 pub fn pass(edit game: Game, ticks: Int) {
@@ -318,6 +319,44 @@ test "every bird gets to where it was sent, wherever in her the open hand is lef
     pass(edit game, 480)
     expect living(game).count(bird => bird.hollow != hollow_of(bird.home)) == 0
   }
+}
+
+// Holds on her chest for 0.75 s, and then drags straight, easing in and out, without letting go.
+// `tick` takes each step of the drag.
+pub fn ease_to(edit game: Game, to: Chamber, ticks: Int, tick: fn(edit Game)) {
+  (start, end) = (Hollow.chest.middle(), hollow_of(to).middle())
+  game.hand.jump_to(start)
+  game.close_hand()
+  pass(edit game, 45)
+  for done in 1..=ticks {
+    game.hand.follow(start.toward(end, ease(F64(done), 0.0, F64(ticks))))
+    tick(edit game)
+  }
+}
+
+// Takes a step, in which her heart has to stay at rest and the same forty birds in the hand.
+fn step_calmly(edit game: Game) {
+  held = game.flock.birds.map(bird => bird.is_held)
+  game.step()
+  expect game.heart.beats_a_minute() == 56 and game.flock.held() == 40
+  expect game.flock.birds.map(bird => bird.is_held) == held
+}
+
+test "a calm drag of 0.75 s fills her memory" {
+  var game = Game(:garden)
+  ease_to(edit game, :memory, 45, step_calmly)
+  game.open_hand()
+  pass(edit game, 240)
+  expect game.birds_in(:memory) == 10
+}
+
+test "a calm drag of 1.5 s fills her fingers at forty metres" {
+  set_time_limit(120s)
+  var game = played_to(4000)
+  ease_to(edit game, :fingers, 90, step_calmly)
+  game.open_hand()
+  pass(edit game, 360)
+  expect game.birds_in(:fingers) == 16
 }
 
 test "a drag that suits the surface leaves the birds behind at forty metres, but costs none" {
