@@ -1,7 +1,7 @@
 // One breath as it's played: the dive's rules, joined to the flock, the hand and her heart.
 import ./herding/bird { Bird }
 import ./herding/body { chamber_under }
-import ./herding/flock { Flock }
+import ./herding/flock { Flock, are_still_held }
 import ./herding/hand { Hand }
 import ./rules/breath { faded_in, flock_size }
 import ./rules/chambers { Chamber }
@@ -47,6 +47,13 @@ pub spec fn only_workers_faded(was: Game, now: Game) -> Bool {
     }
 }
 
+// Whether a hand that's still cupped has kept all its birds, unless it has been rough or her heart
+// is racing.
+pub spec fn has_kept_a_calm_handful(was: Game, now: Game) -> Bool {
+  is_calm = now.hand.is_cupped and not now.hand.has_been_rough and not now.heart.is_racing()
+  if is_calm { are_still_held(was.flock.birds, now.flock.birds) }
+}
+
 pub fn Game.step(edit self) {
   // Nothing that the hand or her heart does can add a bird, or give one back any life.
   claim @dive.breath.birds <= old @dive.breath.birds
@@ -61,6 +68,9 @@ pub fn Game.step(edit self) {
 
   // Only a hand that's cupped can quicken her heart.
   claim has_felt_the_hand(old @heart, @heart, @hand.is_cupped and @hand.roughness() > 0)
+
+  // A calm hand loses no bird.
+  claim has_kept_a_calm_handful(old self, self)
 
   // No more birds work in a chamber than it has room for.
   claim every chamber: Chamber { @dive.working.at(chamber) <= chamber.room(old @dive.depth()) }
@@ -108,7 +118,11 @@ pub fn Game.turn_back(edit self) {
   @dive.turn_back()
 }
 
-pub fn Game.close_hand(edit self) { @hand.close(@dive.depth()) }
+pub fn Game.close_hand(edit self) {
+  claim @hand.is_cupped and not @hand.has_been_rough
+
+  @hand.close(@dive.depth())
+}
 
 // The birds settle in the chamber under the hand, or go back to her chest if there's none.
 pub fn Game.open_hand(edit self) {

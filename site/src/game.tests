@@ -359,6 +359,21 @@ test "a calm drag of 1.5 s fills her fingers at forty metres" {
   expect game.birds_in(:fingers) == 16
 }
 
+test "the quickest calm drag keeps every bird, to any chamber, even after a rough one" {
+  set_time_limit(5m)
+  var calmed = hurried_down(each(stages))
+  ease_to(edit calmed, :legs, 20, (edit it) => it.step())
+  expect calmed.heart.beats_a_minute() > 56
+  calmed.drop_gesture()
+  pass(edit calmed, 300)
+  for chamber in Chamber.all[1..] {
+    // Easing peaks at one and a half times the mean speed, and over 10 units a tick is rough.
+    distance = hollow_of(chamber).middle().distance_to(Hollow.chest.middle())
+    var game = copy calmed
+    ease_to(edit game, chamber, (distance * 0.15).ceil().to_int_clamped(), step_calmly)
+  }
+}
+
 test "a drag that suits the surface leaves the birds behind at forty metres, but costs none" {
   set_time_limit(120s)
   var shallow = Game(:doorstep), deep = played_to(4000)

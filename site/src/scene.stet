@@ -1,5 +1,5 @@
 // All that's on the stage: the game, the breath that leads into it, and how awake each sense looks.
-import ./game { Game, Order, only_workers_faded }
+import ./game { Game, Order, has_kept_a_calm_handful, only_workers_faded }
 import ./herding/hand { Hand }
 import ./rules/breath { flock_size, ticks_per_second }
 import ./rules/chambers { Chamber }
@@ -137,6 +137,9 @@ pub fn Scene.step(edit self) {
   claim if old @act == :diving and @game.dive.ending is none {
     has_felt_the_hand(old @game.heart, @game.heart, @game.hand.roughness() > 0)
   }
+
+  // A calm hand loses no bird.
+  claim has_kept_a_calm_handful(old @game, @game)
 
   // What she notices follows from this tick's work.
   claim if old @act == :diving {

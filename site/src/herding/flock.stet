@@ -46,7 +46,14 @@ pub spec fn lodgers(birds: [Bird], breath: Breath, chamber: Chamber) -> Int {
   range_list(0, birds.size).count(i => breath.lives[i] > 0 and birds[i].home == chamber)
 }
 
+pub spec fn are_still_held(was: [Bird], now: [Bird]) -> Bool {
+  every i, bird in was {
+    if bird.is_held { now[i].is_held }
+  }
+}
+
 pub fn Flock.step(edit self, breath: Breath, hand: Hand, depth: Depth) {
+  claim if not hand.has_been_rough { are_still_held(old @birds, @birds) }
   claim every chamber: Chamber { lodgers(@birds, breath, chamber) <= chamber.room(depth) }
 
   @turn_out_surplus(breath, depth)

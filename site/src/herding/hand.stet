@@ -19,6 +19,8 @@ pub data Hand {
   // A hand that the keyboard has sent somewhere glides there, at a pace that birds can follow.
   is_gliding: Bool = false,
   is_cupped: Bool = false,
+  // Whether it has been rough since it last closed.
+  has_been_rough: Bool = false,
   // It takes working birds only from the chamber where it closed, so it can pass over the others.
   closed_over: Chamber? = none,
 }
@@ -53,10 +55,13 @@ pub fn Hand.has_left_behind(self, spot: Vector) -> Bool {
 
 pub fn Hand.close(edit self, depth: Depth) {
   @is_cupped = true
+  @has_been_rough = false
   @closed_over = chamber_under(@aim(), depth)
 }
 
 pub fn Hand.move(edit self, depth: Depth) {
+  claim @has_been_rough == (old @has_been_rough or @roughness() > 0)
+
   way = @target - @position
   @velocity = if not @is_gliding {
     way * 0.3
@@ -67,6 +72,7 @@ pub fn Hand.move(edit self, depth: Depth) {
   }
 
   @position += @velocity
+  if @roughness() > 0 { @has_been_rough = true }
 }
 
 // An open hand can hurry as much as it likes.
