@@ -355,7 +355,9 @@ test "a calm drag of 1.5 s fills her fingers at forty metres" {
   var game = played_to(4000)
   ease_to(edit game, :fingers, 90, step_calmly)
   game.open_hand()
-  pass(edit game, 360)
+
+  // The last of them is three seconds behind, and one that has worked before fades after five.
+  pass(edit game, 240)
   expect game.birds_in(:fingers) == 16
 }
 
@@ -374,7 +376,7 @@ test "the quickest calm drag keeps every bird, to any chamber, even after a roug
   }
 }
 
-test "a drag that suits the surface leaves the birds behind at forty metres, but costs none" {
+test "after one jerk, a drag that suits the surface loses its birds at forty metres, at no cost" {
   set_time_limit(120s)
   var shallow = Game(:doorstep), deep = played_to(4000)
   play_until(edit deep, dive => dive.working.legs == 0, (edit it) => herd(edit it, :legs, :chest))
@@ -387,7 +389,16 @@ test "a drag that suits the surface leaves the birds behind at forty metres, but
 }
 
 fn hurry_to_fingers(edit game: Game) {
-  drag(edit game, :chest, :fingers, 60)
+  (start, end) = (Hollow.chest.middle(), Hollow.fingers.middle())
+  game.hand.jump_to(start + at(40.0, 0.0))
+  game.close_hand()
+  game.hand.follow(start)
+  pass(edit game, 45)
+  for tick in 1..=60 {
+    game.hand.follow(start.toward(end, F64(tick) / 60.0))
+    game.step()
+  }
+
   game.open_hand()
   pass(edit game, 240)
 }

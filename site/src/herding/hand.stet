@@ -9,7 +9,7 @@ const gentle_speed = 10.0
 const cupped_glide_speed = 3.6
 const open_glide_speed = 18.0
 
-// A bird that falls this far behind a pointer gives up, and goes back to her chest.
+// A bird that falls this far behind a rough hand gives up, and goes back to her chest.
 const reach = 180.0
 
 pub data Hand {
@@ -48,9 +48,9 @@ pub fn Hand.aim(self) -> Vector {
 
 pub fn Hand.has_arrived(self) -> Bool { @position.distance_to(@target) < 1.0 }
 
-// Keys can't steer the hand along her paths, so birds follow a glide however far round they go.
+// Birds follow a calm hand however far behind they are, and a glide is always calm.
 pub fn Hand.has_left_behind(self, spot: Vector) -> Bool {
-  not @is_gliding and spot.distance_to(@position) > reach
+  @has_been_rough and spot.distance_to(@position) > reach
 }
 
 pub fn Hand.close(edit self, depth: Depth) {
