@@ -31,6 +31,10 @@ pub fn caption_for(scene: Scene) -> Caption {
     return Caption { line, is_memory: true }
   }
 
+  if scene.has_just_left_birds_behind() {
+    return say("Some birds were left behind.", "Lead them more slowly.")
+  }
+
   if scene.just_noticed() is some(wonder) {
     return say("{story.name_of(wonder)}.", story.remark_on(wonder))
   }

@@ -323,7 +323,7 @@ test "every bird gets to where it was sent, wherever in her the open hand is lef
 
 // Holds on her chest for 0.75 s, and then drags straight, easing in and out, without letting go.
 // `tick` takes each step of the drag.
-pub fn ease_to(edit game: Game, to: Chamber, ticks: Int, tick: fn(edit Game)) {
+fn ease_to(edit game: Game, to: Chamber, ticks: Int, tick: fn(edit Game)) {
   (start, end) = (Hollow.chest.middle(), hollow_of(to).middle())
   game.hand.jump_to(start)
   game.close_hand()

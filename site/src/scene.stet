@@ -16,6 +16,9 @@ const duck_ticks = 2 * ticks_per_second
 // How long she dwells on something that she has noticed.
 const dwell_ticks = 5 * ticks_per_second
 
+// How long the player is told that birds were left behind.
+const straggler_ticks = 3 * ticks_per_second
+
 const chamber_count = Chamber.all.size
 
 pub type Act = afloat | inhaling(ticks: Int) | diving
@@ -29,6 +32,8 @@ pub type Scene {
   pub readonly ticks: Int = 0,
   // The tick on which she last noticed something.
   pub readonly latest_notice: Int = 0,
+  // The tick on which the hand last left a bird behind.
+  latest_straggler: Int? = none,
   // How far through her kicks she is, as an angle.
   pub readonly stroke: F64 = 0.0,
   vigours: [F64; chamber_count] = [0.0; chamber_count],
@@ -59,6 +64,10 @@ pub fn Scene.vigour(self, chamber: Chamber) -> F64 { @vigours[Int(chamber)] }
 
 pub fn Scene.just_noticed(self) -> Wonder? {
   if @ticks - @latest_notice < dwell_ticks { @game.attention.noticed.last() } else { none }
+}
+
+pub fn Scene.has_just_left_birds_behind(self) -> Bool {
+  @latest_straggler is some(tick) and @ticks - tick < straggler_ticks
 }
 
 pub fn Scene.is_herding(self) -> Bool { @act == :diving and @game.dive.ending is none }
@@ -178,6 +187,7 @@ pub fn Scene.step(edit self) {
       noticed = @game.attention.noticed.size
       @game.step()
       if @game.attention.noticed.size > noticed { @latest_notice = @ticks }
+      if @game.flock.has_stragglers { @latest_straggler = @ticks }
       if not @is_herding() { @game.drop_gesture() }
       if @game.dive.has_surfaced() { @act = :afloat }
     }

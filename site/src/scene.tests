@@ -1,4 +1,5 @@
 import ./game { herd }
+import ./herding/body { hollow_of }
 
 pub fn under_way(place: Place) -> Scene {
   var scene = Scene()
@@ -8,3 +9,18 @@ pub fn under_way(place: Place) -> Scene {
 }
 
 pub fn send_handful(edit scene: Scene, chamber: Chamber) { herd(edit scene.game, :chest, chamber) }
+
+pub fn pass(edit scene: Scene, ticks: Int) {
+  for _ in 0..ticks { scene.step() }
+}
+
+// Holds on her chest for 0.75 s, and then drags straight, easing in and out, without letting go.
+pub fn drag_to(edit scene: Scene, chamber: Chamber, ticks: Int) {
+  (start, end) = (hollow_of(:chest).middle(), hollow_of(chamber).middle())
+  scene.answer(:press(start))
+  pass(edit scene, 45)
+  for done in 1..=ticks {
+    scene.answer(:point(start.toward(end, ease(F64(done), 0.0, F64(ticks)))))
+    scene.step()
+  }
+}

@@ -20,7 +20,12 @@ const calling_radius = 100.0
 const desertion_odds = 3
 const straying_odds = 50
 
-pub type Flock { pub readonly birds: List<Bird>, rng: random.Rng }
+pub type Flock {
+  pub readonly birds: List<Bird>,
+  // Whether the hand left any behind in the latest tick.
+  pub readonly has_stragglers: Bool = false,
+  rng: random.Rng,
+}
   claim @birds.size == flock_size
   // A bird in the hand has left its work.
   claim every bird in @birds {
@@ -67,11 +72,16 @@ pub fn Flock.step(edit self, breath: Breath, hand: Hand, depth: Depth) {
     if breath.lives[i] > 0 { crowd.add(bird.position) }
   }
 
+  @has_stragglers = false
   near_hand = hollow_near(hand.position, depth)
   for i in 0..@birds.size {
     if breath.lives[i] == 0 { continue }
     edit bird = @birds[i]
-    if bird.is_held and hand.has_left_behind(bird.position) { bird.is_held = false }
+    if bird.is_held and hand.has_left_behind(bird.position) {
+      bird.is_held = false
+      @has_stragglers = true
+    }
+
     course = if bird.is_held {
       bird.course_to(near_hand, hand.position, depth)
     } else {
