@@ -249,6 +249,19 @@ test "three trips that are typed at once fill three chambers" {
   expect (working.fingers, working.eyes, working.ears) == (28, 26, 18)
 }
 
+test "a second handful leaves her eyes full until the first bird there has faded" {
+  var game = Game(:garden)
+  type_keys(edit game, trip(:chest, :eyes))
+  while game.birds_in(:eyes) < 26 { game.step() }
+  for order in trip(:chest, :eyes) { game.give_order(order) }
+  while game.dive.breath.birds == 300 {
+    expect game.birds_in(:eyes) == 26
+    game.step()
+  }
+
+  expect not game.is_hand_busy()
+}
+
 test "an interruption forgets the keys that were typed ahead" {
   is_interrupted = each(false, true)
   var game = Game(:garden)
