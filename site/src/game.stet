@@ -1,7 +1,7 @@
 // One breath as it's played: the dive's rules, joined to the flock, the hand and her heart.
 import ./herding/bird { Bird }
 import ./herding/body { chamber_under }
-import ./herding/flock { Flock, are_still_held }
+import ./herding/flock { Flock, are_still_at_work, are_still_held, workers }
 import ./herding/hand { Hand }
 import ./rules/breath { faded_in, flock_size }
 import ./rules/chambers { Chamber }
@@ -54,6 +54,16 @@ pub spec fn has_kept_a_calm_handful(was: Game, now: Game) -> Bool {
   if is_calm { are_still_held(was.flock.birds, now.flock.birds) }
 }
 
+// Whether a chamber has kept every bird that was at work there. It needn't if her heart is racing,
+// if the hand is gathering there, or if it has folded too small for them.
+pub spec fn has_kept_its_workers(chamber: Chamber, was: Game, now: Game) -> Bool {
+  chamber == :chest
+    or now.heart.is_racing()
+    or now.hand.is_gathering_in(chamber)
+    or workers(was.flock.birds, was.dive.breath, chamber) > chamber.room(was.dive.depth())
+    or are_still_at_work(was.flock.birds, now.flock.birds, chamber)
+}
+
 pub fn Game.step(edit self) {
   // Nothing that the hand or her heart does can add a bird, or give one back any life.
   claim @dive.breath.birds <= old @dive.breath.birds
@@ -71,6 +81,9 @@ pub fn Game.step(edit self) {
 
   // A calm hand loses no bird.
   claim has_kept_a_calm_handful(old self, self)
+
+  // Birds that are sent to a chamber never turn out one that's at work there.
+  claim every chamber: Chamber { has_kept_its_workers(chamber, old self, self) }
 
   // No more birds work in a chamber than it has room for.
   claim every chamber: Chamber { @dive.working.at(chamber) <= chamber.room(old @dive.depth()) }

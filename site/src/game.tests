@@ -509,7 +509,7 @@ type Move =
 // Takes a step, and checks all that has to hold of the flock after any tick.
 fn step_and_check(edit game: Game) {
   depth = game.dive.depth()
-  before = copy game.flock.birds
+  before = copy game
   game.step()
   for i, bird in game.flock.birds {
     if game.dive.breath.lives[i] == 0 {
@@ -518,16 +518,34 @@ fn step_and_check(edit game: Game) {
     }
 
     // It's inside her, and it flew there. A wall that folds can add a little to its top speed of 7.
-    was = before[i]
+    was = before.flock.birds[i]
     expect bird.hollow.gap_to(bird.position, depth) < 0.0
     expect bird.position.distance_to(was.position) < 8.0
     expect bird.hollow == was.hollow
       or bird.hollow == was.hollow.parent
       or bird.hollow.parent == was.hollow
+
+    // Only a racing heart, the hand or a fold can take it from its work.
+    post = was.post()
+    expect post == :chest
+      or bird.post() == post
+      or game.heart.is_racing()
+      or bird.is_held
+      or before.birds_in(post) > post.room(depth)
   }
 
   expect Chamber.all.all(chamber => game.dive.working.at(chamber) <= chamber.room(depth))
   expect game.flock.held() <= if game.hand.is_cupped { 40 } else { 0 }
+}
+
+// Letting go turns no bird out, and overfills no chamber, even until the next tick.
+fn open_and_check(edit game: Game) {
+  before = copy game
+  game.open_hand()
+  for chamber in Chamber.all[1..] {
+    was = before.birds_in(chamber)
+    expect was <= game.birds_in(chamber) <= max(was, chamber.room(game.dive.depth()))
+  }
 }
 
 fn make_move(edit game: Game, move: Move) {
@@ -535,7 +553,7 @@ fn make_move(edit game: Game, move: Move) {
     :point(x, y) => game.hand.follow(at(F64(x) * 4.0, F64(y) * 2.0))
     :land(x, y) => game.hand.jump_to(at(F64(x) * 4.0, F64(y) * 2.0))
     :close => game.close_hand()
-    :open => game.open_hand()
+    :open => open_and_check(edit game)
     :interrupt => game.drop_gesture()
     :press(order) => game.give_order(order)
     // Moves at random seldom add up to a whole handful in one chamber, or to a racing heart.
@@ -544,7 +562,7 @@ fn make_move(edit game: Game, move: Move) {
       game.close_hand()
       for _ in 0..45 { step_and_check(edit game) }
       game.hand.jump_to(hollow_of(chamber).middle())
-      game.open_hand()
+      open_and_check(edit game)
     }
     :shake => {
       game.close_hand()

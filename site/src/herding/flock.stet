@@ -51,6 +51,15 @@ pub spec fn lodgers(birds: [Bird], breath: Breath, chamber: Chamber) -> Int {
   range_list(0, birds.size).count(i => breath.lives[i] > 0 and birds[i].home == chamber)
 }
 
+// How many of them have reached it, and are at work.
+pub spec fn workers(birds: [Bird], breath: Breath, chamber: Chamber) -> Int {
+  range_list(0, birds.size).count(i => breath.lives[i] > 0 and birds[i].post() == chamber)
+}
+
+pub spec fn are_still_at_work(was: [Bird], now: [Bird], chamber: Chamber) -> Bool {
+  every i, bird in was { if bird.post() == chamber { now[i].post() == chamber } }
+}
+
 pub spec fn are_still_held(was: [Bird], now: [Bird]) -> Bool {
   every i, bird in was {
     if bird.is_held { now[i].is_held }
@@ -108,7 +117,7 @@ pub fn Flock.next_to_hop(self, breath: Breath, hand: Hand) -> Int? {
     if breath.lives[i] == 0 or bird.is_held or bird.fright > 0 { continue }
     distance = bird.position.distance_to(hand.position)
     is_swept_up = bird.home == :chest and distance < cup_radius
-    if distance < least and (is_swept_up or hand.closed_over == bird.home) {
+    if distance < least and (is_swept_up or hand.is_gathering_in(bird.home)) {
       nearest = i
       least = distance
     }
@@ -120,6 +129,11 @@ pub fn Flock.next_to_hop(self, breath: Breath, hand: Hand) -> Int? {
 // Birds that a chamber has no room for go back to her chest.
 fn Flock.turn_out_surplus(edit self, breath: Breath, depth: Depth) {
   claim every chamber: Chamber { lodgers(@birds, breath, chamber) <= chamber.room(depth) }
+  claim every chamber: Chamber {
+    if workers(old @birds, breath, chamber) <= chamber.room(depth) {
+      are_still_at_work(old @birds, @birds, chamber)
+    }
+  }
 
   var room = Chamber.all.map(chamber => chamber.room(depth))
   for i in 0..@birds.size {

@@ -53,6 +53,10 @@ pub fn Hand.has_left_behind(self, spot: Vector) -> Bool {
   @has_been_rough and spot.distance_to(@position) > reach
 }
 
+pub fn Hand.is_gathering_in(self, chamber: Chamber) -> Bool {
+  @is_cupped and @closed_over == chamber
+}
+
 pub fn Hand.close(edit self, depth: Depth) {
   @is_cupped = true
   @has_been_rough = false
