@@ -1,8 +1,9 @@
 // One breath as it's played: the dive's rules, joined to the flock, the hand and her heart.
 import ./herding/bird { Bird }
 import ./herding/body { chamber_under }
-import ./herding/flock { Flock, are_still_at_work, are_still_held, workers }
+import ./herding/flock { Flock, are_still_held }
 import ./herding/hand { Hand }
+import ./herding/lodging { are_still_at_work, has_kept_all_that_fit, workers }
 import ./rules/breath { faded_in, flock_size }
 import ./rules/chambers { Chamber }
 import ./rules/dive { Dive, Ending, has_faded_fairly, has_risen_a_tick }
@@ -98,7 +99,7 @@ pub fn Game.step(edit self) {
   @hand.move(depth)
   if not @orders.is_empty() and @is_hand_ready() { @take_next_order() }
   @heart.step(@hand.roughness())
-  if @heart.has_just_beaten() and @heart.is_racing() { @flock.scatter() }
+  if @heart.has_just_beaten() and @heart.is_racing() { @flock.scatter(@dive.breath, depth) }
   @flock.step(@dive.breath, @hand, depth)
   @dive.step(@flock.posts())
   @attention.step(@dive)
@@ -111,12 +112,7 @@ pub fn Game.birds_in(self, chamber: Chamber) -> Int {
     @dive.breath.lives[i] > 0 and chamber == if bird.is_resting() { :chest } else { bird.home }
   })
 
-  var count = 0
-  for i, bird in @flock.birds {
-    if @dive.breath.lives[i] > 0 and bird.post() == chamber { count += 1 }
-  }
-
-  count
+  @flock.posted_to(chamber, @dive.breath)
 }
 
 // How many things she has to write in her logbook.
@@ -139,8 +135,11 @@ pub fn Game.close_hand(edit self) {
 
 // The birds settle in the chamber under the hand, or go back to her chest if there's none.
 pub fn Game.open_hand(edit self) {
+  claim has_kept_all_that_fit(old @flock.birds, @flock.birds, @dive.breath, @dive.depth())
+
+  depth = @dive.depth()
   @hand.is_cupped = false
-  @flock.release(chamber_under(@hand.aim(), @dive.depth()) else :chest)
+  @flock.release(chamber_under(@hand.aim(), depth) else :chest, @dive.breath, depth)
 }
 
 // Keys are quicker than the hand, so each order waits until the one before it has been carried out.
@@ -172,5 +171,5 @@ pub fn Game.drop_gesture(edit self) {
 
   @hand.is_cupped = false
   @orders.clear()
-  @flock.release(:chest)
+  @flock.release(:chest, @dive.breath, @dive.depth())
 }

@@ -196,10 +196,19 @@ test "the keyboard brings every bird that it has cupped, from any chamber to any
   for to in Chamber.all {
     var game = copy cupped
     glide(edit game, to)
-    game.open_hand()
     for i, bird in cupped.flock.birds {
-      if bird.is_held { expect game.flock.birds[i].home == to }
+      if bird.is_held { expect game.flock.birds[i].is_held }
     }
+
+    held = game.flock.held()
+    game.open_hand()
+    expected = if to == :chest {
+      game.dive.breath.birds
+    } else {
+      min(held, to.room(game.dive.depth()))
+    }
+
+    expect living(game).count(bird => bird.home == to) == expected
   }
 }
 

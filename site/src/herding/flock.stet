@@ -8,6 +8,10 @@ import ./bird { Bird }
 import ./body { Hollow, hollow_near, hollow_of }
 import ./crowd { Crowd }
 import ./hand { Hand }
+import ./lodging {
+  are_still_at_work, has_kept_all_that_fit, lodgers, only_one_has_moved, workers,
+  workers_are_lodgers,
+}
 
 pub const handful = 40
 const cup_radius = 52.0
@@ -46,18 +50,26 @@ pub fn Flock.posts(self) -> List<Chamber> { @birds.map(bird => bird.post()) }
 
 pub fn Flock.held(self) -> Int { @birds.count(bird => bird.is_held) }
 
-// How many of the birds that are left have their home in a chamber.
-pub spec fn lodgers(birds: [Bird], breath: Breath, chamber: Chamber) -> Int {
-  range_list(0, birds.size).count(i => breath.lives[i] > 0 and birds[i].home == chamber)
+// How many of the birds that are left pass a test.
+fn Flock.count_living(self, breath: Breath, is_counted: fn(Bird) -> Bool) -> Int {
+  var count = 0
+  for i, bird in @birds {
+    if breath.lives[i] > 0 and is_counted(bird) { count += 1 }
+  }
+
+  count
 }
 
-// How many of them have reached it, and are at work.
-pub spec fn workers(birds: [Bird], breath: Breath, chamber: Chamber) -> Int {
-  range_list(0, birds.size).count(i => breath.lives[i] > 0 and birds[i].post() == chamber)
+pub fn Flock.posted_to(self, chamber: Chamber, breath: Breath) -> Int {
+  claim result == workers(@birds, breath, chamber)
+
+  @count_living(breath, bird => bird.post() == chamber)
 }
 
-pub spec fn are_still_at_work(was: [Bird], now: [Bird], chamber: Chamber) -> Bool {
-  every i, bird in was { if bird.post() == chamber { now[i].post() == chamber } }
+fn Flock.lodged_in(self, chamber: Chamber, breath: Breath) -> Int {
+  claim result == lodgers(@birds, breath, chamber)
+
+  @count_living(breath, bird => bird.home == chamber)
 }
 
 pub spec fn are_still_held(was: [Bird], now: [Bird]) -> Bool {
@@ -69,6 +81,12 @@ pub spec fn are_still_held(was: [Bird], now: [Bird]) -> Bool {
 pub fn Flock.step(edit self, breath: Breath, hand: Hand, depth: Depth) {
   claim if not hand.has_been_rough { are_still_held(old @birds, @birds) }
   claim every chamber: Chamber { lodgers(@birds, breath, chamber) <= chamber.room(depth) }
+  claim every chamber: Chamber {
+    chamber == :chest
+      or hand.is_gathering_in(chamber)
+      or workers(old @birds, breath, chamber) > chamber.room(depth)
+      or are_still_at_work(old @birds, @birds, chamber)
+  }
 
   @turn_out_surplus(breath, depth)
   if @next_to_hop(breath, hand) is some(i) {
@@ -126,49 +144,98 @@ pub fn Flock.next_to_hop(self, breath: Breath, hand: Hand) -> Int? {
   nearest
 }
 
-// Birds that a chamber has no room for go back to her chest.
+// A chamber that has folded turns out the birds that no longer fit.
 fn Flock.turn_out_surplus(edit self, breath: Breath, depth: Depth) {
   claim every chamber: Chamber { lodgers(@birds, breath, chamber) <= chamber.room(depth) }
-  claim every chamber: Chamber {
-    if workers(old @birds, breath, chamber) <= chamber.room(depth) {
-      are_still_at_work(old @birds, @birds, chamber)
-    }
-  }
+  claim has_kept_all_that_fit(old @birds, @birds, breath, depth)
 
-  var room = Chamber.all.map(chamber => chamber.room(depth))
-  for i in 0..@birds.size {
-    invariant every chamber: Chamber {
-      left = room[Int(chamber)]
-      chamber == :chest
-        or (left >= 0 and lodgers(@birds[..i], breath, chamber) + left == chamber.room(depth))
+  for done, chamber in Chamber.all {
+    invariant every other: Chamber {
+      if Int(other) < done { lodgers(@birds, breath, other) <= other.room(depth) }
     }
 
-    if breath.lives[i] == 0 { continue }
-    edit bird = @birds[i]
-    if room[Int(bird.home)] == 0 { bird.home = :chest } else { room[Int(bird.home)] -= 1 }
+    invariant has_kept_all_that_fit(old @birds, @birds, breath, depth)
+
+    while @lodged_in(chamber, breath) > chamber.room(depth) {
+      invariant every other: Chamber {
+        if Int(other) < done { lodgers(@birds, breath, other) <= other.room(depth) }
+      }
+
+      invariant has_kept_all_that_fit(old @birds, @birds, breath, depth)
+      decreases lodgers(@birds, breath, chamber)
+
+      @turn_out_one(chamber, breath, depth)
+    }
   }
 }
 
-// Lets go of the birds in the hand, which then fly to `home`.
-pub fn Flock.release(edit self, home: Chamber) {
-  claim every i, was in old @birds {
-    identical(@birds[i], if was.is_held { Bird { ..was, home, is_held: false } } else { was })
+// It picks one that's still on its way, if there is one.
+fn Flock.turn_out_one(edit self, chamber: Chamber, breath: Breath, depth: Depth) {
+  proved require chamber != :chest and lodgers(@birds, breath, chamber) > chamber.room(depth)
+  claim every other: Chamber {
+    if other != :chest {
+      lodgers(@birds, breath, other) == lodgers(old @birds, breath, other) - Int(other == chamber)
+    }
   }
 
-  for edit bird in @birds {
-    if bird.is_held { bird.home = home }
-    bird.is_held = false
+  claim has_kept_all_that_fit(old @birds, @birds, breath, depth)
+
+  var chosen = 0
+  for i, bird in @birds {
+    invariant lodgers(@birds[..i], breath, chamber) == workers(@birds[..i], breath, chamber)
+    invariant 0 <= chosen < flock_size
+    invariant lodgers(@birds[..i], breath, chamber) == 0
+      or (breath.lives[chosen] > 0 and @birds[chosen].home == chamber)
+
+    if breath.lives[i] == 0 or bird.home != chamber { continue }
+    chosen = i
+    if bird.post() != chamber { break }
+  }
+
+  @birds[chosen].home = :chest
+  proof only_one_has_moved(old @birds, @birds, chosen, breath)
+}
+
+// Sends a bird to a chamber, unless those that are there or on their way have taken all its room.
+fn Flock.send(edit self, i: Int, chamber: Chamber, breath: Breath, depth: Depth) {
+  proved require 0 <= i < flock_size and @birds[i].home == :chest
+  claim has_kept_all_that_fit(old @birds, @birds, breath, depth)
+
+  if @lodged_in(chamber, breath) < chamber.room(depth) { @birds[i].home = chamber }
+
+  @birds[i].is_held = false
+  proof only_one_has_moved(old @birds, @birds, i, breath)
+  proof workers_are_lodgers(@birds, breath, chamber)
+}
+
+// Lets go of the birds in the hand. As many as fit fly to `home`, and the rest to her chest.
+pub fn Flock.release(edit self, home: Chamber, breath: Breath, depth: Depth) {
+  claim every i, was in old @birds {
+    identical(@birds[i], Bird { ..was, is_held: false })
+      or (was.is_held and identical(@birds[i], Bird { ..was, home, is_held: false }))
+  }
+
+  claim has_kept_all_that_fit(old @birds, @birds, breath, depth)
+
+  // A bird is only turned away from a chamber that's full.
+  claim every i, was in old @birds {
+    if was.is_held and @birds[i].home != home { lodgers(@birds, breath, home) >= home.room(depth) }
+  }
+
+  for i in 0..@birds.size {
+    if @birds[i].is_held { @send(i, home, breath, depth) }
   }
 }
 
 // One beat of a racing heart.
-pub fn Flock.scatter(edit self) {
-  for edit bird in @birds {
-    bird.startle(heading(@rng.float() * tau))
-    if bird.home != :chest {
-      if @rng.below(desertion_odds) == 0 { bird.home = :chest }
+pub fn Flock.scatter(edit self, breath: Breath, depth: Depth) {
+  for i in 0..@birds.size {
+    @birds[i].startle(heading(@rng.float() * tau))
+    if @birds[i].home != :chest {
+      if @rng.below(desertion_odds) == 0 { @birds[i].home = :chest }
     } else if @rng.below(straying_odds) == 0 {
-      bird.home = @rng.choice(Chamber.all) else panic("she has chambers")
+      chamber = @rng.choice(Chamber.all) else panic("she has chambers")
+      @send(i, chamber, breath, depth)
     }
   }
 }
