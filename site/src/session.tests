@@ -26,3 +26,33 @@ test "a press that begins as she ducks under cups a handful" {
   wait(1s)
   expect at_work(tab) == ["Legs 40"]
 }
+
+test "an early press counts just if it's still held, wherever and whenever it began" {
+  set_time_limit(5m)
+  (pressed_after, start, is_held) = each(
+    (0s, fingers, true),
+    (4s, chest, true),
+    (4800ms, (1200.0, 600.0), true),
+    (4800ms, chest, false),
+  )
+  tab = open_page()
+  tab.click("Breathe in")
+  wait(pressed_after)
+  tab.finger_down(css(sea), start.0, start.1)
+  if start != chest { tab.finger_move(css(sea), chest.0, chest.1) }
+  if not is_held { tab.finger_up() }
+  wait(5400ms - pressed_after)
+  expect readings(tab)[3] == "56"
+  wait(600ms)
+  if is_held {
+    lead_calmly(tab, spot => tab.finger_move(css(sea), spot.0, spot.1))
+    tab.finger_up()
+  } else {
+    // This closes an open hand, but would let go of any birds in a cupped one.
+    for key in ["2", "space"] { tab.press(key) }
+    wait(2s)
+  }
+
+  wait(1s)
+  expect at_work(tab).join("") == if is_held { "Legs 40" } else { "" }
+}
