@@ -17,14 +17,17 @@ const longest_frame = 250.0
 // What can be laid over the page. A dive waits while one is.
 pub type Overlay = report | logbook | help
 
+data Pointer { id: Int, spot: Vector }
+
 pub var overlay: Overlay? = none
 pub var layout = measure()
 
 live saved = storage.slot("journal", Journal {})
 pub live logbook = @saved.value
 
-// The pointer that's holding the hand closed. Any other is ignored until it lets go.
-var holder: Int? = none
+// The pointer that's holding the hand closed, or that will once herding begins. Any other is
+// ignored until it lets go.
+var holder: Pointer? = none
 var ticks_owed = 0.0
 var listener = shortcuts.Listener()
 
@@ -63,6 +66,7 @@ fn tick() {
   found = present.now.game.finds()
   was_diving = present.now.act == :diving
   present.step()
+  if not was_diving { close_under_holder() }
   for tone in score.tones_for(present.now) { sound.play(tone) }
   if present.now.game.finds() > found { write_down_finds() }
   if was_diving and present.now.act == :afloat { show(:report) }
@@ -88,25 +92,34 @@ pub fn breathe_in(place: Place) {
 
 pub fn turn_back() { present.answer(:turn_back) }
 
-fn in_body(event: PointerEvent) -> Vector {
-  @layout.swimming_pose().to_body(at(event.x, event.y) / @layout.scale)
+fn pointer_of(event: PointerEvent) -> Pointer {
+  spot = @layout.swimming_pose().to_body(at(event.x, event.y) / @layout.scale)
+  Pointer { id: event.id, spot }
 }
 
 pub fn move_pointer(event: PointerEvent) {
+  pointer = pointer_of(event)
+  is_holder = @holder?.id == event.id
+  if is_holder { @holder = pointer }
+
   // A nudge of the mouse mustn't snatch the hand from the keyboard.
   is_free = @holder is none and not present.now.game.is_hand_busy()
-  if is_free or @holder == event.id { present.answer(:point(in_body(event))) }
+  if is_free or is_holder { present.answer(:point(pointer.spot)) }
 }
 
 pub fn press_pointer(event: PointerEvent) {
-  if @holder is not none or event.button != 0 or not present.now.is_herding() { return }
+  if @holder is not none or event.button != 0 { return }
   interrupt()
-  @holder = event.id
-  present.answer(:press(in_body(event)))
+  @holder = pointer_of(event)
+  close_under_holder()
+}
+
+fn close_under_holder() {
+  if @holder is some(holder) and present.now.is_herding() { present.answer(:press(holder.spot)) }
 }
 
 pub fn lift_pointer(event: PointerEvent) {
-  if @holder != event.id { return }
+  if @holder?.id != event.id { return }
   @holder = none
   present.answer(:lift)
 }
