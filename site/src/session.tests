@@ -1,5 +1,5 @@
 import test_tabs { BrowserTab, css, wait }
-import ./helpers { at_work, chest, fingers, legs, open_page, point, readings, sea }
+import ./helpers { at_work, chest, dive_in, fingers, legs, open_page, point, readings, sea }
 
 with test_tabs
 
@@ -55,4 +55,14 @@ test "an early press counts just if it's still held, wherever and whenever it be
 
   wait(1s)
   expect at_work(tab).join("") == if is_held { "Legs 40" } else { "" }
+}
+
+test "Tab and Space send her up" {
+  set_time_limit(120s)
+  tab = open_page()
+  dive_in(tab)
+  tab.press("tab")
+  expect tab.is_focused("Go up")
+  tab.press("space")
+  expect tab.is_visible("Button carries her safely up.")
 }
