@@ -23,8 +23,8 @@ pub fn fits(box: BoundingBox, width: Int, height: Int) -> Bool {
 }
 
 // A low frame rate makes the tests quick, and the game runs at the same speed.
-pub fn open_page() -> BrowserTab {
-  tab = open_blank_tab()
+pub fn open_page(browser: Str = "tab") -> BrowserTab {
+  tab = open_blank_tab(browser: browser)
   tab.visit("/")
   tab.set_frame_rate(5)
   tab

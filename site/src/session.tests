@@ -66,3 +66,36 @@ test "Tab and Space send her up" {
   tab.press("space")
   expect tab.is_visible("Button carries her safely up.")
 }
+
+test "Space does just what a click does, on every button in a dive" {
+  set_time_limit(5m)
+  (clicked, keyed) = (open_page(browser: "mouse"), open_page(browser: "keyboard"))
+  clicked.click("Breathe in")
+  dive_in(keyed)
+
+  // Go up comes last, since it ends the herding.
+  buttons = ["Sound", "Help", "Go up"]
+  expect keyed.count(css("button")) == buttons.size
+  for button in buttons {
+    before = keyed.screen()
+    clicked.click(button)
+    keyed.focus(button)
+    keyed.press("space")
+    expect keyed.screen() == clicked.screen() and keyed.screen() != before
+    if button == "Help" {
+      for tab in [clicked, keyed] { tab.click("Close") }
+    }
+  }
+}
+
+test "a digit goes back to herding from the button that has the focus" {
+  set_time_limit(120s)
+  tab = open_page()
+  dive_in(tab)
+  tab.click("Help")
+  tab.click("Close")
+  expect tab.is_focused("Help")
+  for key in ["1", "space", "2", "space"] { tab.press(key) }
+  wait(4s)
+  expect at_work(tab) == ["Legs 40"] and tab.count(css("dialog")) == 0
+}
