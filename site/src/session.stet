@@ -126,6 +126,7 @@ pub fn lift_pointer(event: PointerEvent) {
 
 pub fn press_key(event: KeyEvent) {
   if not present.now.is_herding() or event.repeat or @holder is not none { return }
+  if event.key == " " and Window.find("button", "").any(((_, has_focus)) => has_focus) { return }
   order = @listener.press(event, keys.commands) else return
 
   // Otherwise the next Space would press whichever button was used last.
