@@ -1,19 +1,18 @@
-// The keys that herd: a digit for each chamber, and Space.
+// The keys that herd: a digit for each chamber, Space and Escape.
 import widgets/shortcuts { Command }
 import ./game { Order }
 import ./rules/chambers { Chamber }
 
-pub const commands: List<Command<Order>> = Chamber.all.map(reach_for) + [cup_or_open]
+pub type Key = give(Order) | take_back
 
-const cup_or_open = Command {
-  id: Order.cup_or_open,
-  label: "Cup the hand, or let go",
-  keys: "space",
-}
+pub const commands: List<Command<Key>> = Chamber.all.map(reach_for) + [
+  Command { id: Key.give(:cup_or_open), label: "Cup the hand, or let go", keys: "space" },
+  Command { id: Key.take_back, label: "Take back a gesture", keys: "escape" },
+]
 
-fn reach_for(chamber: Chamber) -> Command<Order> {
+fn reach_for(chamber: Chamber) -> Command<Key> {
   Command {
-    id: Order.reach_for(chamber),
+    id: Key.give(:reach_for(chamber)),
     label: "Move the hand to her {chamber.name}",
     keys: "{Int(chamber) + 1}",
   }

@@ -1,6 +1,7 @@
 // All that the player can do, and the page's state apart from the scene.
 import storage
 import widgets/shortcuts
+import ./game { Order }
 import ./keys
 import ./present
 import ./rules/breath { ticks_per_second }
@@ -125,9 +126,20 @@ pub fn lift_pointer(event: PointerEvent) {
 }
 
 pub fn press_key(event: KeyEvent) {
-  if not present.now.is_herding() or event.repeat or @holder is not none { return }
-  if event.key == " " and Window.find("button", "").any(((_, has_focus)) => has_focus) { return }
-  order = @listener.press(event, keys.commands) else return
+  if @overlay is not none or event.repeat or is_for_a_button(event) { return }
+  key = @listener.press(event, keys.commands) else return
+  match key {
+    :give(order) => give(order)
+    :take_back => interrupt()
+  }
+}
+
+fn is_for_a_button(event: KeyEvent) -> Bool {
+  event.key == " " and Window.find("button", "").any(((_, has_focus)) => has_focus)
+}
+
+fn give(order: Order) {
+  if not present.now.is_herding() or @holder is not none { return }
 
   // Otherwise the next Space would press whichever button was used last.
   Window.focus("sea")

@@ -1,5 +1,7 @@
 import test_tabs { BrowserTab, css, wait }
-import ./helpers { at_work, chest, dive_in, fingers, legs, open_page, point, readings, sea }
+import ./helpers {
+  at_work, chest, dive_in, fingers, herd, lead, legs, open_page, point, readings, sea,
+}
 
 with test_tabs
 
@@ -49,7 +51,7 @@ test "an early press counts just if it's still held, wherever and whenever it be
     tab.finger_up()
   } else {
     // This closes an open hand, but would let go of any birds in a cupped one.
-    for key in ["2", "space"] { tab.press(key) }
+    type_keys(tab, "2 space")
     wait(2s)
   }
 
@@ -95,7 +97,39 @@ test "a digit goes back to herding from the button that has the focus" {
   tab.click("Help")
   tab.click("Close")
   expect tab.is_focused("Help")
-  for key in ["1", "space", "2", "space"] { tab.press(key) }
+  type_keys(tab, "1 space 2 space")
   wait(4s)
   expect at_work(tab) == ["Legs 40"] and tab.count(css("dialog")) == 0
+}
+
+fn type_keys(tab: BrowserTab, typed: Str) {
+  for key in typed.words() { tab.press(key) }
+}
+
+test "Escape forgets the waiting keys, and sends the handful home at no cost" {
+  set_time_limit(120s)
+  tab = open_page()
+  dive_in(tab)
+  type_keys(tab, "1 space 2 space 1 space 4 space")
+  wait(1600ms)
+  tab.press("escape")
+  wait(10s)
+  expect at_work(tab) == [] and readings(tab)[..2] == ["300", "189"]
+}
+
+test "Escape opens the hand under a held pointer, and birds that were let go carry on" {
+  set_time_limit(120s)
+  tab = open_page()
+  dive_in(tab)
+  herd(tab, chest, fingers)
+  lead(tab, chest, legs)
+  tab.press("escape")
+  tab.pointer_up()
+  wait(1s)
+  expect at_work(tab) == ["Fingers 28"]
+
+  tab.click("Help")
+  expect tab.count(css("dialog")) == 1
+  tab.press("escape")
+  expect tab.count(css("dialog")) == 0
 }
