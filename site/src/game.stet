@@ -2,7 +2,7 @@
 import ./herding/bird { Bird }
 import ./herding/body { chamber_under }
 import ./herding/flock { Flock, are_still_held }
-import ./herding/hand { Hand }
+import ./herding/hand { Hand, Handful }
 import ./herding/lodging { are_still_at_work, has_kept_all_that_fit, workers }
 import ./rules/breath { faded_in, flock_size }
 import ./rules/chambers { Chamber }
@@ -10,18 +10,27 @@ import ./rules/dive { Dive, Ending, has_faded_fairly, has_risen_a_tick }
 import ./rules/heart { Heart, has_felt_the_hand }
 import ./rules/places { Place }
 import ./rules/wonders { Attention, has_paid_a_tick }
+import ./vector { Vector }
 
 // What a key tells the hand to do.
-pub type Order = reach_for(Chamber) | cup_or_open
+pub type Order = reach_for(Chamber) | cup_or_open | change_handful
 
 pub type Game {
   pub readonly dive: Dive,
   pub readonly flock: Flock,
   pub readonly heart: Heart,
   pub readonly attention: Attention,
-  pub hand: Hand,
+  pub readonly hand: Hand,
+  // The size that's chosen for the next time that the hand closes.
+  pub readonly handful: Handful = :large,
   orders: List<Order> = [],
 }
+  // The hand never holds more than the handful that was chosen when it closed.
+  claim @flock.held() <= if @hand.is_cupped { @hand.handful.birds } else { 0 }
+  claim every pub method {
+    @hand.handful
+      == if @hand.is_cupped and not old @hand.is_cupped { old @handful } else { old @hand.handful }
+  }
   // Between ticks, turning back is all that can happen to the dive or to her attention.
   claim every method except [step, turn_back] { identical(@dive, old @dive) }
   claim every method except [step] { identical(@attention, old @attention) }
@@ -98,6 +107,7 @@ pub fn Game.step(edit self) {
   depth = @dive.depth()
   @hand.move(depth)
   if not @orders.is_empty() and @is_hand_ready() { @take_next_order() }
+  prove has_kept_all_that_fit(old @flock.birds, @flock.birds, @dive.breath, depth)
   @heart.step(@hand.roughness())
   if @heart.has_just_beaten() and @heart.is_racing() { @flock.scatter(@dive.breath, depth) }
   @flock.step(@dive.breath, @hand, depth)
@@ -127,11 +137,16 @@ pub fn Game.turn_back(edit self) {
   @dive.turn_back()
 }
 
-pub fn Game.close_hand(edit self) {
-  claim @hand.is_cupped and not @hand.has_been_rough
+pub fn Game.point_at(edit self, spot: Vector) { @hand.follow(spot) }
+pub fn Game.land_at(edit self, spot: Vector) { @hand.jump_to(spot) }
 
-  @hand.close(@dive.depth())
+pub fn Game.close_hand(edit self) {
+  claim @hand.is_cupped and (old @hand.is_cupped or not @hand.has_been_rough)
+
+  if not @hand.is_cupped { @hand.close(@handful, @dive.depth()) }
 }
+
+pub fn Game.change_handful(edit self) { @handful = @handful.next }
 
 // The birds settle in the chamber under the hand, or go back to her chest if there's none.
 pub fn Game.open_hand(edit self) {
@@ -144,9 +159,18 @@ pub fn Game.open_hand(edit self) {
 
 // Keys are quicker than the hand, so each order waits until the one before it has been carried out.
 pub fn Game.give_order(edit self, order: Order) {
-  claim @orders == old @orders + [order]
+  claim if order == :change_handful and old @orders.is_empty() {
+    @orders.is_empty() and @handful == old @handful.next
+  } else {
+    @orders == old @orders + [order] and @handful == old @handful
+  }
 
-  @orders.push(order)
+  // A new size waits only for earlier keys, since a hand that follows a pointer may never be still.
+  if order == :change_handful and @orders.is_empty() {
+    @change_handful()
+  } else {
+    @orders.push(order)
+  }
 }
 
 pub fn Game.is_hand_busy(self) -> Bool { @hand.is_cupped or not @orders.is_empty() }
@@ -157,9 +181,12 @@ fn Game.is_hand_ready(self) -> Bool {
 }
 
 fn Game.take_next_order(edit self) {
+  claim has_kept_all_that_fit(old @flock.birds, @flock.birds, @dive.breath, @dive.depth())
+
   match @orders.remove(0) {
     :reach_for(chamber) => @hand.glide_to(chamber)
     :cup_or_open => if @hand.is_cupped { @open_hand() } else { @close_hand() }
+    :change_handful => @change_handful()
   }
 }
 

@@ -271,6 +271,31 @@ test "a second handful leaves her eyes full until the first bird there has faded
   expect not game.is_hand_busy()
 }
 
+test "a change of size takes its turn among the keys, and comes back round to forty" {
+  var game = Game(:garden)
+  for chamber in [Chamber.fingers, :eyes, :memory] {
+    for order in trip(:chest, chamber) + [:change_handful] { game.give_order(order) }
+  }
+
+  type_keys(edit game, trip(:chest, :legs))
+  pass(edit game, 60)
+  expect game.dive.working == Work { fingers: 28, eyes: 15, memory: 5, legs: 40 }
+}
+
+test "a small handful takes five from any chamber, even if the size is changed as they hop in" {
+  from = each(Chamber.all)
+  var game = Game(:garden)
+  herd(edit game, :chest, from)
+  pass(edit game, 120)
+  there = game.birds_in(from)
+  type_keys(edit game, [:change_handful, :change_handful, :cup_or_open])
+  game.give_order(:change_handful)
+  expect game.handful.birds == 40
+  pass(edit game, 60)
+  expect game.flock.held() == 5
+  if from != :chest { expect game.birds_in(from) == there - 5 }
+}
+
 test "an interruption forgets the keys that were typed ahead" {
   is_interrupted = each(false, true)
   var game = Game(:garden)
@@ -544,7 +569,7 @@ fn step_and_check(edit game: Game) {
   }
 
   expect Chamber.all.all(chamber => game.dive.working.at(chamber) <= chamber.room(depth))
-  expect game.flock.held() <= if game.hand.is_cupped { 40 } else { 0 }
+  expect game.flock.held() <= if game.hand.is_cupped { game.hand.handful.birds } else { 0 }
 }
 
 // Letting go turns no bird out, and overfills no chamber, even until the next tick.
@@ -624,7 +649,7 @@ fn random_move(edit rng: random.Rng, needed: Chamber) -> Move {
   (x, y) = (i8(rng.below(256) - 128), i8(rng.below(256) - 128))
   chamber = Chamber.all[rng.below(Chamber.all.size)]
   if rng.below(30) == 0 { return :shake }
-  match rng.below(12) {
+  match rng.below(13) {
     0 | 1 => :point(x, y)
     2 => :land(x, y)
     3 => :close
@@ -633,6 +658,7 @@ fn random_move(edit rng: random.Rng, needed: Chamber) -> Move {
     6 => :press(:reach_for(chamber))
     7 => :press(:cup_or_open)
     8 => :fill(chamber)
+    9 => :press(:change_handful)
     else => :fill(needed)
   }
 }

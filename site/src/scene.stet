@@ -1,6 +1,5 @@
 // All that's on the stage: the game, the breath that leads into it, and how awake each sense looks.
 import ./game { Game, Order, has_kept_a_calm_handful, only_workers_faded }
-import ./herding/hand { Hand }
 import ./rules/breath { flock_size, ticks_per_second }
 import ./rules/chambers { Chamber }
 import ./rules/dive { Ending, ascent_ticks, has_risen_a_tick }
@@ -24,7 +23,14 @@ const chamber_count = Chamber.all.size
 pub type Act = afloat | inhaling(ticks: Int) | diving
 
 // All that a player can do to a dive between two ticks.
-pub type Gesture = point(Vector) | press(Vector) | lift | key(Order) | interrupt | turn_back
+pub type Gesture =
+  | point(Vector)
+  | press(Vector)
+  | lift
+  | key(Order)
+  | change_handful
+  | interrupt
+  | turn_back
 
 pub type Scene {
   pub readonly game: Game,
@@ -100,6 +106,7 @@ pub fn Scene.breathe_in(edit self, place: Place) {
       and dive.ending is none
       and dive.depth() == 0
       and dive.spare_birds() >= 75
+      and @game.handful.birds == 40
       and every wonder: Wonder { @game.attention.paid_to(wonder) == 0 }
   }
 
@@ -109,14 +116,21 @@ pub fn Scene.breathe_in(edit self, place: Place) {
 }
 
 pub fn Scene.answer(edit self, gesture: Gesture) {
+  // Only letting go takes a bird from the hand, and no gesture takes one from its work.
+  claim if gesture is not (:lift | :interrupt) { identical(@game.flock, old @game.flock) }
+  claim every i, bird in old @game.flock.birds {
+    if not bird.is_resting() { identical(@game.flock.birds[i], bird) }
+  }
+
   match gesture {
-    :point(spot) => @game.hand.follow(spot)
+    :point(spot) => @game.point_at(spot)
     :press(spot) => {
-      @game.hand.jump_to(spot)
+      @game.land_at(spot)
       @game.close_hand()
     }
     :lift => @game.open_hand()
     :key(order) => @game.give_order(order)
+    :change_handful => @game.change_handful()
     :interrupt => @game.drop_gesture()
     :turn_back => @game.turn_back()
   }
@@ -203,13 +217,13 @@ pub fn Scene.step(edit self) {
 
 // The whole rescue, by the step that the page takes. Whatever her heart is doing, and whatever the
 // hand does before each tick, a diver whose flock is low is afloat within six seconds.
-pub fn come_afloat(edit scene: Scene, hand_by_tick: [Hand]) {
+pub fn come_afloat(edit scene: Scene, gestures_by_tick: [List<Gesture>]) {
   require scene.act == :diving and scene.game.dive.breath.birds <= 30
-  require hand_by_tick.size == 6 * 60
+  require gestures_by_tick.size == 6 * 60
   claim scene.act == :afloat and scene.game.dive.depth() == 0
   claim identical(scene.game.dive.breath, old scene.game.dive.breath)
 
-  for tick, hand in hand_by_tick {
+  for tick, gestures in gestures_by_tick {
     invariant scene.game.dive.ticks_risen >= tick
     invariant if scene.act == :afloat {
       scene.game.dive.has_surfaced()
@@ -217,7 +231,7 @@ pub fn come_afloat(edit scene: Scene, hand_by_tick: [Hand]) {
       scene.act == :diving and tick < ascent_ticks
     }
 
-    scene.game.hand = hand
+    for gesture in gestures { scene.answer(gesture) }
     scene.step()
   }
 }

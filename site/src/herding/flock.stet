@@ -13,7 +13,6 @@ import ./lodging {
   workers_are_lodgers,
 }
 
-pub const handful = 40
 const cup_radius = 52.0
 
 // In the chamber where it closed, the hand calls birds from further off, so that it can empty it.
@@ -37,6 +36,8 @@ pub type Flock {
   }
 
 pub fn Flock.new() -> Flock {
+  claim result.held() == 0
+
   var rng = random.new(1)
   birds = List.filled_by(flock_size, _ => {
     spot = heading(rng.float() * tau) * rng.float().sqrt()
@@ -79,6 +80,7 @@ pub spec fn are_still_held(was: [Bird], now: [Bird]) -> Bool {
 }
 
 pub fn Flock.step(edit self, breath: Breath, hand: Hand, depth: Depth) {
+  claim @held() <= max(old @held(), if hand.is_cupped { hand.handful.birds } else { 0 })
   claim if not hand.has_been_rough { are_still_held(old @birds, @birds) }
   claim every chamber: Chamber { lodgers(@birds, breath, chamber) <= chamber.room(depth) }
   claim every chamber: Chamber {
@@ -129,7 +131,7 @@ fn parting(hand: Hand, bird: Bird) -> Vector {
 
 // Birds hop into the hand one at a time, so a short touch takes a few and a long one a handful.
 pub fn Flock.next_to_hop(self, breath: Breath, hand: Hand) -> Int? {
-  if not hand.is_cupped or @held() >= handful { return none }
+  if not hand.is_cupped or @held() >= hand.handful.birds { return none }
   var nearest: Int? = none, least = calling_radius
   for i, bird in @birds {
     if breath.lives[i] == 0 or bird.is_held or bird.fright > 0 { continue }
@@ -210,6 +212,7 @@ fn Flock.send(edit self, i: Int, chamber: Chamber, breath: Breath, depth: Depth)
 
 // Lets go of the birds in the hand. As many as fit fly to `home`, and the rest to her chest.
 pub fn Flock.release(edit self, home: Chamber, breath: Breath, depth: Depth) {
+  claim @held() == 0
   claim every i, was in old @birds {
     identical(@birds[i], Bird { ..was, is_held: false })
       or (was.is_held and identical(@birds[i], Bird { ..was, home, is_held: false }))
@@ -229,6 +232,8 @@ pub fn Flock.release(edit self, home: Chamber, breath: Breath, depth: Depth) {
 
 // One beat of a racing heart.
 pub fn Flock.scatter(edit self, breath: Breath, depth: Depth) {
+  claim every bird in @birds { not bird.is_held }
+
   for i in 0..@birds.size {
     @birds[i].startle(heading(@rng.float() * tau))
     if @birds[i].home != :chest {

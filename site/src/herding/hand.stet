@@ -12,6 +12,13 @@ const open_glide_speed = 18.0
 // A bird that falls this far behind a rough hand gives up, and goes back to her chest.
 const reach = 180.0
 
+// The most birds that the hand will take.
+pub table Handful | birds: Int | next: Handful {
+  large           | 40         | :medium
+  medium          | 15         | :small
+  small           | 5          | :large
+}
+
 pub data Hand {
   position: Vector = Vector { x: -40.0, y: 190.0 },
   target: Vector = Vector { x: -40.0, y: 190.0 },
@@ -19,6 +26,8 @@ pub data Hand {
   // A hand that the keyboard has sent somewhere glides there, at a pace that birds can follow.
   is_gliding: Bool = false,
   is_cupped: Bool = false,
+  // The size that was chosen when it last closed.
+  handful: Handful = :large,
   // Whether it has been rough since it last closed.
   has_been_rough: Bool = false,
   // It takes working birds only from the chamber where it closed, so it can pass over the others.
@@ -57,8 +66,9 @@ pub fn Hand.is_gathering_in(self, chamber: Chamber) -> Bool {
   @is_cupped and @closed_over == chamber
 }
 
-pub fn Hand.close(edit self, depth: Depth) {
+pub fn Hand.close(edit self, handful: Handful, depth: Depth) {
   @is_cupped = true
+  @handful = handful
   @has_been_rough = false
   @closed_over = chamber_under(@aim(), depth)
 }
