@@ -6,7 +6,7 @@ import ./rules/dive { Dive }
 import ./scene { Scene }
 import ./session
 import ./sound
-import ./views/gauges { Captions, Gauges, Route, Tags }
+import ./views/gauges { Captions, Gauges, HandfulButton, Route, Tags }
 import ./views/help { Help }
 import ./views/logbook { Logbook, Report }
 import ./views/sea_canvas { SeaCanvas }
@@ -29,6 +29,7 @@ view Page() {
       <Captions/>
     }
     <Tools/>
+    if present.now.is_herding() { <HandfulButton/> }
     if session.overlay is some(overlay) {
       match overlay {
         :report => <Report game={present.now.game} on.close={session.show(none)}/>

@@ -1,4 +1,4 @@
-// The keys that herd: a digit for each chamber, Space and Escape.
+// The keys that herd: a digit for each chamber, Space, H and Escape.
 import widgets/shortcuts { Command }
 import ./game { Order }
 import ./rules/chambers { Chamber }
@@ -7,8 +7,12 @@ pub type Key = give(Order) | take_back
 
 pub const commands: List<Command<Key>> = Chamber.all.map(reach_for) + [
   Command { id: Key.give(:cup_or_open), label: "Cup the hand, or let go", keys: "space" },
+  Command { id: Key.give(:change_handful), label: "Change the size of a handful", keys: "h" },
   Command { id: Key.take_back, label: "Take back a gesture", keys: "escape" },
 ]
+
+// The help shows a capital H, so that works too.
+pub const accepted = commands + [Command { id: Key.give(:change_handful), label: "", keys: "shift+h" }]
 
 fn reach_for(chamber: Chamber) -> Command<Key> {
   Command {

@@ -92,6 +92,7 @@ pub fn breathe_in(place: Place) {
 }
 
 pub fn turn_back() { present.answer(:turn_back) }
+pub fn change_handful() { present.answer(:change_handful) }
 
 fn pointer_of(event: PointerEvent) -> Pointer {
   spot = @layout.swimming_pose().to_body(at(event.x, event.y) / @layout.scale)
@@ -127,7 +128,7 @@ pub fn lift_pointer(event: PointerEvent) {
 
 pub fn press_key(event: KeyEvent) {
   if @overlay is not none or event.repeat or is_for_a_button(event) { return }
-  key = @listener.press(event, keys.commands) else return
+  key = @listener.press(event, keys.accepted) else return
   match key {
     :give(order) => give(order)
     :take_back => interrupt()
@@ -139,7 +140,8 @@ fn is_for_a_button(event: KeyEvent) -> Bool {
 }
 
 fn give(order: Order) {
-  if not present.now.is_herding() or @holder is not none { return }
+  // A pointer that's held keeps the hand to itself.
+  if not present.now.is_herding() or (@holder is not none and order != :change_handful) { return }
 
   // Otherwise the next Space would press whichever button was used last.
   Window.focus("sea")

@@ -76,7 +76,7 @@ test "Space does just what a click does, on every button in a dive" {
   dive_in(keyed)
 
   // Go up comes last, since it ends the herding.
-  buttons = ["Sound", "Help", "Go up"]
+  buttons = ["Sound", "Help", "Handful 40", "Go up"]
   expect keyed.count(css("button")) == buttons.size
   for button in buttons {
     before = keyed.screen()
@@ -132,4 +132,38 @@ test "Escape opens the hand under a held pointer, and birds that were let go car
   expect tab.count(css("dialog")) == 1
   tab.press("escape")
   expect tab.count(css("dialog")) == 0
+}
+
+test "H takes its turn among the keys, and the next dive starts at forty" {
+  set_time_limit(5m)
+  tab = open_page()
+  dive_in(tab)
+  type_keys(tab, "1 space 2 space h 1 space 4 space h 1 space 6 space")
+  expect tab.is_visible("Handful 40")
+  wait(10s)
+  expect at_work(tab) == ["Legs 40", "Eyes 15", "Memory 5"] and tab.is_visible("Handful 5")
+  tab.click("Go up")
+  expect tab.count(css(".handful")) == 0
+  wait(7s)
+  tab.click("Back to the chart")
+  dive_in(tab)
+  expect tab.is_visible("Handful 40")
+}
+
+test "the button and H set the size for the next press, and H goes back to herding" {
+  set_time_limit(120s)
+  tab = open_page()
+  dive_in(tab)
+  tab.click("Handful 40")
+  lead(tab, chest, legs)
+  tab.press("h")
+  expect tab.is_visible("Handful 5")
+  tab.pointer_up()
+  herd(tab, chest, fingers)
+  expect at_work(tab) == ["Legs 15", "Fingers 5"]
+
+  tab.click("Handful 5")
+  type_keys(tab, "H space")
+  wait(1s)
+  expect tab.is_visible("Handful 15") and at_work(tab) == ["Legs 15"]
 }

@@ -2,9 +2,13 @@
 
 .gauges { top: 14px; left: 14px; display: flex; gap: 6px; padding: 8px 8px 6px 16px }
 .gauges div { min-width: 62px; white-space: nowrap }
-.gauges dt { font-size: 11px; letter-spacing: 0.08em; text-transform: uppercase; color: var(--pencil) }
-.gauges dd { font: 26px/1.15 var(--serif); font-variant-numeric: lining-nums tabular-nums }
+.gauges dt, .handful small { font-size: 11px; letter-spacing: 0.08em; text-transform: uppercase; color: var(--pencil) }
+.gauges dd, .handful span { font: 26px/1.15 var(--serif); font-variant-numeric: lining-nums tabular-nums }
 .alarming dd { color: var(--red); font-weight: bold }
+
+.handful { position: absolute; top: 84px; left: 14px; display: grid; place-content: center; gap: 0; width: 92px; height: 58px; padding: 0; border: 0; border-radius: 4px; background: var(--paper); color: var(--ink); box-shadow: var(--cast); touch-action: manipulation }
+.handful:hover { background: white }
+.handful span { display: flex; align-items: center; justify-content: center; gap: 3px }
 
 .route { top: 14px; left: 50%; translate: -50%; width: min(440px, 100% - 640px); padding: 7px 26px 18px 18px }
 .route p { font: italic 15px/1.3 var(--serif); text-align: center }
@@ -32,8 +36,9 @@
 @media (max-width: 940px), (max-height: 520px) {
   .gauges { gap: 0; padding: 4px 2px 2px 10px }
   .gauges div { min-width: 45px }
-  .gauges dt { font-size: 9px }
-  .gauges dd { font-size: 18px }
+  .gauges dt, .handful small { font-size: 9px }
+  .gauges dd, .handful span { font-size: 18px }
+  .handful { top: 62px; width: 60px; height: 49px }
   .route { width: calc(100% - 450px); max-width: 440px; padding-block: 3px 14px }
   .route p { font-size: 13px }
   .way { margin-top: 11px }
@@ -43,7 +48,7 @@
 }
 
 @media (max-width: 660px) {
-  .route { top: 62px; width: calc(100% - 28px) }
+  .route { top: 62px; left: 80px; translate: none; width: calc(100% - 94px) }
 }
 
 @media (max-width: 340px) {

@@ -1,4 +1,5 @@
 // What's laid over the sea during a dive.
+import icons { Icon }
 import ../captions { caption_for }
 import ../herding/body { hollow_of }
 import ../present
@@ -23,6 +24,17 @@ pub view Gauges() {
       <dt>"Heart"</dt><dd>"{@heart.beats_a_minute()}"</dd>
     </div>
   </dl>
+}
+
+pub view HandfulButton() {
+  <button
+    class="handful slip"
+    title="Change the size of a handful (H)"
+    on.click={session.change_handful()}
+  >
+    <small>"Handful "</small>
+    <span><Icon name={icons.hand}/>"{present.now.game.handful.birds}"</span>
+  </button>
 }
 
 // The way to the place, with what lies along it, so that the player can plan what to spend.

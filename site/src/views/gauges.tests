@@ -109,8 +109,9 @@ test "with birds in every chamber, each tag shows whole on screens held either w
 // The tags that are partly off the screen, or under a panel or another tag.
 fn misplaced_tags(tab: BrowserTab, width: Int, height: Int) -> List<Text> {
   boxes = tab.bounding_boxes(css(".tags li"))
-  panels = tab.bounding_boxes(css(".gauges, .route, .caption, .tools"))
-  expect boxes.size == 6 and panels.size == 4
+  panels = tab.bounding_boxes(css(".gauges, .route, .caption, .tools, .handful"))
+  expect boxes.size == 6 and panels.size == 5
+  expect panels.all(panel => fits(panel, width, height))
   expect panels.all(panel => panels.count(other => other.overlaps(panel)) == 1)
   var misplaced = List<Text>()
   for i, box in boxes {
