@@ -6,7 +6,7 @@ import ./rules/dive { Dive }
 import ./scene { Scene }
 import ./session
 import ./sound
-import ./views/gauges { Captions, Gauges, HandfulButton, Route, Tags }
+import ./views/gauges { Captions, Gauges, HandCount, HandfulButton, Route, Tags }
 import ./views/help { Help }
 import ./views/logbook { Logbook, Report }
 import ./views/sea_canvas { SeaCanvas }
@@ -27,6 +27,7 @@ view Page() {
       <Gauges/>
       <Route/>
       <Captions/>
+      if present.now.game.hand.is_cupped { <HandCount/> }
     }
     <Tools/>
     if present.now.is_herding() { <HandfulButton/> }

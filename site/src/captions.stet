@@ -70,10 +70,13 @@ fn at_a_standstill(dive: Dive) -> Caption {
 fn on_the_way(scene: Scene) -> Caption {
   dive = scene.game.dive
   if dive.swum == 0 {
-    return say(
-      "Press and hold on her chest to cup some birds.",
-      "Lead them slowly to her legs, and let go.",
-    )
+    line = if scene.game.flock.birds.any(bird => bird.is_held or bird.home == :legs) {
+      "The birds will go where you lead."
+    } else {
+      "Press and hold on her chest to cup some birds."
+    }
+
+    return say(line, "Lead them slowly to her legs, and let go.")
   }
 
   if dive.spare_birds() == 0 {

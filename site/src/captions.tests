@@ -1,6 +1,7 @@
 import ./rules/chambers { Chamber }
 import ./rules/places { Place }
 import ./scene { Gesture, drag_to, pass, send_handful, under_way }
+import ./vector { Vector }
 
 test "someone who does only what the captions say is told every line of the memory, in order" {
   place = each(Place.garden, Place.chapel)
@@ -69,4 +70,22 @@ test "a memory comes before birds that were left behind, and a wonder comes afte
   pass(edit scene, 180)
   drag_to(edit scene, :legs, 20)
   expect scene.has_just_left_birds_behind() and caption_for(scene).is_memory
+}
+
+test "the first caption says to press and hold only until there's a bird to lead" {
+  var scene = under_way(:garden)
+  scene.answer(:press(Vector {}))
+  expect caption_for(scene).line.starts_with("Press and hold")
+  scene.step()
+  expect caption_for(scene)
+    == say("The birds will go where you lead.", "Lead them slowly to her legs, and let go.")
+  scene.answer(:interrupt)
+  expect caption_for(scene).line.starts_with("Press and hold")
+
+  drag_to(edit scene, :legs, 48)
+  scene.answer(:lift)
+  for _ in 0..60 {
+    expect not caption_for(scene).line.starts_with("Press and hold")
+    scene.step()
+  }
 }

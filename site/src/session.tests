@@ -5,6 +5,9 @@ import ./helpers {
 
 with test_tabs
 
+// The count on the hand, if it's cupped.
+fn in_hand(tab: BrowserTab) -> List<Text> { tab.texts(css(".hand-count")) }
+
 // Goes from her chest to her legs, in steps that are calm even at five frames a second.
 fn lead_calmly(tab: BrowserTab, move_to: fn((F64, F64))) {
   for step in 0..=10 {
@@ -46,6 +49,7 @@ test "an early press counts just if it's still held, wherever and whenever it be
   wait(5400ms - pressed_after)
   expect readings(tab)[3] == "56"
   wait(600ms)
+  expect in_hand(tab).join("") == if is_held { "40" } else { "" }
   if is_held {
     lead_calmly(tab, spot => tab.finger_move(css(sea), spot.0, spot.1))
     tab.finger_up()
@@ -166,4 +170,34 @@ test "the button and H set the size for the next press, and H goes back to herdi
   type_keys(tab, "H space")
   wait(1s)
   expect tab.is_visible("Handful 15") and at_work(tab) == ["Legs 15"]
+}
+
+test "the hand shows what it holds, and keeps it when the size changes" {
+  set_time_limit(120s)
+  tab = open_page()
+  dive_in(tab)
+  expect tab.has_text(css(".caption"), "Press and hold") and in_hand(tab) == []
+  type_keys(tab, "1 space h")
+  wait(2s)
+  expect in_hand(tab) == ["40"] and tab.is_visible("Handful 15")
+  expect not tab.has_text(css(".caption"), "Press and hold")
+  type_keys(tab, "2 space")
+  wait(3s)
+  expect at_work(tab) == ["Legs 40"] and in_hand(tab) == []
+  type_keys(tab, "2 space 1 space")
+  wait(1s)
+  expect in_hand(tab) == ["15"]
+  wait(2s)
+  expect at_work(tab) == ["Legs 25"]
+}
+
+test "Escape takes back an early press too" {
+  set_time_limit(120s)
+  tab = open_page()
+  tab.click("Breathe in")
+  point(tab, chest)
+  tab.pointer_down()
+  tab.press("escape")
+  wait(6s)
+  expect in_hand(tab) == [] and tab.is_visible("Chest 300")
 }

@@ -1,4 +1,4 @@
-.gauges, .route, .tags li, .caption { position: absolute; pointer-events: none }
+.gauges, .route, .tags li, .hand-count, .caption { position: absolute; pointer-events: none }
 
 .gauges { top: 14px; left: 14px; display: flex; gap: 6px; padding: 8px 8px 6px 16px }
 .gauges div { min-width: 62px; white-space: nowrap }
@@ -21,6 +21,9 @@
 .tags li { left: var(--x); translate: clamp(6px - var(--x), var(--shift, -50%), 100vw - 6px - var(--x) - 100%) -50%; padding: 1px 7px; border-left: 5px solid var(--plumage); border-radius: 2px; background: var(--paper); box-shadow: var(--cast); font-size: clamp(10px, 1.6vmin, 15px); white-space: nowrap }
 .tags .done { background: var(--plumage) }
 .tags .wanted { outline: 3px solid var(--plumage); outline-offset: 2px }
+
+/* It rides above the hand, where a finger won't hide it, and stays on the screen. */
+.hand-count { z-index: 1; left: clamp(20px, var(--x), 100% - 20px); top: clamp(16px, var(--y) - max(48px, 9vmin), 100% - 16px); translate: -50% -50%; min-width: 34px; border: 2px solid var(--paper); border-radius: 14px; background: var(--ink); color: var(--paper); font-size: 15px; font-weight: bold; line-height: 22px; text-align: center }
 
 .caption { bottom: 16px; left: 50%; translate: -50%; width: max-content; max-width: calc(100% - 28px); padding: 9px 24px 10px; text-align: center }
 .line { font: 21px/1.3 var(--serif) }

@@ -101,6 +101,14 @@ pub view Tags() {
   </ul>
 }
 
+// How many birds a cupped hand holds.
+pub view HandCount() {
+  live game = present.now.game
+  live spot = session.layout.swimming_pose().to_stage(@game.hand.position) * session.layout.scale
+
+  <p class="hand-count" style.--x="{@spot.x}px" style.--y="{@spot.y}px">"{@game.flock.held()}"</p>
+}
+
 pub view Captions() {
   live caption = caption_for(present.now)
 
