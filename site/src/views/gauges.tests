@@ -1,8 +1,9 @@
-import test_tabs { BrowserTab, css, role, wait }
+import test_tabs { BoundingBox, BrowserTab, css, role, wait }
 import ../helpers {
   at_work, chest, dive_in, ears, eyes, fingers, fits, herd, lead, legs, memory, open_page, point,
   readings, sea, windows,
 }
+import ../stage { Stage }
 
 with test_tabs
 
@@ -121,4 +122,32 @@ fn misplaced_tags(tab: BrowserTab, width: Int, height: Int) -> List<Text> {
   }
 
   misplaced
+}
+
+// How near a box comes to a chamber, in her body's units. Her ears' chamber has a radius of 30.
+fn gap_between(box: BoundingBox, chamber: Chamber, stage: Stage) -> F64 {
+  gaps = List.filled_by(81, i => {
+    spot = at(box.x + box.width * F64(i % 9) / 8.0, box.y + box.height * F64(i / 9) / 8.0)
+    hollow_of(chamber).gap_to(stage.swimming_pose().to_body(spot / stage.scale), 0)
+  })
+
+  gaps.min() else panic("there are 81")
+}
+
+// Whether a tag is close to a chamber without covering it, and further from all the others.
+fn is_beside(box: BoundingBox, chamber: Chamber, stage: Stage) -> Bool {
+  0.0 <= gap_between(box, chamber, stage) <= 30.0
+    and Chamber.all.min_by(other => gap_between(box, other, stage)) == chamber
+}
+
+test "on a phone, the tags of her ears and her chest are beside them" {
+  set_time_limit(120s)
+  tab = open_page()
+  tab.resize(390, 800)
+  dive_in(tab)
+  astray = [Chamber.chest, :ears].filter(chamber => {
+    not is_beside(tab.bounding_box(css(".tags .in-{chamber.name}")), chamber, Stage(390, 800))
+  })
+
+  expect astray == []
 }
