@@ -91,12 +91,15 @@ test "a second finger doesn't steal the hand, and a touch that's interrupted cos
   expect at_work(tab).join("") == if is_interrupted { "" } else { "Legs 40" }
 }
 
-test "with birds in every chamber, each tag shows whole on screens held either way" {
+test "with or without its count, each tag shows whole beside its own, in every window" {
   set_time_limit(5m)
+  has_counts = each(true, false)
   tab = open_page()
   dive_in(tab)
-  for chamber in [fingers, eyes, ears, memory, legs] { herd(tab, chest, chamber) }
-  expect at_work(tab).size == 5
+  if has_counts {
+    for chamber in [fingers, eyes, ears, memory, legs] { herd(tab, chest, chamber) }
+    expect at_work(tab).size == 5
+  }
 
   // The help stops the dive, so that no bird fades while the window changes.
   tab.click("Help")
@@ -107,7 +110,7 @@ test "with birds in every chamber, each tag shows whole on screens held either w
   }
 }
 
-// The tags that are partly off the screen, or under a panel or another tag.
+// The tags that are partly off the screen, under a panel or another tag, or not by their chambers.
 fn misplaced_tags(tab: BrowserTab, width: Int, height: Int) -> List<Text> {
   boxes = tab.bounding_boxes(css(".tags li"))
   panels = tab.bounding_boxes(css(".gauges, .route, .caption, .tools, .handful"))
@@ -116,7 +119,9 @@ fn misplaced_tags(tab: BrowserTab, width: Int, height: Int) -> List<Text> {
   expect panels.all(panel => panels.count(other => other.overlaps(panel)) == 1)
   var misplaced = List<Text>()
   for i, box in boxes {
-    if not fits(box, width, height) or (boxes + panels).count(other => other.overlaps(box)) > 1 {
+    is_whole =
+      fits(box, width, height) and (boxes + panels).count(other => other.overlaps(box)) == 1
+    if not is_whole or not is_beside(box, Chamber.all[i], Stage(width, height)) {
       misplaced.push(Chamber.all[i].label)
     }
   }
