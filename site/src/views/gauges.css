@@ -17,8 +17,8 @@
 .swum::after { content: ""; position: absolute; z-index: 1; top: -3px; right: -5px; width: 10px; height: 10px; rotate: 45deg; background: var(--red) }
 .stop { position: absolute; top: 50%; translate: -50% -50% }
 
-/* A tag is centred on --x, unless that would put any of it off the screen. */
-.tags li { left: var(--x); translate: clamp(6px - var(--x), var(--shift, -50%), 100vw - 6px - var(--x) - 100%) -50%; padding: 1px 7px; border-left: 5px solid var(--plumage); border-radius: 2px; background: var(--paper); box-shadow: var(--cast); font-size: clamp(10px, 1.6vmin, 15px); white-space: nowrap }
+/* A tag hangs from --x, unless that would put any of it off the screen. */
+.tags li { left: var(--x); translate: clamp(6px - var(--x), var(--shift), 100vw - 6px - var(--x) - 100%) -50%; padding: 1px 7px; border-left: 5px solid var(--plumage); border-radius: 2px; background: var(--paper); box-shadow: var(--cast); font-size: clamp(10px, 1.6vmin, 15px); white-space: nowrap }
 .tags .done { background: var(--plumage) }
 .tags .wanted { outline: 3px solid var(--plumage); outline-offset: 2px }
 
@@ -63,8 +63,4 @@
   .route { top: 14px; left: 214px; translate: none; width: calc(100% - 348px); padding: 1px 16px 13px 12px }
   .route p { font-size: 11px }
   .way { margin-top: 8px }
-}
-
-@media (max-height: 640px) and (orientation: landscape) {
-  .tags .in-eyes { --shift: 0% }
 }

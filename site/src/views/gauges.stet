@@ -64,20 +64,23 @@ pub view Route() {
   </div>
 }
 
-// Where a chamber's tag hangs, measured from the chamber's middle.
-table tag_offset(chamber: Chamber, is_tall: Bool) -> Vector {
-  :chest   | false => at(-30.0, 106.0)
-  :legs    | false => at(0.0, 78.0)
-  :fingers | false => at(0.0, 68.0)
-  :eyes    | false => at(30.0, -66.0)
-  :ears    | false => at(18.0, -58.0)
-  :memory  | false => at(0.0, -66.0)
-  :chest   | true  => at(165.0, -70.0)
-  :legs    | true  => at(130.0, -20.0)
-  :fingers | true  => at(-125.0, 0.0)
-  :eyes    | true  => at(145.0, 30.0)
-  :ears    | true  => at(104.0, 26.0)
-  :memory  | true  => at(30.0, -68.0)
+// Where a chamber's tag hangs, measured from the chamber's middle, and what percentage of its width
+// is to the left of there. Tags stop shrinking before she does, so a small diver's head is crowded.
+table tag_anchor(chamber: Chamber, is_tall: Bool, is_small: Bool) -> (Vector, Int) {
+  :chest   | false | _     => (at(-30.0, 110.0), 50)
+  :legs    | false | _     => (at(0.0, 78.0), 50)
+  :fingers | false | _     => (at(0.0, 68.0), 50)
+  :eyes    | false | false => (at(30.0, -66.0), 50)
+  :eyes    | false | true  => (at(30.0, -66.0), 0)
+  :ears    | false | false => (at(16.0, -50.0), 50)
+  :ears    | false | true  => (at(-33.0, -29.0), 100)
+  :memory  | false | _     => (at(0.0, -66.0), 50)
+  :chest   | true  | _     => (at(88.0, -24.0), 0)
+  :legs    | true  | _     => (at(58.0, -12.0), 0)
+  :fingers | true  | _     => (at(-46.0, 0.0), 100)
+  :eyes    | true  | _     => (at(44.0, 18.0), 0)
+  :ears    | true  | _     => (at(33.0, -8.0), 0)
+  :memory  | true  | _     => (at(20.0, -62.0), 50)
 }
 
 // Each chamber's name, and how many birds are working there.
@@ -85,13 +88,15 @@ pub view Tags() {
   <ul class="tags" aria-label="Where the birds are">
     for chamber in Chamber.all {
       middle = session.layout.swimming_pose().to_stage(hollow_of(chamber).middle())
-      spot = (middle + tag_offset(chamber, session.layout.is_tall)) * session.layout.scale
+      (offset, percent) = tag_anchor(chamber, session.layout.is_tall, session.layout.scale < 0.66)
+      spot = (middle + offset) * session.layout.scale
       count = present.now.game.birds_in(chamber)
       <li
         class="in-{chamber.name}"
         class.done={count > 0}
         class.wanted={count == 0 and present.now.game.dive.needs() == chamber}
         style.--x="{spot.x}px"
+        style.--shift="{-percent}%"
         style.top="{spot.y}px"
       >
         {chamber.label}
