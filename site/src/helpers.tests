@@ -55,6 +55,10 @@ pub fn herd(tab: BrowserTab, from: (F64, F64), to: (F64, F64)) {
   wait(1s)
 }
 
+pub fn type_keys(tab: BrowserTab, typed: Str) {
+  for key in typed.words() { tab.press(key) }
+}
+
 pub fn is_grey(tab: BrowserTab, spot: (F64, F64)) -> Bool {
   colour = tab.color_at(css(sea), spot.0, spot.1)
   (colour.r - colour.g).abs() < 12 and (colour.g - colour.b).abs() < 12

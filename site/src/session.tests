@@ -1,6 +1,6 @@
 import test_tabs { BrowserTab, css, wait }
 import ./helpers {
-  at_work, chest, dive_in, fingers, herd, lead, legs, open_page, point, readings, sea,
+  at_work, chest, dive_in, fingers, herd, lead, legs, open_page, point, readings, sea, type_keys,
 }
 
 with test_tabs
@@ -104,10 +104,6 @@ test "a digit goes back to herding from the button that has the focus" {
   type_keys(tab, "1 space 2 space")
   wait(4s)
   expect at_work(tab) == ["Legs 40"] and tab.count(css("dialog")) == 0
-}
-
-fn type_keys(tab: BrowserTab, typed: Str) {
-  for key in typed.words() { tab.press(key) }
 }
 
 test "Escape forgets the waiting keys, and sends the handful home at no cost" {
