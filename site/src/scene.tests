@@ -24,3 +24,11 @@ pub fn drag_to(edit scene: Scene, chamber: Chamber, ticks: Int) {
     scene.step()
   }
 }
+
+// Gathers a handful and lets it go over a chamber, before the hand has had time to be rough.
+pub fn toss_to(edit scene: Scene, chamber: Chamber) {
+  scene.answer(:press(hollow_of(:chest).middle()))
+  pass(edit scene, 45)
+  scene.answer(:point(hollow_of(chamber).middle()))
+  scene.answer(:lift)
+}

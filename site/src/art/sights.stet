@@ -16,10 +16,8 @@ pub fn draw_wonders(pen: Pen, scene: Scene, look: Outlook) {
   for wonder in wonders_of(look.place) {
     lead = wonder.lead(scene.game.dive)
     if lead.abs() > range * 3 / 2 { continue }
-    x = look.stage.width / 2.0 + distance_on(look.stage, lead)
-    y = look.ground(x) - 85.0 + (look.seconds * 1.3).sin() * 7.0
     progress = scene.game.attention.progress(wonder)
-    placed(pen, at(x, y), () => {
+    placed(pen, spot_of(wonder, scene, look), () => {
       if wonder.sense == :eyes {
         draw_creature(pen, wonder, look, progress)
       } else {
@@ -27,6 +25,11 @@ pub fn draw_wonders(pen: Pen, scene: Scene, look: Outlook) {
       }
     })
   }
+}
+
+fn spot_of(wonder: Wonder, scene: Scene, look: Outlook) -> Vector {
+  x = look.stage.width / 2.0 + distance_on(look.stage, wonder.lead(scene.game.dive))
+  at(x, look.ground(x) - 85.0 + (look.seconds * 1.3).sin() * 7.0)
 }
 
 fn draw_creature(pen: Pen, wonder: Wonder, look: Outlook, progress: F64) {

@@ -1,5 +1,8 @@
 import test_tabs { BoundingBox, BrowserTab, becomes_true, css, wait }
-import ../helpers { dive_in, open_page, sea, type_keys }
+import ../helpers { dive_in, fits, open_page, sea, type_keys, windows }
+import ../herding/body { Hollow }
+import ../rules/breath { mean_life }
+import ../scene { pass, toss_to, under_way }
 import ../stage { Stage }
 
 fn is_seahorse_yellow(tab: BrowserTab, stage: Stage, spot: Vector) -> Bool {
@@ -36,4 +39,80 @@ test "on a phone, neither the caption nor her hand hides the seahorse" with test
   // Its yellow goes 155 units from head to tail, and the grid can miss six at each end.
   expect bottom - top >= 143.0
   expect bottom * stage.scale < tab.bounding_box(css(".caption")).y
+}
+
+// The tick on which she notices a wonder, if its sense is filled when it's `lead` birds ahead.
+fn noticing(wonder: Wonder, lead: Int) -> Scene {
+  var scene = under_way(wonder.place)
+  while wonder.lead(scene.game.dive) > lead * mean_life {
+    needed = scene.game.dive.needs()
+    if scene.game.birds_in(needed) < needed.enough / 2 {
+      toss_to(edit scene, needed)
+      while scene.game.birds_in(needed) < needed.enough / 2 { scene.step() }
+    }
+
+    scene.step()
+  }
+
+  toss_to(edit scene, wonder.sense)
+  while scene.just_noticed() != wonder {
+    expect wonder.lead(scene.game.dive) >= -range
+    scene.step()
+  }
+
+  scene
+}
+
+// The pixels that a wonder may take up. That's a ring for a song, or the largest of the cutouts.
+fn box_of(wonder: Wonder, scene: Scene, stage: Stage) -> BoundingBox {
+  half = (if wonder.sense == :eyes { at(120.0, 95.0) } else { at(48.0, 48.0) }) * stage.scale
+  corner = spot_of(wonder, scene, Outlook(scene, stage)) * stage.scale - half
+  BoundingBox { x: corner.x, y: corner.y, width: half.x * 2.0, height: half.y * 2.0 }
+}
+
+// Her face and her fingertips reach nearly 75 units beyond her hollows.
+fn is_clear_of_her(box: BoundingBox, stage: Stage) -> Bool {
+  grid(Vector {}, 5, 5, 0.25).all(part => {
+    spot = at(box.x + box.width * part.x, box.y + box.height * part.y) / stage.scale
+    Hollow.all.all(hollow => hollow.gap_to(stage.swimming_pose().to_body(spot), 0) > 75.0)
+  })
+}
+
+test "however early or late she notices a wonder, it stays in the window and clear of her" {
+  set_time_limit(5m)
+  wonder = each(Wonder.all)
+  var scene = noticing(wonder, each(17, -1))
+  while scene.just_noticed() == wonder {
+    for (width, height) in windows {
+      stage = Stage(width, height)
+      box = box_of(wonder, scene, stage)
+      expect fits(box, width, height) and is_clear_of_her(box, stage)
+    }
+
+    pass(edit scene, 23)
+  }
+}
+
+test "no tag or panel covers a creature or a song that she has just noticed" with test_tabs {
+  set_time_limit(5m)
+  tab = open_page()
+  dive_in(tab)
+  type_keys(tab, "1 space 2 space 1 space 3 space 1 space 4 space")
+  expect becomes_true(20s, () => tab.is_visible("A seahorse."))
+
+  // The help stops the dive, so that the caption stays while the window changes.
+  tab.click("Help")
+  moments = [Wonder.seahorse, :first_song].map(wonder => (wonder, noticing(wonder, 5)))
+  for (width, height) in windows {
+    tab.resize(width, height)
+    wait(200ms)
+
+    // Other wonders have longer captions, so this one is taken to be as wide as the window.
+    caption = BoundingBox { ..tab.bounding_box(css(".caption")), x: 0.0, width: F64(width) }
+    covers = tab.bounding_boxes(css(".tags li, .slip, .tools")) + [caption]
+    for (wonder, scene) in moments {
+      box = box_of(wonder, scene, Stage(width, height))
+      expect (width, height, covers.filter(cover => cover.overlaps(box))) == (width, height, [])
+    }
+  }
 }
