@@ -12,13 +12,15 @@ import ./vector { Vector }
 pub const inhale_ticks = 3 * ticks_per_second
 const duck_ticks = 2 * ticks_per_second
 
-// How long she dwells on something that she has noticed.
+// How long she dwells on something that she has noticed, and how long it then takes to drift off.
 const dwell_ticks = 5 * ticks_per_second
+const drift_ticks = 2 * ticks_per_second
 
 // How long the player is told that birds were left behind.
 const straggler_ticks = 3 * ticks_per_second
 
 const chamber_count = Chamber.all.size
+const wonder_count = Wonder.all.size
 
 pub type Act = afloat | inhaling(ticks: Int) | diving
 
@@ -43,6 +45,8 @@ pub type Scene {
   // How far through her kicks she is, as an angle.
   pub readonly stroke: F64 = 0.0,
   vigours: [F64; chamber_count] = [0.0; chamber_count],
+  // How many ticks it is since each wonder was in range and still to be noticed.
+  ticks_since_beckoning: [F64; wonder_count] = [0.0; wonder_count],
 }
   // Only a tick or a new breath changes the birds' lives or the act, or touches a rescue.
   claim every method except [step, breathe_in] {
@@ -70,6 +74,14 @@ pub fn Scene.vigour(self, chamber: Chamber) -> F64 { @vigours[Int(chamber)] }
 
 pub fn Scene.just_noticed(self) -> Wonder? {
   if @ticks - @latest_notice < dwell_ticks { @game.attention.noticed.last() } else { none }
+}
+
+// How far a wonder has come to meet her, from 0 to 1. It comes as she takes it in, and stays while
+// she dwells on it.
+pub fn Scene.nearness(self, wonder: Wonder) -> F64 {
+  stay = if @game.attention.noticed.has(wonder) { dwell_ticks } else { 0 }
+  gone = ease(@ticks_since_beckoning[Int(wonder)], F64(stay), F64(stay + drift_ticks))
+  ease(@game.attention.progress(wonder), 0.0, 1.0) * (1.0 - gone)
 }
 
 pub fn Scene.has_just_left_birds_behind(self) -> Bool {
@@ -210,6 +222,12 @@ pub fn Scene.step(edit self) {
   for chamber in Chamber.all {
     wanted = F64(@game.dive.working.useful(chamber)) / F64(chamber.enough)
     @vigours[Int(chamber)] += (wanted - @vigour(chamber)) * 0.03
+  }
+
+  for wonder in Wonder.all {
+    is_beckoning = wonder.is_in_range(@game.dive) and not @game.attention.noticed.has(wonder)
+    edit ticks = @ticks_since_beckoning[Int(wonder)]
+    ticks = if is_beckoning { 0.0 } else { ticks + 1.0 }
   }
 
   @stroke += 0.012 + @vigour(:legs) * 0.04 + F64(@game.dive.working.legs) * 0.001

@@ -69,8 +69,11 @@ pub fn Outlook.sight_at(self, x: F64) -> F64 {
   ease(@sight, remoteness * 0.5, 0.6 + remoteness * 0.5)
 }
 
-// The height of the seabed, which slopes down ahead of her and drops away as she rises.
+// How far the seabed and its wonders have dropped away as she rises.
+pub fn Outlook.fall(self) -> F64 { (1.0 - @submersion) * 1000.0 }
+
+// The height of the seabed, which slopes down ahead of her.
 pub fn Outlook.ground(self, x: F64) -> F64 {
   clearance = if @stage.is_tall { 190.0 } else { 140.0 }
-  @stage.height - clearance + (x - @stage.width / 2.0) * 0.05 + (1.0 - @submersion) * 1000.0
+  @stage.height - clearance + (x - @stage.width / 2.0) * 0.05 + @fall()
 }

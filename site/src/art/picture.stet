@@ -15,7 +15,7 @@ import ./net { draw_net }
 import ./outlook { Outlook }
 import ./paper { Pen, faded, placed }
 import ./seabed { draw_bank, draw_plants, draw_sand }
-import ./sights { draw_wonders }
+import ./sights { draw_passing_wonders, draw_wonder }
 import ./water { draw_shoals, draw_sky, draw_specks, draw_water }
 
 // `sharpness` is how many of the canvas's pixels there are across one of the page's.
@@ -36,6 +36,7 @@ pub fn draw(pen: Pen, scene: Scene, stage: Stage, sharpness: F64) {
   })
 
   draw_seal(pen, scene, look, pose)
+  if scene.just_noticed() is some(wonder) { draw_wonder(pen, wonder, scene, look) }
   sky = pose.to_body(stage.spot(at(530.0, -290.0), at(170.0, -370.0)))
   placed(pen, pose.origin, turn: pose.tilt, () => draw_herding(pen, scene, pose.tilt, sky))
 }
@@ -52,7 +53,7 @@ fn draw_sea(pen: Pen, scene: Scene, look: Outlook, pose: Pose) {
   draw_sand(pen, look, :middle)
   draw_bank(pen, look, :near)
   draw_specks(pen, look)
-  draw_wonders(pen, scene, look)
+  draw_passing_wonders(pen, scene, look)
   draw_nana(pen, scene, look)
 }
 

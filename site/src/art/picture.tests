@@ -66,9 +66,15 @@ test "a creature is a folded packet until she looks at it" {
   herd(tab, chest, legs)
   wait(9600ms)
   herd(tab, legs, chest)
-  seahorse = (628.0, 625.0)
-  expect shows(tab, 0x6fe6e0, seahorse) and not shows(tab, 0xffb938, seahorse)
+  packet = (628.0, 625.0)
+  seahorse = (1085.0, 564.0)
+  expect shows(tab, 0x6fe6e0, packet) and not shows(tab, 0xffb938, packet)
+  expect not shows(tab, 0xffb938, seahorse)
   herd(tab, chest, eyes)
   wait(2s)
   expect shows(tab, 0xffb938, seahorse) and tab.is_visible("A seahorse.")
+
+  // It goes back to its place on the seabed, and stays unfolded.
+  wait(7s)
+  expect shows(tab, 0xffb938, packet) and not shows(tab, 0xffb938, seahorse)
 }

@@ -12,24 +12,37 @@ import ./paper { Pen, cut, disc, faded, placed, raised, strip }
 
 const notes = "M-10 16 V-18 L20 -25 V9 M-10 16 A6 5 0 1 0 -10 17 M20 9 A6 5 0 1 0 20 10"
 
-pub fn draw_wonders(pen: Pen, scene: Scene, look: Outlook) {
+// The one that she has just noticed is left out, to be laid over the rest of the picture.
+pub fn draw_passing_wonders(pen: Pen, scene: Scene, look: Outlook) {
   for wonder in wonders_of(look.place) {
-    lead = wonder.lead(scene.game.dive)
-    if lead.abs() > range * 3 / 2 { continue }
-    progress = scene.game.attention.progress(wonder)
-    placed(pen, spot_of(wonder, scene, look), () => {
-      if wonder.sense == :eyes {
-        draw_creature(pen, wonder, look, progress)
-      } else {
-        draw_song(pen, look.seconds, scene.vigour(:ears), progress)
-      }
-    })
+    is_near = wonder.lead(scene.game.dive).abs() <= range * 3 / 2 or scene.nearness(wonder) > 0.0
+    if is_near and scene.just_noticed() != wonder { draw_wonder(pen, wonder, scene, look) }
   }
 }
 
+pub fn draw_wonder(pen: Pen, wonder: Wonder, scene: Scene, look: Outlook) {
+  progress = scene.game.attention.progress(wonder)
+  placed(pen, spot_of(wonder, scene, look), () => {
+    if wonder.sense == :eyes {
+      draw_creature(pen, wonder, look, progress)
+    } else {
+      draw_song(pen, look.seconds, scene.vigour(:ears), progress)
+    }
+  })
+}
+
+// On the seabed, a wonder passes behind her hand and the caption. So as she takes it in, it comes
+// to open water in front of her face.
 fn spot_of(wonder: Wonder, scene: Scene, look: Outlook) -> Vector {
   x = look.stage.width / 2.0 + distance_on(look.stage, wonder.lead(scene.game.dive))
-  at(x, look.ground(x) - 85.0 + (look.seconds * 1.3).sin() * 7.0)
+  open_water = if wonder.sense == :eyes {
+    look.stage.spot(at(560.0, 190.0), at(234.0, 422.0))
+  } else {
+    look.stage.spot(at(560.0, 10.0), at(68.0, 483.0))
+  }
+
+  at(x, look.ground(x) - 85.0).toward(open_water + at(0.0, look.fall()), scene.nearness(wonder))
+    + at(0.0, (look.seconds * 1.3).sin() * 7.0)
 }
 
 fn draw_creature(pen: Pen, wonder: Wonder, look: Outlook, progress: F64) {

@@ -41,25 +41,25 @@ test "on a phone, neither the caption nor her hand hides the seahorse" with test
   expect bottom * stage.scale < tab.bounding_box(css(".caption")).y
 }
 
-// The tick on which she notices a wonder, if its sense is filled when it's `lead` birds ahead.
+// The scene as she notices a wonder, if its sense is filled when it's `lead` birds ahead.
 fn noticing(wonder: Wonder, lead: Int) -> Scene {
   var scene = under_way(wonder.place)
-  while wonder.lead(scene.game.dive) > lead * mean_life {
-    needed = scene.game.dive.needs()
-    if scene.game.birds_in(needed) < needed.enough / 2 {
-      toss_to(edit scene, needed)
-      while scene.game.birds_in(needed) < needed.enough / 2 { scene.step() }
+  for turn in 0..20_000 {
+    if scene.just_noticed() == wonder { break }
+    if turn % 240 == 0 {
+      needed = scene.game.dive.needs()
+      if scene.game.birds_in(needed) < needed.enough { toss_to(edit scene, needed) }
+    }
+
+    is_due = wonder.lead(scene.game.dive) <= lead * mean_life
+    if is_due and not scene.game.flock.birds.any(bird => bird.home == wonder.sense) {
+      toss_to(edit scene, wonder.sense)
     }
 
     scene.step()
   }
 
-  toss_to(edit scene, wonder.sense)
-  while scene.just_noticed() != wonder {
-    expect wonder.lead(scene.game.dive) >= -range
-    scene.step()
-  }
-
+  expect scene.just_noticed() == wonder
   scene
 }
 
