@@ -197,3 +197,12 @@ test "Escape takes back an early press too" {
   wait(6s)
   expect in_hand(tab) == [] and tab.is_visible("Chest 300")
 }
+
+test "the help lists Space, H and Escape" {
+  tab = open_page()
+  tab.click("Help")
+  tab.click(css("summary"))
+  for label in ["Cup the hand, or let go", "Change the size of a handful", "Take back a gesture"] {
+    expect tab.is_visible(label)
+  }
+}

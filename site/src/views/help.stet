@@ -9,7 +9,7 @@ table use_of(chamber: Chamber) -> Str {
   :chest   => "They rest here, and don’t fade."
   :legs    => "She kicks. More birds are faster, and cost no more in all."
   :fingers => "She loosens a net that has snagged her."
-  :eyes    => "The grey sea unfolds, and its creatures with it."
+  :eyes    => "The grey sea unfolds, and its creatures come to meet her."
   :ears    => "She hears the whales."
   :memory  => "Nana swims alongside. At her place, its story comes back."
 }
@@ -19,9 +19,18 @@ pub view Help(on.close) {
     <h2 tabindex="-1" autofocus>"How to herd a breath"</h2>
     <p>
       <b>"Press and hold"</b>
-      " to cup your hand, and birds hop in. Lead them slowly to a chamber, and let go. "
-      "If you hurry them, her heart races and they scatter. "
-      "The deeper she is, the slower they follow, and any that you leave behind fly home."
+      " to cup your hand, even as she ducks under. Birds hop in, and the hand shows how many. "
+      "Lead them slowly to a chamber, and let go. "
+      "The deeper she is, the slower they follow, but a calm hand keeps them all. "
+      "Once you hurry, any that you leave behind fly home, and if her heart races they scatter."
+    </p>
+    <p>
+      <b>"Handful"</b>
+      ", or H, chooses 40, 15 or 5 birds for the next time that your hand closes. "
+      "Each dive starts at 40. "
+      "Birds at work keep their places, and newcomers that find no room fly home. "
+      <b>"Escape"</b>
+      " opens your hand and sends its birds home, at no cost."
     </p>
     <dl class="uses">
       for chamber in Chamber.all {
@@ -39,6 +48,10 @@ pub view Help(on.close) {
     <details>
       <summary>"With a keyboard"</summary>
       <shortcuts.Sheet commands={keys.commands}/>
+      <p>
+        "You can type ahead of the hand, and Escape forgets the keys that are waiting. "
+        "Space presses a button that has the focus, and a digit or H goes back to herding."
+      </p>
     </details>
     <footer><button class="primary" on.click={on.close()}>"Close"</button></footer>
   </dialog.Dialog>
