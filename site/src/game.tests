@@ -296,6 +296,19 @@ test "a small handful takes five from any chamber, even if the size is changed a
   if from != :chest { expect game.birds_in(from) == there - 5 }
 }
 
+fn expect_calm_keys(orders: [Order]) {
+  var game = Game(:garden)
+  for order in orders { game.give_order(order) }
+  while not game.orders.is_empty() {
+    game.step()
+    expect game.heart.beats_a_minute() == 56 and game.hand.roughness() == 0
+  }
+}
+
+test "going back to her chest for a second handful doesn't quicken her heart" {
+  expect_calm_keys([:reach_for(:legs), :reach_for(:chest), :cup_or_open])
+}
+
 test "an interruption forgets the keys that were typed ahead" {
   is_interrupted = each(false, true)
   var game = Game(:garden)
