@@ -309,6 +309,10 @@ test "going back to her chest for a second handful doesn't quicken her heart" {
   expect_calm_keys([:reach_for(:legs), :reach_for(:chest), :cup_or_open])
 }
 
+test "no trip by the keyboard is rough, even for a tick" {
+  expect_calm_keys([Order.reach_for(each(Chamber.all))] + trip(each(Chamber.all), :eyes))
+}
+
 test "an interruption forgets the keys that were typed ahead" {
   is_interrupted = each(false, true)
   var game = Game(:garden)
