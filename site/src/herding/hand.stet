@@ -71,6 +71,9 @@ pub fn Hand.close(edit self, handful: Handful, depth: Depth) {
   @handful = handful
   @has_been_rough = false
   @closed_over = chamber_under(@aim(), depth)
+
+  // How fast it came while it was open doesn't count as rough.
+  @velocity = Vector {}
 }
 
 pub fn Hand.move(edit self, depth: Depth) {
