@@ -31,6 +31,10 @@ pub type Game {
     @hand.handful
       == if @hand.is_cupped and not old @hand.is_cupped { old @handful } else { old @hand.handful }
   }
+  // Only a tick can make a hand count as rough.
+  claim every method except [step] {
+    if @hand.has_been_rough { old @hand.has_been_rough }
+  }
   // Between ticks, turning back is all that can happen to the dive or to her attention.
   claim every method except [step, turn_back] { identical(@dive, old @dive) }
   claim every method except [step] { identical(@attention, old @attention) }
@@ -91,6 +95,9 @@ pub fn Game.step(edit self) {
 
   // A calm hand loses no bird.
   claim has_kept_a_calm_handful(old self, self)
+  claim if @hand.is_cupped and @hand.has_been_rough {
+    old @hand.has_been_rough or @hand.roughness() > 0
+  }
 
   // Birds that are sent to a chamber never turn out one that's at work there.
   claim every chamber: Chamber { has_kept_its_workers(chamber, old self, self) }

@@ -271,6 +271,13 @@ test "a second handful leaves her eyes full until the first bird there has faded
   expect not game.is_hand_busy()
 }
 
+test "newcomers take the room that's left, and the rest go back to her chest" {
+  var game = Game(:garden)
+  type_keys(edit game, [Order.change_handful] + trip(:chest, :eyes) + trip(:chest, :eyes))
+  pass(edit game, 300)
+  expect game.birds_in(:eyes) == 26 and living(game).count(bird => bird.hollow == :chest) == 274
+}
+
 test "a change of size takes its turn among the keys, and comes back round to forty" {
   var game = Game(:garden)
   for chamber in [Chamber.fingers, :eyes, :memory] {

@@ -12,7 +12,8 @@ pub const commands: List<Command<Key>> = Chamber.all.map(reach_for) + [
 ]
 
 // The help shows a capital H, so that works too.
-pub const accepted = commands + [Command { id: Key.give(:change_handful), label: "", keys: "shift+h" }]
+pub const accepted =
+  commands + [Command { id: Key.give(:change_handful), label: "", keys: "shift+h" }]
 
 fn reach_for(chamber: Chamber) -> Command<Key> {
   Command {
