@@ -103,7 +103,10 @@ pub fn Flock.step(edit self, breath: Breath, hand: Hand, depth: Depth) {
 
   @has_stragglers = false
   near_hand = hollow_near(hand.position, depth)
+  spec gathered = @held()
   for i in 0..@birds.size {
+    invariant @held() <= gathered
+
     if breath.lives[i] == 0 { continue }
     edit bird = @birds[i]
     if bird.is_held and hand.has_left_behind(bird.position) {
@@ -226,6 +229,19 @@ pub fn Flock.release(edit self, home: Chamber, breath: Breath, depth: Depth) {
   }
 
   for i in 0..@birds.size {
+    invariant every j, was in old @birds {
+      if j >= i {
+        identical(@birds[j], was)
+      } else if was.is_held and @birds[j].home == home {
+        identical(@birds[j], Bird { ..was, home, is_held: false })
+      } else {
+        identical(@birds[j], Bird { ..was, is_held: false })
+          and (not was.is_held or lodgers(@birds, breath, home) >= home.room(depth))
+      }
+    }
+
+    invariant has_kept_all_that_fit(old @birds, @birds, breath, depth)
+
     if @birds[i].is_held { @send(i, home, breath, depth) }
   }
 }
