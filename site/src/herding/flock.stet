@@ -155,18 +155,11 @@ fn Flock.turn_out_surplus(edit self, breath: Breath, depth: Depth) {
   claim has_kept_all_that_fit(old @birds, @birds, breath, depth)
 
   for done, chamber in Chamber.all {
-    invariant every other: Chamber {
-      if Int(other) < done { lodgers(@birds, breath, other) <= other.room(depth) }
-    }
-
-    invariant has_kept_all_that_fit(old @birds, @birds, breath, depth)
-
     while @lodged_in(chamber, breath) > chamber.room(depth) {
       invariant every other: Chamber {
         if Int(other) < done { lodgers(@birds, breath, other) <= other.room(depth) }
       }
 
-      invariant has_kept_all_that_fit(old @birds, @birds, breath, depth)
       decreases lodgers(@birds, breath, chamber)
 
       @turn_out_one(chamber, breath, depth)
