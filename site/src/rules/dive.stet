@@ -2,6 +2,7 @@
 import ./breath {
   Breath, faded_in, flock_size, full_strength, longest_life, mean_life, reserve, ticks_per_second,
 }
+import ./byways { Detour, Keepsake }
 import ./chambers { Chamber, Depth, Work }
 import ./places { Place, memory_work }
 
@@ -19,6 +20,9 @@ pub type Dive {
   pub readonly swum: Int = 0,
   pub readonly loosened: Int = 0,
   pub readonly recalled: Int = 0,
+  // The byway that she's in, and the keepsakes that she has freed, in order.
+  pub readonly detour: Detour? = none,
+  pub readonly keepsakes: List<Keepsake> = [],
   // Once the dive has an ending, her companion is carrying her up.
   pub readonly ending: Ending? = none,
   pub readonly ticks_risen: Int = 0,
@@ -63,11 +67,41 @@ pub fn Dive.depth(self) -> Depth {
   reached * (ascent_ticks - @ticks_risen) / ascent_ticks
 }
 
-// How many birds she can still give to noticing and mistakes, and be sure of the memory.
-pub fn Dive.spare_birds(self) -> Int {
-  to_do = @place.swim_work() + @place.net_work() + memory_work - @swum - @loosened - @recalled
-  max(@breath.strength() - to_do - reserve * longest_life, 0) / mean_life
+// The work that's still to be done before she has the memory.
+pub fn Dive.to_do(self) -> Int {
+  on_route = @place.swim_work() + @place.net_work() + memory_work - @swum - @loosened - @recalled
+  on_route + if @detour is some(detour) { detour.to_do() } else { 0 }
 }
+
+// The strength that neither that work nor the reserve needs. Too much waste makes it negative.
+pub fn Dive.surplus(self) -> Int { @breath.strength() - @to_do() - reserve * longest_life }
+
+// How many birds she can still give to noticing, byways and mistakes, and be sure of the memory.
+pub fn Dive.spare_birds(self) -> Int { max(@surplus(), 0) / mean_life }
+
+// The keepsake whose byway she's passing, unless she has freed it on this dive.
+pub fn Dive.byway_near(self) -> Keepsake? {
+  if @ending is not none or @detour is not none { return none }
+  Keepsake.all.first_where(keepsake => {
+    keepsake.is_near(@place, @swum) and not @keepsakes.has(keepsake)
+  })
+}
+
+// The keepsake that Nana is beckoning her toward.
+pub fn Dive.offer(self) -> Keepsake? {
+  if @working.memory > 0 { @byway_near() } else { none }
+}
+
+pub fn Dive.birds_lacking_for(self, keepsake: Keepsake) -> Int {
+  max(keepsake.price - @spare_birds(), 0)
+}
+
+// The keepsake that she has followed Nana for, until she frees it or gives it up.
+pub fn Dive.quest(self) -> Keepsake? {
+  if @detour is some(detour) and not detour.has_turned { detour.keepsake } else { none }
+}
+
+pub fn Dive.can_leave_it(self) -> Bool { @ending is none and @quest() is not none }
 
 // The share of the breath that a chamber has used, to the nearest percent. The chest has the rest.
 pub fn Dive.percent_spent(self, chamber: Chamber) -> Int {
@@ -77,7 +111,14 @@ pub fn Dive.percent_spent(self, chamber: Chamber) -> Int {
 
 // The chamber that has to work for the dive to go on.
 pub fn Dive.needs(self) -> Chamber {
+  if @detour is some(detour) { return if detour.is_at_keepsake() { :fingers } else { :legs } }
   if @is_snagged() { :fingers } else if @has_arrived() { :memory } else { :legs }
+}
+
+// Whether a chamber is that one, or the sense that has to work with it at a keepsake.
+pub fn Dive.is_needed(self, chamber: Chamber) -> Bool {
+  chamber == @needs()
+    or (@detour is some(detour) and detour.is_at_keepsake() and chamber == detour.keepsake.sense)
 }
 
 // Whether one tick has cost a bird just what it should.
@@ -116,7 +157,8 @@ pub fn Dive.step(edit self, posts: [Chamber]) {
   }
 
   // Only the chamber that she needs gets her on. Every kick counts, as far as the net or the place.
-  spec needed = old @needs()
+  // No work in a byway does.
+  spec needed = if old @detour is none { old @needs() } else { Chamber.chest }
   spec goal = old @place
   spec stop = if old @loosened < goal.net_work() { goal.net_position() } else { goal.swim_work() }
   claim @swum == min(old @swum + if needed == :legs { @working.legs } else { 0 }, stop)
@@ -141,7 +183,12 @@ pub fn Dive.step(edit self, posts: [Chamber]) {
 
   @working = @breath.spend(posts)
   @spent = @spent.plus(@working)
-  if @swum == @place.swim_work() {
+  if edit @detour is some(detour) {
+    had_freed_it = detour.has_freed_keepsake()
+    detour.step(@working)
+    if detour.has_freed_keepsake() and not had_freed_it { @keepsakes.push(detour.keepsake) }
+    if detour.is_over() { @detour = none }
+  } else if @swum == @place.swim_work() {
     @recalled = min(@recalled + @working.useful(:memory), memory_work)
   } else if @loosened == @place.net_work() {
     @swum = min(@swum + @working.legs, @place.swim_work())
@@ -164,4 +211,15 @@ pub fn Dive.turn_back(edit self) {
   claim if old @ending is not none { identical(self, old self) }
 
   if @ending is none { @ending = :turned_back }
+}
+
+// Follows Nana if she's beckoning and Spare covers the price, or gives up a keepsake that isn't free
+// yet. Otherwise it does nothing.
+pub fn Dive.follow_or_leave(edit self) {
+  if @offer() is some(keepsake) {
+    if @birds_lacking_for(keepsake) == 0 { @detour = Detour(keepsake) }
+  } else if @can_leave_it() and edit @detour is some(detour) {
+    detour.turn_round()
+    if detour.is_over() { @detour = none }
+  }
 }

@@ -48,7 +48,7 @@ fn Wonder.effort(self) -> Int { 2 * ticks_per_second * @sense.enough }
 pub fn Wonder.lead(self, dive: Dive) -> Int { @after * mean_life - dive.swum }
 
 pub fn Wonder.is_in_range(self, dive: Dive) -> Bool {
-  @place == dive.place and dive.ending is none and @lead(dive).abs() <= range
+  @place == dive.place and dive.ending is none and dive.detour is none and @lead(dive).abs() <= range
 }
 
 // What she has noticed on one dive, in order.
@@ -77,9 +77,10 @@ pub fn Attention.progress(self, wonder: Wonder) -> F64 {
 }
 
 // A wonder that's still to be noticed, within fourteen birds' swim of her, is due the work of its
-// sense, up to enough.
+// sense, up to enough. None is near in a byway.
 spec fn due_to(wonder: Wonder, attention: Attention, dive: Dive) -> Int {
   is_near = wonder.place == dive.place
+    and dive.detour is none
     and (wonder.after - 14) * mean_life <= dive.swum <= (wonder.after + 14) * mean_life
   is_due = is_near and dive.ending is none and not attention.noticed.has(wonder)
   if is_due { min(dive.working.at(wonder.sense), wonder.sense.enough) } else { 0 }
