@@ -35,8 +35,9 @@ pub type Game {
   claim every method except [step] {
     if @hand.has_been_rough { old @hand.has_been_rough }
   }
-  // Between ticks, turning back is all that can happen to the dive or to her attention.
-  claim every method except [step, turn_back] { identical(@dive, old @dive) }
+  // Between ticks, only turning back or a choice about a byway changes the dive, and nothing
+  // changes her attention.
+  claim every method except [step, turn_back, follow_or_leave] { identical(@dive, old @dive) }
   claim every method except [step] { identical(@attention, old @attention) }
   // Only an interruption forgets a key.
   claim every pub method except [step, give_order, drop_gesture] { @orders == old @orders }
@@ -143,6 +144,8 @@ pub fn Game.turn_back(edit self) {
 
   @dive.turn_back()
 }
+
+pub fn Game.follow_or_leave(edit self) { @dive.follow_or_leave() }
 
 pub fn Game.point_at(edit self, spot: Vector) { @hand.follow(spot) }
 pub fn Game.land_at(edit self, spot: Vector) { @hand.jump_to(spot) }

@@ -1,5 +1,6 @@
 import random
 import ./herding/body { Hollow, hollow_of }
+import ./rules/byways { Keepsake, enter }
 import ./rules/chambers { Depth, Work }
 import ./rules/dive { Ending, keep_working }
 import ./rules/wonders { wonders_of }
@@ -494,7 +495,7 @@ test "plain herding finishes every dive with its memory, and birds to spare" {
 
 // Whether there's anything for birds to do in this chamber just now.
 fn is_wanted(game: Game, chamber: Chamber) -> Bool {
-  game.dive.needs() == chamber or wonders_of(game.dive.place).any(wonder => {
+  game.dive.is_needed(chamber) or wonders_of(game.dive.place).any(wonder => {
     wonder.sense == chamber
       and wonder.is_in_range(game.dive)
       and not game.attention.noticed.has(wonder)
@@ -522,6 +523,51 @@ test "a herder who brings idle birds home can notice everything, and still have 
   play_until(edit game, dive => dive.ending is not none, (edit it) => tend(control, edit it))
   expect game.dive.ending == Ending.remembered
   expect game.attention.noticed == wonders_of(game.dive.place)
+}
+
+// Tends her as far as a byway, and calls Nana with a small handful.
+fn follow_nana(control: Control, edit game: Game, keepsake: Keepsake) {
+  play_until(edit game, dive => dive.byway_near() == keepsake, (edit it) => tend(control, edit it))
+  for _ in 0..2 { game.change_handful() }
+  herd_by(control, edit game, :chest, :memory)
+  game.change_handful()
+  play_until(edit game, dive => dive.offer() == keepsake, (edit it) => it.step())
+  game.follow_or_leave()
+}
+
+test "a careful herder has any keepsake, with every wonder and the memory of its dive" {
+  set_time_limit(5m)
+  control = each(controls)
+  keepsake = each(Keepsake.all)
+  var game = Game(keepsake.place)
+  follow_nana(control, edit game, keepsake)
+  play_until(edit game, dive => dive.ending is not none, (edit it) => tend(control, edit it))
+  expect game.dive.ending == Ending.remembered and game.dive.keepsakes == [keepsake]
+  expect game.attention.noticed == wonders_of(keepsake.place)
+}
+
+test "a choice about a byway is made at once, and leaves the hand and the waiting keys alone" {
+  var game = Game(:garden)
+  keep_working(edit game.dive, :legs, 20, 18)
+  herd(edit game, :chest, :memory)
+  for order in trip(:chest, :legs) { game.give_order(order) }
+  while game.flock.held() == 0 { game.step() }
+  before = copy game
+  game.follow_or_leave()
+  expect game.dive.quest() == Keepsake.goggles and not game.orders.is_empty()
+  expect (game.orders, game.hand, game.flock.birds)
+    == (before.orders, before.hand, before.flock.birds)
+}
+
+test "her heart scatters the flock in a byway too" {
+  var game = Game(:garden)
+  enter(edit game.dive, :whistle)
+  herd(edit game, :chest, :legs)
+  glide(edit game, :chest)
+  shake(edit game, 120)
+  game.open_hand()
+  pass(edit game, 480)
+  expect game.dive.quest() == Keepsake.whistle and game.dive.working.legs < 20
 }
 
 // Brings idle birds home first, and fills the chamber that the dive needs only once it's empty.

@@ -69,3 +69,13 @@ pub fn at_work(tab: BrowserTab) -> List<Text> { tab.texts(css(".tags .done:not(.
 
 // The birds, the spare ones, the depth and her pulse.
 pub fn readings(tab: BrowserTab) -> List<Text> { tab.texts(css(".gauges dd")) }
+
+// Swims to the garden's first byway, and stops there with birds in her memory.
+pub fn call_nana_in_the_garden(tab: BrowserTab) {
+  dive_in(tab)
+  type_keys(tab, "1 space 2 space h h 1 space 6 space h 2 space 1 space")
+  wait(11s)
+  expect at_work(tab) == ["Memory 5"]
+}
+
+pub fn spare(tab: BrowserTab) -> Int { readings(tab)[1].to_int() else panic("Spare is a number") }

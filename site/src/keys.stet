@@ -1,19 +1,22 @@
-// The keys that herd: a digit for each chamber, Space, H and Escape.
+// The keys that herd: a digit for each chamber, Space, H, F and Escape.
 import widgets/shortcuts { Command }
 import ./game { Order }
 import ./rules/chambers { Chamber }
 
-pub type Key = give(Order) | take_back
+pub type Key = give(Order) | follow_or_leave | take_back
 
 pub const commands: List<Command<Key>> = Chamber.all.map(reach_for) + [
   Command { id: Key.give(:cup_or_open), label: "Cup the hand, or let go", keys: "space" },
   Command { id: Key.give(:change_handful), label: "Change the size of a handful", keys: "h" },
+  Command { id: Key.follow_or_leave, label: "Follow Nana, or leave it", keys: "f" },
   Command { id: Key.take_back, label: "Take back a gesture", keys: "escape" },
 ]
 
-// The help shows a capital H, so that works too.
-pub const accepted =
-  commands + [Command { id: Key.give(:change_handful), label: "", keys: "shift+h" }]
+// The help shows a capital H and F, so those work too.
+pub const accepted = commands + [
+  Command { id: Key.give(:change_handful), label: "", keys: "shift+h" },
+  Command { id: Key.follow_or_leave, label: "", keys: "shift+f" },
+]
 
 fn reach_for(chamber: Chamber) -> Command<Key> {
   Command {

@@ -31,6 +31,7 @@ pub type Gesture =
   | lift
   | key(Order)
   | change_handful
+  | follow_or_leave
   | interrupt
   | turn_back
 
@@ -143,6 +144,7 @@ pub fn Scene.answer(edit self, gesture: Gesture) {
     :lift => @game.open_hand()
     :key(order) => @game.give_order(order)
     :change_handful => @game.change_handful()
+    :follow_or_leave => @game.follow_or_leave()
     :interrupt => @game.drop_gesture()
     :turn_back => @game.turn_back()
   }

@@ -7,6 +7,7 @@ import ./present
 import ./rules/breath { ticks_per_second }
 import ./rules/journal { Journal }
 import ./rules/places { Place }
+import ./scene { Gesture }
 import ./score
 import ./sound
 import ./stage { Stage }
@@ -93,6 +94,7 @@ pub fn breathe_in(place: Place) {
 
 pub fn turn_back() { present.answer(:turn_back) }
 pub fn change_handful() { present.answer(:change_handful) }
+pub fn follow_or_leave() { present.answer(:follow_or_leave) }
 
 fn pointer_of(event: PointerEvent) -> Pointer {
   spot = @layout.swimming_pose().to_body(at(event.x, event.y) / @layout.scale)
@@ -131,6 +133,7 @@ pub fn press_key(event: KeyEvent) {
   key = @listener.press(event, keys.accepted) else return
   match key {
     :give(order) => give(order)
+    :follow_or_leave => answer_key(:follow_or_leave)
     :take_back => interrupt()
   }
 }
@@ -141,11 +144,15 @@ fn is_for_a_button(event: KeyEvent) -> Bool {
 
 fn give(order: Order) {
   // A pointer that's held keeps the hand to itself.
-  if not present.now.is_herding() or (@holder is not none and order != :change_handful) { return }
+  if @holder is none or order == :change_handful { answer_key(:key(order)) }
+}
+
+fn answer_key(gesture: Gesture) {
+  if not present.now.is_herding() { return }
 
   // Otherwise the next Space would press whichever button was used last.
   Window.focus("sea")
-  present.answer(:key(order))
+  present.answer(gesture)
 }
 
 pub fn interrupt() {

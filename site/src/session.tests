@@ -1,6 +1,7 @@
 import test_tabs { BrowserTab, css, wait }
 import ./helpers {
-  at_work, chest, dive_in, fingers, herd, lead, legs, open_page, point, readings, sea, type_keys,
+  at_work, call_nana_in_the_garden, chest, dive_in, fingers, herd, lead, legs, open_page, point,
+  readings, sea, spare, type_keys,
 }
 
 with test_tabs
@@ -198,11 +199,42 @@ test "Escape takes back an early press too" {
   expect in_hand(tab) == [] and tab.is_visible("Chest 300")
 }
 
-test "the help lists Space, H and Escape" {
+test "F follows Nana at once, even with keys waiting or a pointer held, and then leaves it" {
+  set_time_limit(120s)
+  is_by_pointer = each(false, true)
+  tab = open_page()
+  call_nana_in_the_garden(tab)
+  if is_by_pointer { lead(tab, chest, legs) } else { type_keys(tab, "1 space 2 space") }
+  before = spare(tab)
+  tab.press("f")
+  expect spare(tab) == before - 50
+  tab.press("F")
+  expect spare(tab) == before
+  if is_by_pointer { tab.pointer_up() }
+  wait(4s)
+  expect at_work(tab) == ["Legs 40", "Memory 5"]
+}
+
+test "F goes back to herding, and does nothing else unless Nana is beckoning" {
+  set_time_limit(120s)
+  tab = open_page()
+  dive_in(tab)
+  tab.focus("Go up")
+  type_keys(tab, "f space")
+  wait(1s)
+  expect in_hand(tab).size == 1 and spare(tab) == 189 and tab.is_visible("Go up")
+}
+
+test "the help lists Space, H, F and Escape" {
   tab = open_page()
   tab.click("Help")
   tab.click(css("summary"))
-  for label in ["Cup the hand, or let go", "Change the size of a handful", "Take back a gesture"] {
+  for label in [
+    "Cup the hand, or let go",
+    "Change the size of a handful",
+    "Follow Nana, or leave it",
+    "Take back a gesture",
+  ] {
     expect tab.is_visible(label)
   }
 }
