@@ -35,6 +35,7 @@ canvas.herding { cursor: none }
 .tools button:hover { background: white }
 
 .mark { display: grid; place-items: center; width: 22px; height: 22px; border-radius: 50%; border: 2px solid var(--plumage); background: var(--paper); color: var(--pencil) }
+.mark.parcel { border-radius: 4px }
 .mark svg { width: 12px; height: 12px }
 .mark.done { background: var(--plumage); border-color: var(--ink); color: var(--ink) }
 

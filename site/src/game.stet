@@ -135,7 +135,7 @@ pub fn Game.birds_in(self, chamber: Chamber) -> Int {
 
 // How many things she has to write in her logbook.
 pub fn Game.finds(self) -> Int {
-  @attention.noticed.size + if @dive.memory() is none { 0 } else { 1 }
+  @attention.noticed.size + @dive.keepsakes.size + if @dive.memory() is none { 0 } else { 1 }
 }
 
 pub fn Game.turn_back(edit self) {

@@ -83,7 +83,8 @@ pub fn show(wanted: Overlay?) {
 fn write_down_finds() {
   memory = present.now.game.dive.memory()
   noticed = present.now.game.attention.noticed
-  @saved.change(it => it.record(memory, noticed))
+  freed = present.now.game.dive.keepsakes
+  @saved.change(it => it.record(memory, noticed, freed))
 }
 
 pub fn breathe_in(place: Place) {

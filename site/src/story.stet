@@ -1,4 +1,5 @@
 // The places that Nana loved, and all that the page says about them.
+import ./rules/byways { Keepsake }
 import ./rules/dive { Dive }
 import ./rules/places { Place, memory_work }
 import ./rules/wonders { Wonder }
@@ -98,3 +99,40 @@ pub table remark_on(wonder: Wonder) -> Str {
   :answer     => "Every whale at once, and in the middle of it, the note that Nana hummed."
   :angler     => "Up from the deep. Somebody has left the porch light on."
 }
+
+pub table keepsake_name(keepsake: Keepsake) -> Str {
+  :goggles     => "My first goggles"
+  :whistle     => "The kettle’s whistle"
+  :glass       => "A pane of blue glass"
+  :tuning_fork => "A tuning fork"
+  :compass     => "Grandad’s compass"
+  :mouth_organ => "A mouth organ"
+  :jam_jar     => "A jar of sparks"
+  :music_box   => "A music box"
+  :door_key    => "Her door key"
+  :conch       => "A pink conch"
+}
+
+// A small phone's caption has room for three lines of this.
+pub table keepsake_story(keepsake: Keepsake) -> Str {
+  :goggles     => "I threw them overboard in a temper. She went down that evening, and put them by until I’d want them."
+  :whistle     => "It called us up from the beach all summer. She said it had flown off. It had only come to be near the teapot."
+  :glass       => "From the chapel window. On wet Sundays she held it to my eye, and the whole kitchen went under the sea."
+  :tuning_fork => "The choir asked her just to move her lips. So she took their A, and sang to the whales instead."
+  :compass     => "It never did point north. She worked out, years after, that it points at her kitchen door."
+  :mouth_organ => "He knew one tune, and played it coming into harbour. It’s the one that she hummed me to sleep with."
+  :jam_jar     => "The night I wouldn’t speak to her, it was outside my door. In the morning, neither of us mentioned it."
+  :music_box   => "I slammed the lid and broke one tooth. She never had it mended. She liked to sing that note herself."
+  :door_key    => "She never locked the house in her life. The label has my name on it, in the shaky writing of last spring."
+  :conch       => "Other shells have the sea in them. She breathed into this one every year, so that it would have her."
+}
+
+// The logbook's last page.
+pub const letter: List<Text> = [
+  "My dear girl,",
+  "So you took the long way. I hoped you would. Anybody can get to a place, but I have only ever found things by turning off before I got there.",
+  "They aren’t worth anything, as you’ll have noticed. I tied them tight so that you’d have to stop, and use your hands, and look, and listen. That was the present. The rest is just what I tied it to.",
+  "You will never have breath enough for everything. I never had. Spend it anyway, and come up for more.",
+  "Now hide something of your own, and give Button a herring from me.",
+  "All my love, Nana",
+]

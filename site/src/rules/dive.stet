@@ -111,7 +111,10 @@ pub fn Dive.percent_spent(self, chamber: Chamber) -> Int {
 
 // The chamber that has to work for the dive to go on.
 pub fn Dive.needs(self) -> Chamber {
-  if @detour is some(detour) { return if detour.is_at_keepsake() { :fingers } else { :legs } }
+  if @detour is some(detour) {
+    return if detour.is_at_keepsake() { :fingers } else { :legs }
+  }
+
   if @is_snagged() { :fingers } else if @has_arrived() { :memory } else { :legs }
 }
 
@@ -213,8 +216,8 @@ pub fn Dive.turn_back(edit self) {
   if @ending is none { @ending = :turned_back }
 }
 
-// Follows Nana if she's beckoning and Spare covers the price, or gives up a keepsake that isn't free
-// yet. Otherwise it does nothing.
+// Follows Nana if she's beckoning and Spare covers the price, or gives up a keepsake that isn't
+// free yet. Otherwise it does nothing.
 pub fn Dive.follow_or_leave(edit self) {
   if @offer() is some(keepsake) {
     if @birds_lacking_for(keepsake) == 0 { @detour = Detour(keepsake) }

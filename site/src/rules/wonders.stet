@@ -48,7 +48,10 @@ fn Wonder.effort(self) -> Int { 2 * ticks_per_second * @sense.enough }
 pub fn Wonder.lead(self, dive: Dive) -> Int { @after * mean_life - dive.swum }
 
 pub fn Wonder.is_in_range(self, dive: Dive) -> Bool {
-  @place == dive.place and dive.ending is none and dive.detour is none and @lead(dive).abs() <= range
+  @place == dive.place
+    and dive.ending is none
+    and dive.detour is none
+    and @lead(dive).abs() <= range
 }
 
 // What she has noticed on one dive, in order.

@@ -94,7 +94,7 @@ pub view Tags() {
       <li
         class="in-{chamber.name}"
         class.done={count > 0}
-        class.wanted={count == 0 and present.now.game.dive.needs() == chamber}
+        class.wanted={count == 0 and present.now.game.dive.is_needed(chamber)}
         style.--x="{spot.x}px"
         style.--shift="{-percent}%"
         style.top="{spot.y}px"

@@ -8,6 +8,11 @@ blockquote { margin: 0 0 16px; padding: 12px 18px; border: 0; background: #ffe1e
 .portrait, .blank { display: grid; place-items: center; width: 100%; height: 112px; margin-bottom: 6px; border-radius: 3px }
 .portrait { background: #1d4b73; stroke-linecap: round; stroke-linejoin: round }
 .blank { border: 2px dashed #dfd2b8 }
+.keepsakes { margin-top: 14px }
+.keepsakes .portrait { background: #4a2c5a }
+
+.letter { margin-bottom: 8px; padding: 10px clamp(14px, 3vw, 30px); background: white; font: italic 18px/1.45 var(--serif); rotate: 0.4deg; box-shadow: var(--cast) }
+.letter p { margin: 12px 0 }
 
 .bar { display: flex; height: 16px; border: 1px solid var(--pencil) }
 .bar span { background: var(--plumage) }

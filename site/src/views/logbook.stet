@@ -1,14 +1,17 @@
 // What she has found: on the dive that has just ended, and on all of them.
 import widgets/dialog
 import ../art/creatures { cutout_of }
+import ../art/cutout { Piece }
+import ../art/keepsakes { keepsake_cutout }
 import ../game { Game }
+import ../rules/byways { Keepsake, keepsakes_of }
 import ../rules/chambers { Chamber }
 import ../rules/dive { Dive, Ending }
 import ../rules/journal { Journal }
 import ../rules/places { Place }
 import ../rules/wonders { Wonder, wonders_of }
 import ../story
-import ./mark { Mark }
+import ./mark { KeepsakeMark, Mark }
 
 pub view Report(game: Game, on.close) {
   live place = game.dive.place
@@ -21,6 +24,7 @@ pub view Report(game: Game, on.close) {
       is_remembered={game.dive.memory() is not none}
       noticed={game.attention.noticed}
     />
+    <Keepsakes place={@place} freed={game.dive.keepsakes}/>
     <Spending dive={game.dive}/>
     <footer><button class="primary" on.click={on.close()}>"Back to the chart"</button></footer>
   </dialog.AlertDialog>
@@ -63,12 +67,21 @@ pub view Logbook(journal: Journal, on.close) {
   <dialog.Dialog class="book" aria-label="Her logbook" on.close={on.close()}>
     <h2 tabindex="-1" autofocus>"Her logbook"</h2>
     <p class="outcome">
-      "{journal.remembered.size} of {Place.all.size} memories, and {journal.noticed.size} of {Wonder.all.size} wonders."
+      "{journal.remembered.size} of {Place.all.size} memories, "
+      "{journal.noticed.size} of {Wonder.all.size} wonders, "
+      "and {journal.keepsakes.size} of {Keepsake.all.size} keepsakes."
     </p>
     for place in Place.all {
       if not journal.is_open(place) { continue }
       <h3>{story.title_of(place)}</h3>
       <Finds place={place} is_remembered={journal.remembered.has(place)} noticed={journal.noticed}/>
+      <Keepsakes place={place} freed={journal.keepsakes}/>
+    }
+    if journal.has_letter() {
+      <h3>"A letter from Nana"</h3>
+      <div class="letter">
+        for paragraph in story.letter { <p>{paragraph}</p> }
+      </div>
     }
     <footer><button class="primary" on.click={on.close()}>"Close"</button></footer>
   </dialog.Dialog>
@@ -96,6 +109,27 @@ view Finds(place: Place, is_remembered: Bool, noticed: [Wonder]) {
   </ul>
 }
 
+view Keepsakes(place: Place, freed: [Keepsake]) {
+  <ul class="finds keepsakes">
+    for keepsake in keepsakes_of(place) {
+      if freed.has(keepsake) {
+        <li>
+          <svg class="portrait" viewBox="-90 -72 180 144" aria-hidden="true">
+            <Cutout pieces={keepsake_cutout(keepsake)}/>
+          </svg>
+          <b>{story.keepsake_name(keepsake)}</b>
+          <p>{story.keepsake_story(keepsake)}</p>
+        </li>
+      } else {
+        <li>
+          <div class="blank"><KeepsakeMark keepsake={keepsake} is_done={false}/></div>
+          <p>"Something hidden down a byway"</p>
+        </li>
+      }
+    }
+  </ul>
+}
+
 // Where each figure stands in a portrait, and its size. Some songs have several singers.
 table sitters(wonder: Wonder) -> List<(Int, Int, F64)> {
   :duet    => [(-20, -42, 0.8), (20, 38, 0.8)]
@@ -107,14 +141,14 @@ table sitters(wonder: Wonder) -> List<(Int, Int, F64)> {
 view Portrait(wonder: Wonder) {
   <svg class="portrait" viewBox="-130 -100 260 200" aria-hidden="true">
     for index, (x, y, size) in sitters(wonder) key index {
-      <g transform="translate({x} {y}) scale({size})"><Cutout wonder={wonder}/></g>
+      <g transform="translate({x} {y}) scale({size})"><Cutout pieces={cutout_of(wonder)}/></g>
     }
   </svg>
 }
 
 // The same pieces that the canvas draws.
-view Cutout(wonder: Wonder) {
-  for index, piece in cutout_of(wonder) key index {
+view Cutout(pieces: [Piece]) {
+  for index, piece in pieces key index {
     (red, green, blue) = (piece.colour.red, piece.colour.green, piece.colour.blue)
     if piece.width is some(width) {
       <path d={piece.path} fill="none" stroke="rgb({red},{green},{blue})" stroke-width={width}/>

@@ -1,6 +1,7 @@
+import json
 import test_tabs { BrowserTab, becomes_true, css, wait }
 import ../helpers {
-  at_work, chest, dive_in, ears, eyes, fingers, herd, legs, memory, open_page, readings,
+  at_work, chest, dive_in, ears, eyes, fingers, herd, legs, memory, open_page, readings, type_keys,
 }
 
 with test_tabs
@@ -34,7 +35,7 @@ test "a whole dive fills in the report and the logbook, and opens the next place
   expect tab.texts(css("[aria-pressed=true] .name")) == ["The Kelp Chapel"]
   tab.reload()
   tab.click("Logbook")
-  expect tab.is_visible("1 of 5 memories, and 1 of 18 wonders.")
+  expect tab.is_visible("1 of 5 memories, 1 of 18 wonders, and 0 of 10 keepsakes.")
   expect tab.count(css("blockquote")) == 1 and tab.has_text(css("blockquote"), "she poured.")
 }
 
@@ -82,4 +83,72 @@ test "going up early gives no memory, and the next breath is a whole one" {
   expect tab.is_disabled("The Kelp Chapel")
   tab.click("Breathe in")
   expect readings(tab)[0] == "300"
+}
+
+test "a logbook from before the byways opens with all that it had, and no keepsakes" {
+  tab = open_page()
+  tab.store(
+    :local,
+    "journal",
+    `{"remembered":["garden","chapel","wreck","lanterns","doorstep"],"noticed":["crab","eel","manta"]}`,
+  )
+  tab.reload()
+  tab.click("Logbook")
+  expect tab.is_visible("5 of 5 memories, 3 of 18 wonders, and 0 of 10 keepsakes.")
+  expect tab.texts(css(".finds b")) == ["A red crab", "A ribbon eel", "A manta ray"]
+  expect tab.count(css("blockquote")) == 5 and tab.count(css(".keepsakes .blank")) == 10
+}
+
+test "the chart and the logbook show each keepsake that's found, and the letter takes all ten" {
+  count = each(9, 10)
+  keepsakes = List.filled_by(count, i => Keepsake.all[9 - i])
+  tab = open_page()
+  tab.store(:local, "journal", json.encode(Journal { remembered: Place.all, keepsakes }))
+  expect tab.count(css(".chart .parcel.done")) == count
+  expect tab.count(css("li:first-child .parcel.in-eyes.done")) == count - 9
+  tab.click("Logbook")
+  expect tab.is_visible("5 of 5 memories, 0 of 18 wonders, and {count} of 10 keepsakes.")
+  expect Set.of(tab.texts(css(".keepsakes b"))).size == count
+  expect Set.of(tab.texts(css(".keepsakes b + p"))).size == count
+  expect tab.count(css(".keepsakes .portrait")) == count
+  expect tab.is_visible("A letter from Nana") == (count == 10)
+  expect tab.is_visible("All my love, Nana") == (count == 10)
+}
+
+// Keeps some chambers supplied from the keyboard, until `is_done`.
+fn supply(tab: BrowserTab, digits: Str, is_done: fn() -> Bool) {
+  for _ in 0..20 {
+    for digit in digits.words() { type_keys(tab, "1 space {digit} space") }
+    if becomes_true(9s, is_done) { break }
+  }
+
+  expect is_done()
+}
+
+test "a keepsake is saved as it comes free, and is kept when the flock runs low" {
+  set_time_limit(10m)
+  tab = open_page()
+  tab.store(:local, "journal", `{"remembered":["garden","chapel","wreck","lanterns"]}`)
+  tab.set_frame_rate(4)
+  dive_in(tab)
+  supply(tab, "2", () => tab.is_visible("A lost net has snagged her."))
+  type_keys(tab, "2 space 3 space")
+  supply(tab, "2", () => readings(tab)[2] == "32 m")
+  type_keys(tab, "1 space 6 space")
+  expect becomes_true(15s, () => tab.count(css(".in-memory.done")) == 1)
+  tab.press("f")
+  supply(tab, "2", () => tab.count(css(".tags .in-ears.wanted")) == 1)
+  type_keys(tab, "2 space 1 space")
+  supply(tab, "3 5", () => (tab.stored(:local, "journal") else "").contains("conch"))
+  expect tab.is_visible("Go up")
+
+  supply(tab, "3 4 5", () => readings(tab)[0] == "30")
+  wait(6s)
+  expect tab.has_text(css("dialog"), "The flock ran low, so Button carried her up.")
+  expect tab.texts(css(".keepsakes b")) == ["A pink conch"]
+  expect tab.has_text(css(".keepsakes"), "Other shells have the sea in them.")
+  tab.reload()
+  tab.click("Logbook")
+  expect tab.is_visible("4 of 5 memories, 0 of 18 wonders, and 1 of 10 keepsakes.")
+  expect tab.texts(css(".keepsakes b")) == ["A pink conch"]
 }

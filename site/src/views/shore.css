@@ -5,11 +5,12 @@ hgroup p { margin-top: 0.7em; font: max(13px, min(1.45vw, 2.4vh))/1.35 var(--ser
 
 .chart { position: absolute; bottom: 18px; left: 50%; translate: -50%; width: min(960px, 100% - 28px); padding: 12px 14px 14px }
 ol { display: grid; grid-template-columns: repeat(5, 1fr); gap: 8px }
-.place { display: grid; gap: 2px; justify-content: start; width: 100%; height: 100%; padding: 7px 11px 9px; border: 2px dashed #dfd2b8; border-radius: 4px; text-align: start }
+.place { position: relative; display: grid; gap: 2px; justify-content: start; width: 100%; height: 100%; padding: 7px 11px 9px; border: 2px dashed #dfd2b8; border-radius: 4px; text-align: start }
 .place:enabled:hover { background: white }
 .place[aria-pressed="true"] { border: 2px solid var(--red); background: white }
 .name { font: 17px/1.15 var(--serif) }
 .marks { display: flex; flex-wrap: wrap; align-items: center; gap: 3px; min-height: 24px }
+.parcels { position: absolute; top: 4px; right: 4px; display: flex; gap: 3px }
 small { color: var(--pencil) }
 
 .setting-off { display: flex; align-items: center; justify-content: space-between; gap: 14px; margin: 12px 0 0 6px }
@@ -41,4 +42,5 @@ q { display: block; font: italic 20px/1.2 var(--serif) }
 @media (max-width: 640px) and (orientation: portrait) {
   ol { grid-template-columns: 1fr }
   .place { grid-template-columns: 36px 1fr auto; align-items: center; min-height: 32px }
+  .parcels { position: static }
 }

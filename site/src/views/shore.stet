@@ -1,10 +1,11 @@
 // What's shown while she floats between dives: the title, and Nana's chart.
 import icons { Icon }
+import ../rules/byways { keepsakes_of }
 import ../rules/places { Place }
 import ../rules/wonders { wonders_of }
 import ../session
 import ../story
-import ./mark { Mark }
+import ./mark { KeepsakeMark, Mark }
 
 pub view Title() {
   <hgroup>
@@ -62,6 +63,11 @@ view PlaceButton(place: Place, is_chosen: Bool, on.choose) {
           <Mark chamber={wonder.sense} is_done={session.logbook.noticed.has(wonder)}/>
         }
         <Mark chamber={:memory} is_done={session.logbook.remembered.has(place)}/>
+        <span class="parcels">
+          for keepsake in keepsakes_of(place) {
+            <KeepsakeMark keepsake={keepsake} is_done={session.logbook.keepsakes.has(keepsake)}/>
+          }
+        </span>
       } else {
         <Icon name={icons.lock}/>
       }

@@ -1,6 +1,7 @@
 import json
 import test_tabs { css, wait }
 import ../helpers { fits, open_page, windows }
+import ../rules/byways { Keepsake }
 import ../rules/journal { Journal }
 import ../rules/wonders { Wonder }
 
@@ -9,7 +10,7 @@ with test_tabs
 test "at first only the garden is open" {
   tab = open_page()
   expect tab.texts(css(".place:enabled")) == ["6 m The Kitchen Garden"]
-  expect tab.count(css(".mark")) == 4 and tab.count(css(".mark.done")) == 0
+  expect tab.count(css(".mark")) == 6 and tab.count(css(".mark.done")) == 0
 }
 
 test "the chart offers the next place, and she can still go back to an earlier one" {
@@ -52,7 +53,10 @@ test "the last place stays on a small phone that's held sideways" {
 
 test "the chart, the logbook and the help fit every window, with nothing found or everything" {
   set_time_limit(5m)
-  journal = each(Journal {}, Journal { remembered: Place.all, noticed: Wonder.all })
+  journal = each(
+    Journal {},
+    Journal { remembered: Place.all, noticed: Wonder.all, keepsakes: Keepsake.all },
+  )
   tab = open_page()
   tab.store(:local, "journal", json.encode(journal))
   for (width, height) in windows {
