@@ -1,5 +1,7 @@
 // The words at the foot of a dive, which tell its story and say what to do next.
 import ./rules/breath { reserve }
+import ./rules/byways { Detour, Keepsake, enough_pairs }
+import ./rules/chambers { Work }
 import ./rules/dive { Dive, Ending }
 import ./rules/wonders { wonders_of }
 import ./scene { Scene }
@@ -31,6 +33,10 @@ pub fn caption_for(scene: Scene) -> Caption {
     return Caption { line, is_memory: true }
   }
 
+  if scene.just_freed() is some(keepsake) {
+    return say("{story.keepsake_name(keepsake)}.", story.keepsake_story(keepsake))
+  }
+
   if scene.has_just_left_birds_behind() {
     return say("Some birds were left behind.", "Lead them more slowly.")
   }
@@ -39,6 +45,7 @@ pub fn caption_for(scene: Scene) -> Caption {
     return say("{story.name_of(wonder)}.", story.remark_on(wonder))
   }
 
+  if dive.detour is some(detour) { return in_a_byway(detour, dive.working) }
   if dive.needs() == :legs { on_the_way(scene) } else { at_a_standstill(dive) }
 }
 
@@ -65,6 +72,66 @@ fn at_a_standstill(dive: Dive) -> Caption {
       "Let a few birds stray into her memory.{waste}",
     )
   }
+}
+
+fn in_a_byway(detour: Detour, working: Work) -> Caption {
+  sense = detour.keepsake.sense
+  if detour.is_at_keepsake() { return at_a_keepsake(detour.keepsake, working) }
+  line = if detour.has_turned {
+    "She turns back for her route."
+  } else {
+    "The {story.byway_to(detour.keepsake)}."
+  }
+
+  advice = if working.legs == 0 {
+    "Lead birds to her legs to swim {if detour.has_turned { "back" } else { "to the keepsake" }}."
+  } else if detour.has_turned {
+    "She’ll rejoin it where she left it."
+  } else {
+    "Its keepsake will need her fingers and {sense.name}."
+  }
+
+  waste = if working.memory > 0 {
+    " Those in her memory can rest."
+  } else if detour.has_turned and working.fingers + working.at(sense) > 0 {
+    " Her fingers and {sense.name} can rest."
+  } else {
+    ""
+  }
+
+  say(line, advice + waste)
+}
+
+fn at_a_keepsake(keepsake: Keepsake, working: Work) -> Caption {
+  sense = keepsake.sense
+  (line, advice) = match (working.fingers > 0, working.at(sense) > 0) {
+    (false, false) => (
+      "A keepsake, tied fast.",
+      "Lead {enough_pairs} birds to her fingers, and {enough_pairs} to her {sense.name}.",
+    )
+    (true, false) => ("Only pairs can loosen it.", "Lead birds to her {sense.name} too.")
+    (false, true) => ("Only pairs can loosen it.", "Lead birds to her fingers too.")
+    (true, true) =>
+      ("The knot is coming loose.", "Up to {enough_pairs} pairs count, and the rest just fade.")
+  }
+
+  say(line, if working.legs > 0 { "{advice} Those in her legs can rest." } else { advice })
+}
+
+fn at_a_turning(dive: Dive, keepsake: Keepsake) -> Caption {
+  or_else = if dive.working.legs == 0 { ", or to her legs to swim on" } else { "" }
+  if dive.offer() is none {
+    return say("Nana knew a byway near here.", "Lead birds to her memory to find it{or_else}.")
+  }
+
+  advice = if dive.birds_lacking_for(keepsake) > 0 {
+    "It takes {keepsake.price} birds, and that’s more than she can spare."
+  } else {
+    "She can follow for {keepsake.price} of her spare birds."
+  }
+
+  swim_on = if dive.working.legs == 0 { " Lead birds to her legs to swim on." } else { "" }
+  say("Nana beckons to the {story.byway_to(keepsake)}.", advice + swim_on)
 }
 
 fn on_the_way(scene: Scene) -> Caption {
@@ -94,13 +161,22 @@ fn on_the_way(scene: Scene) -> Caption {
 
   if unheeded is some(wonder) {
     or_else = if dive.working.legs == 0 { ", or to her legs to swim on" } else { "" }
+    is_unshown = dive.byway_near() is not none and dive.offer() is none
+    hint = if is_unshown { " Her memory knows a byway here." } else { "" }
     if wonder.sense == :eyes {
-      return say("Something folded is drifting near.", "Lead birds to her eyes to see it{or_else}.")
+      return say(
+        "Something folded is drifting near.",
+        "Lead birds to her eyes to see it{or_else}.{hint}",
+      )
     }
 
-    return say("The water is trembling with a song.", "Lead birds to her ears to hear it{or_else}.")
+    return say(
+      "The water is trembling with a song.",
+      "Lead birds to her ears to hear it{or_else}.{hint}",
+    )
   }
 
+  if dive.byway_near() is some(keepsake) { return at_a_turning(dive, keepsake) }
   if dive.working.legs == 0 {
     return say("She has stopped kicking.", "Lead more birds to her legs.")
   }

@@ -1,6 +1,9 @@
 import ./rules/chambers { Chamber }
 import ./rules/places { Place }
-import ./scene { Gesture, drag_to, pass, send_handful, under_way }
+import ./scene {
+  Gesture, drag_to, entering, freeing, have_working, pass, reaching, send_handful, skip_to, toss_to,
+  under_way,
+}
 import ./vector { Vector }
 
 test "someone who does only what the captions say is told every line of the memory, in order" {
@@ -88,4 +91,68 @@ test "the first caption says to press and hold only until there's a bird to lead
     expect not caption_for(scene).line.starts_with("Press and hold")
     scene.step()
   }
+}
+
+test "all the way past a byway the caption hints at it, even while a wonder is near" {
+  keepsake = each(Keepsake.all)
+  var scene = under_way(keepsake.place)
+  for birds in keepsake.after - 15..=keepsake.after + 15 {
+    skip_to(edit scene, birds)
+    caption = caption_for(scene)
+    expect (caption.line + caption.advice).contains("byway")
+      == ((birds - keepsake.after).abs() <= 14)
+  }
+}
+
+test "with a bird in her memory, the caption says where Nana beckons and what it takes" {
+  var scene = under_way(:doorstep)
+  skip_to(edit scene, 60)
+  expect caption_for(scene)
+    == say("Nana knew a byway near here.", "Lead birds to her memory to find it.")
+  have_working(edit scene, Work { memory: 1, legs: 1 })
+  expect caption_for(scene)
+    == say("Nana beckons to the Back Porch.", "She can follow for 40 of her spare birds.")
+  while scene.game.dive.spare_birds() >= 40 { have_working(edit scene, Work { memory: 8 }) }
+  expect caption_for(scene).advice
+    == "It takes 40 birds, and that’s more than she can spare. Lead birds to her legs to swim on."
+}
+
+test "at a keepsake, the caption asks for whichever half of the pairs is missing" {
+  (work, advice) = each(
+    (Work { eyes: 3 }, "Lead 10 birds to her fingers, and 10 to her ears."),
+    (Work { fingers: 3 }, "Lead birds to her ears too."),
+    (Work { ears: 3, legs: 1 }, "Lead birds to her fingers too. Those in her legs can rest."),
+    (Work { fingers: 3, ears: 1 }, "Up to 10 pairs count, and the rest just fade."),
+  )
+  var scene = reaching(:whistle)
+  have_working(edit scene, work)
+  expect caption_for(scene).advice == advice
+}
+
+test "a keepsake's name and story show for eight seconds, and then she's told to swim back" {
+  keepsake = each(Keepsake.all)
+  var scene = freeing(keepsake)
+  for _ in 0..8 * 60 {
+    expect caption_for(scene)
+      == say("{story.keepsake_name(keepsake)}.", story.keepsake_story(keepsake))
+    scene.step()
+  }
+
+  expect caption_for(scene).advice.starts_with("Lead birds to her legs to swim back.")
+}
+
+test "someone who does only what the captions say gets through a byway with its keepsake" {
+  keepsake = each(Keepsake.goggles, Keepsake.conch)
+  var scene = entering(keepsake)
+  for _ in 0..60 {
+    if scene.game.dive.detour is none { break }
+    advice = caption_for(scene).advice
+    for chamber in Chamber.all.filter(it => advice.contains("to her {it.name}")) {
+      toss_to(edit scene, chamber)
+    }
+
+    pass(edit scene, 240)
+  }
+
+  expect scene.game.dive.detour is none and scene.game.dive.keepsakes == [keepsake]
 }

@@ -11,6 +11,9 @@ pub fn pass(edit game: Game, ticks: Int) {
   for _ in 0..ticks { game.step() }
 }
 
+// Moves the dive on with no herding, and leaves the flock where it is.
+pub fn skip(edit game: Game, change: fn(edit Dive)) { change(edit game.dive) }
+
 fn glide(edit game: Game, chamber: Chamber) {
   game.hand.glide_to(chamber)
   while not game.hand.has_arrived() { game.step() }

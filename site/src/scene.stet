@@ -1,6 +1,7 @@
 // All that's on the stage: the game, the breath that leads into it, and how awake each sense looks.
 import ./game { Game, Order, has_kept_a_calm_handful, only_workers_faded }
 import ./rules/breath { flock_size, ticks_per_second }
+import ./rules/byways { Keepsake }
 import ./rules/chambers { Chamber }
 import ./rules/dive { Ending, ascent_ticks, has_risen_a_tick }
 import ./rules/heart { has_felt_the_hand }
@@ -15,6 +16,9 @@ const duck_ticks = 2 * ticks_per_second
 // How long she dwells on something that she has noticed, and how long it then takes to drift off.
 const dwell_ticks = 5 * ticks_per_second
 const drift_ticks = 2 * ticks_per_second
+
+// How long a keepsake's story is shown.
+pub const story_ticks = 8 * ticks_per_second
 
 // How long the player is told that birds were left behind.
 const straggler_ticks = 3 * ticks_per_second
@@ -41,6 +45,8 @@ pub type Scene {
   pub readonly ticks: Int = 0,
   // The tick on which she last noticed something.
   pub readonly latest_notice: Int = 0,
+  // The tick on which a keepsake last came free.
+  pub readonly latest_freeing: Int = 0,
   // The tick on which the hand last left a bird behind.
   latest_straggler: Int? = none,
   // How far through her kicks she is, as an angle.
@@ -75,6 +81,10 @@ pub fn Scene.vigour(self, chamber: Chamber) -> F64 { @vigours[Int(chamber)] }
 
 pub fn Scene.just_noticed(self) -> Wonder? {
   if @ticks - @latest_notice < dwell_ticks { @game.attention.noticed.last() } else { none }
+}
+
+pub fn Scene.just_freed(self) -> Keepsake? {
+  if @ticks - @latest_freeing < story_ticks { @game.dive.keepsakes.last() } else { none }
 }
 
 // How far a wonder has come to meet her, from 0 to 1. It comes as she takes it in, and stays while
@@ -213,7 +223,9 @@ pub fn Scene.step(edit self) {
     }
     :diving => {
       noticed = @game.attention.noticed.size
+      freed = @game.dive.keepsakes.size
       @game.step()
+      if @game.dive.keepsakes.size > freed { @latest_freeing = @ticks }
       if @game.attention.noticed.size > noticed { @latest_notice = @ticks }
       if @game.flock.has_stragglers { @latest_straggler = @ticks }
       if not @is_herding() { @game.drop_gesture() }

@@ -1,5 +1,7 @@
-import ./game { herd }
+import ./game { herd, skip }
 import ./herding/body { hollow_of }
+import ./rules/byways { enter, swim_to, work_a_tick, work_exactly }
+import ./rules/chambers { Work }
 
 pub fn under_way(place: Place) -> Scene {
   var scene = Scene()
@@ -31,4 +33,31 @@ pub fn toss_to(edit scene: Scene, chamber: Chamber) {
   pass(edit scene, 45)
   scene.answer(:point(hollow_of(chamber).middle()))
   scene.answer(:lift)
+}
+
+pub fn skip_to(edit scene: Scene, birds: Int) { skip(edit scene.game, (edit dive) => swim_to(edit dive, birds)) }
+pub fn have_working(edit scene: Scene, work: Work) { skip(edit scene.game, (edit dive) => work_a_tick(edit dive, work)) }
+
+pub fn entering(keepsake: Keepsake) -> Scene {
+  var scene = under_way(keepsake.place)
+  skip(edit scene.game, (edit dive) => enter(edit dive, keepsake))
+  scene
+}
+
+pub fn reaching(keepsake: Keepsake) -> Scene {
+  var scene = entering(keepsake)
+  while scene.game.dive.needs() == :legs { skip(edit scene.game, work_exactly) }
+  scene
+}
+
+// The scene on the tick when a keepsake comes free.
+pub fn freeing(keepsake: Keepsake) -> Scene {
+  var scene = reaching(keepsake)
+  for chamber in [Chamber.fingers, keepsake.sense] { toss_to(edit scene, chamber) }
+  for _ in 0..20 * 60 {
+    if scene.game.dive.keepsakes.is_empty() { scene.step() }
+  }
+
+  expect scene.game.dive.keepsakes == [keepsake]
+  scene
 }

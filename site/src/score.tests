@@ -1,5 +1,5 @@
 import ./rules/chambers { Chamber }
-import ./scene { send_handful, under_way }
+import ./scene { freeing, send_handful, under_way }
 
 test "whales sing only for her ears, and Nana's tune plays only for her memory" {
   chamber = each(Chamber.fingers, Chamber.ears, Chamber.memory)
@@ -15,4 +15,11 @@ test "whales sing only for her ears, and Nana's tune plays only for her memory" 
 
   // That was a quarter of a minute, at 56 beats a minute.
   expect heard.count(tone => tone.pitches.size == 2) == 14
+}
+
+test "a keepsake chimes as it comes free" {
+  var scene = freeing(:goggles)
+  expect tones_for(scene).count(tone => tone.pitches.size == 1) == 3
+  scene.step()
+  expect tones_for(scene).count(tone => tone.pitches.size == 1) == 0
 }

@@ -100,6 +100,19 @@ pub table remark_on(wonder: Wonder) -> Str {
   :angler     => "Up from the deep. Somebody has left the porch light on."
 }
 
+pub table byway_to(keepsake: Keepsake) -> Str {
+  :goggles     => "Potting Shed"
+  :whistle     => "Rhubarb Walk"
+  :glass       => "Cloister"
+  :tuning_fork => "Organ Loft"
+  :compass     => "Wheelhouse"
+  :mouth_organ => "Herring Hold"
+  :jam_jar     => "Glow-worm Lane"
+  :music_box   => "Crystal Pantry"
+  :door_key    => "Back Porch"
+  :conch       => "Hall of Ribs"
+}
+
 pub table keepsake_name(keepsake: Keepsake) -> Str {
   :goggles     => "My first goggles"
   :whistle     => "The kettle’s whistle"
