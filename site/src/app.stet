@@ -6,7 +6,7 @@ import ./rules/dive { Dive }
 import ./scene { Scene }
 import ./session
 import ./sound
-import ./views/gauges { Captions, Gauges, HandCount, HandfulButton, Route, Tags }
+import ./views/gauges { BywayButton, Captions, Gauges, HandCount, HandfulButton, Route, Tags }
 import ./views/help { Help }
 import ./views/logbook { Logbook, Report }
 import ./views/sea_canvas { SeaCanvas }
@@ -31,6 +31,9 @@ view Page() {
     }
     <Tools/>
     if present.now.is_herding() { <HandfulButton/> }
+    if present.now.game.dive.offer() is not none or present.now.game.dive.can_leave_it() {
+      <BywayButton/>
+    }
     if session.overlay is some(overlay) {
       match overlay {
         :report => <Report game={present.now.game} on.close={session.show(none)}/>

@@ -79,3 +79,19 @@ pub fn call_nana_in_the_garden(tab: BrowserTab) {
 }
 
 pub fn spare(tab: BrowserTab) -> Int { readings(tab)[1].to_int() else panic("Spare is a number") }
+
+// All that's laid over the sea. The caption is taken to be as wide as the window, and as tall as
+// the longest one, which has three lines of advice on an upright phone and at most two elsewhere.
+pub fn covers_on(tab: BrowserTab, width: Int, height: Int) -> List<BoundingBox> {
+  tallest = if width < 400 { 91.0 } else if width <= 940 or height <= 520 { 71.0 } else { 92.0 }
+  caption = tab.bounding_box(css(".caption"))
+  expect caption.height <= tallest
+  room = BoundingBox {
+    x: 0.0,
+    y: caption.y + caption.height - tallest,
+    width: F64(width),
+    height: tallest,
+  }
+
+  tab.bounding_boxes(css(".tags li, .gauges, .route, .handful, .tools, .byway-button")) + [room]
+}

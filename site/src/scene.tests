@@ -35,8 +35,13 @@ pub fn toss_to(edit scene: Scene, chamber: Chamber) {
   scene.answer(:lift)
 }
 
-pub fn skip_to(edit scene: Scene, birds: Int) { skip(edit scene.game, (edit dive) => swim_to(edit dive, birds)) }
-pub fn have_working(edit scene: Scene, work: Work) { skip(edit scene.game, (edit dive) => work_a_tick(edit dive, work)) }
+pub fn skip_to(edit scene: Scene, birds: Int) {
+  skip(edit scene.game, (edit dive) => swim_to(edit dive, birds))
+}
+
+pub fn have_working(edit scene: Scene, work: Work) {
+  skip(edit scene.game, (edit dive) => work_a_tick(edit dive, work))
+}
 
 pub fn entering(keepsake: Keepsake) -> Scene {
   var scene = under_way(keepsake.place)

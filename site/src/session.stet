@@ -97,6 +97,8 @@ pub fn turn_back() { present.answer(:turn_back) }
 pub fn change_handful() { present.answer(:change_handful) }
 pub fn follow_or_leave() { present.answer(:follow_or_leave) }
 
+pub fn is_pointer_held() -> Bool { @holder is not none }
+
 fn pointer_of(event: PointerEvent) -> Pointer {
   spot = @layout.swimming_pose().to_body(at(event.x, event.y) / @layout.scale)
   Pointer { id: event.id, spot }

@@ -10,6 +10,13 @@
 .handful:hover { background: white }
 .handful span { display: flex; align-items: center; justify-content: center; gap: 3px }
 
+.byway-button { position: absolute; z-index: 1; left: max(6px, var(--x) - var(--width) / 2); translate: 0 -50%; --width: 156px; display: grid; place-content: center; gap: 0; width: var(--width); height: 58px; padding: 0; border: 2px solid var(--ink); border-radius: 4px; background: var(--paper); color: var(--ink); box-shadow: var(--cast); white-space: nowrap; touch-action: manipulation }
+.byway-button span { font: 21px/1.15 var(--serif) }
+.byway-button small { font-size: 14px; line-height: 1.2; color: inherit }
+.byway-button.beckoning { background: #ffc2d4 }
+.byway-button:enabled:hover { background: white }
+.byway-button:disabled { border: 2px dashed var(--pencil); background: var(--paper); color: var(--pencil); opacity: 1 }
+
 .route { top: 14px; left: 50%; translate: -50%; width: min(440px, 100% - 640px); padding: 7px 26px 18px 18px }
 .route p { font: italic 15px/1.3 var(--serif); text-align: center }
 .way { position: relative; height: 4px; margin-top: 13px; background: #dfd2b8 }
@@ -42,6 +49,9 @@
   .gauges dt, .handful small { font-size: 9px }
   .gauges dd, .handful span { font-size: 18px }
   .handful { top: 62px; width: 60px; height: 49px }
+  .byway-button { --width: 106px; height: 44px }
+  .byway-button span { font-size: 16px }
+  .byway-button small { font-size: 11px }
   .route { width: calc(100% - 450px); max-width: 440px; padding-block: 3px 14px }
   .route p { font-size: 13px }
   .way { margin-top: 11px }

@@ -37,6 +37,41 @@ pub view HandfulButton() {
   </button>
 }
 
+// It offers the byway that Nana is beckoning to, and then lets her give it up.
+pub view BywayButton() {
+  live dive = present.now.game.dive
+  live lacking = @dive.offer().map(keepsake => @dive.birds_lacking_for(keepsake)) else 0
+  live spot = session.layout.spot(at(-170.0, 176.0), at(-280.0, 423.0)) * session.layout.scale
+
+  // A browser makes no click of a tap while another finger is down. So under a held pointer the
+  // press itself acts, and any click that follows it doesn't.
+  var has_press_acted = false
+
+  <button
+    class="byway-button"
+    class.beckoning={@dive.offer() is not none}
+    title="Follow Nana, or leave it (F)"
+    disabled={@lacking > 0}
+    style.--x="{@spot.x}px"
+    style.top="{@spot.y}px"
+    on.pointerdown={
+      @has_press_acted = session.is_pointer_held() and event.button == 0
+      if @has_press_acted { session.follow_or_leave() }
+    }
+    on.click={if event.click_count == 0 or not @has_press_acted { session.follow_or_leave() }}
+  >
+    if @dive.offer() is some(keepsake) {
+      <span>"Follow Nana "</span>
+      <small>
+        "{keepsake.price} birds"
+        if @lacking > 0 { ", {@lacking} lacking" }
+      </small>
+    } else {
+      <span>"Leave it"</span>
+    }
+  </button>
+}
+
 // The way to the place, with what lies along it, so that the player can plan what to spend.
 pub view Route() {
   live game = present.now.game

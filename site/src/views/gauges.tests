@@ -1,7 +1,7 @@
 import test_tabs { BoundingBox, BrowserTab, css, role, wait }
 import ../helpers {
-  at_work, chest, dive_in, ears, eyes, fingers, fits, herd, lead, legs, memory, open_page, point,
-  readings, sea, windows,
+  at_work, call_nana_in_the_garden, chest, covers_on, dive_in, ears, eyes, fingers, fits, herd,
+  lead, legs, memory, open_page, point, readings, sea, type_keys, windows,
 }
 import ../stage { Stage }
 
@@ -155,4 +155,23 @@ test "on a phone, the tags of her ears and her chest are beside them" {
   })
 
   expect astray == []
+}
+
+test "the byway's button is big enough to tap, and clear of all else, in every window" {
+  set_time_limit(5m)
+  tab = open_page()
+  call_nana_in_the_garden(tab)
+  type_keys(tab, "1 space 3 space")
+  wait(4s)
+  tab.click("Help")
+  for (width, height) in windows {
+    tab.resize(width, height)
+    wait(200ms)
+    button = tab.bounding_box(css(".byway-button"))
+    expect fits(button, width, height) and button.height >= 44.0
+    expect not tab.overflows_horizontally(css(".byway-button"))
+    covers = covers_on(tab, width, height).filter(cover => cover.overlaps(button))
+    expect (width, height, covers) == (width, height, [button])
+    expect Chamber.all.all(chamber => gap_between(button, chamber, Stage(width, height)) > 26.0)
+  }
 }
