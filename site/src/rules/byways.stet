@@ -79,6 +79,12 @@ pub fn Detour.to_do(self) -> Int {
   2 * @keepsake.way_out() - @swum_out + 2 * (knot_work - @loosened)
 }
 
+// How much of the trip is behind her.
+pub fn Detour.percent_done(self) -> Int {
+  done = @swum_out + 2 * @loosened + @swum_back
+  done * 100 / max(done + @to_do(), 1)
+}
+
 pub fn Detour.turn_round(edit self) { @has_turned = true }
 
 // Whether a tick's work has got her just as far along a byway as it should. Every kick counts on

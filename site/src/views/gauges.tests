@@ -1,4 +1,4 @@
-import test_tabs { BoundingBox, BrowserTab, css, role, wait }
+import test_tabs { BoundingBox, BrowserTab, becomes_true, css, role, wait }
 import ../helpers {
   at_work, call_nana_in_the_garden, chest, covers_on, dive_in, ears, eyes, fingers, fits, herd,
   lead, legs, memory, open_page, point, readings, sea, type_keys, windows,
@@ -174,4 +174,31 @@ test "the byway's button is big enough to tap, and clear of all else, in every w
     expect (width, height, covers) == (width, height, [button])
     expect Chamber.all.all(chamber => gap_between(button, chamber, Stage(width, height)) > 26.0)
   }
+}
+
+test "the route's panel, the tags and the caption follow her through a byway and back" {
+  set_time_limit(5m)
+  bar = css(".byways [role=progressbar]")
+  tab = open_page()
+  call_nana_in_the_garden(tab)
+  swum = tab.attribute(css(".way"), "aria-valuenow")
+  tab.press("f")
+  expect tab.is_visible("Potting Shed, 0 of 20 out") and tab.attribute(bar, "aria-valuenow") == "0"
+
+  type_keys(tab, "1 space 2 space 6 space 1 space")
+  expect becomes_true(20s, () => tab.is_visible("Potting Shed, 0% loosened"))
+  expect tab.attribute(bar, "aria-valuenow") == "40"
+  expect tab.texts(css(".tags .wanted")) == ["Fingers", "Eyes"]
+
+  type_keys(tab, "1 space 3 space 1 space 4 space")
+  expect becomes_true(25s, () => tab.is_visible("My first goggles."))
+  expect tab.has_text(css(".caption"), "I threw them overboard in a temper.")
+  expect tab.is_visible("Potting Shed, 20 to swim back")
+    and tab.attribute(bar, "aria-valuenow") == "60"
+  expect tab.texts(css(".byways .done")) == ["50"] and tab.count(css(".byway-button")) == 0
+  expect tab.attribute(css(".way"), "aria-valuenow") == swum
+
+  type_keys(tab, "1 space 2 space")
+  expect becomes_true(20s, () => tab.is_visible("The Kitchen Garden, 6 m"))
+  expect tab.count(bar) == 0 and tab.texts(css(".byways .done")) == ["50"]
 }

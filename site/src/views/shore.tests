@@ -20,7 +20,7 @@ test "the chart offers the next place, and she can still go back to an earlier o
   expect tab.is_disabled("The Lantern Room") and tab.count(css(".mark.done")) == 3
   tab.click("The Kelp Chapel")
   tab.click("Breathe in")
-  expect tab.texts(css(".route")) == ["The Kelp Chapel, 14 m"]
+  expect tab.texts(css(".route p")) == ["The Kelp Chapel, 14 m"]
 }
 
 test "a logbook that can't be read starts her at the garden" {
@@ -41,6 +41,26 @@ test "the route marks each wonder, the net and the memory where she'll meet them
 
   // They come after 24, 48, 70, 112, 90 and all of the swim's 130 birds.
   expect percents == [18.0, 36.0, 53.0, 86.0, 69.0, 100.0]
+}
+
+test "the route shows each byway's price where she'll meet it, clear of the marks, in every window" {
+  set_time_limit(120s)
+  tab = open_page()
+  tab.store(:local, "journal", `{"remembered":["garden","chapel"]}`)
+  tab.click("Breathe in")
+  tab.click("Help")
+  expect tab.texts(css(".byways li")) == ["60", "70"]
+  for (width, height) in windows {
+    tab.resize(width, height)
+    way = tab.bounding_box(css(".way"))
+    prices = tab.bounding_boxes(css(".byways li"))
+
+    // They come after 36 and 110 of the swim's 130 birds.
+    expect prices.map(it => ((it.x + it.width / 2.0 - way.x) / way.width * 100.0).round())
+      == [27.0, 84.0]
+    expect tab.bounding_boxes(css(".stop"))
+      .all(stop => not prices.any(price => price.overlaps(stop)))
+  }
 }
 
 test "the last place stays on a small phone that's held sideways" {
