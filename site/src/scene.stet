@@ -1,6 +1,6 @@
 // All that's on the stage: the game, the breath that leads into it, and how awake each sense looks.
 import ./game { Game, Order, has_kept_a_calm_handful, only_workers_faded }
-import ./rules/breath { flock_size, ticks_per_second }
+import ./rules/breath { flock_size, mean_life, ticks_per_second }
 import ./rules/byways { Keepsake }
 import ./rules/chambers { Chamber }
 import ./rules/dive { Ending, ascent_ticks, has_risen_a_tick }
@@ -22,6 +22,9 @@ pub const story_ticks = 8 * ticks_per_second
 
 // How long the player is told that birds were left behind.
 const straggler_ticks = 3 * ticks_per_second
+
+// Nana goes on ahead for this last part of the way.
+const last_stretch = 12 * mean_life
 
 const chamber_count = Chamber.all.size
 const wonder_count = Wonder.all.size
@@ -51,6 +54,8 @@ pub type Scene {
   latest_straggler: Int? = none,
   // How far through her kicks she is, as an angle.
   pub readonly stroke: F64 = 0.0,
+  // This is 0 while Nana swims alongside, and 1 once she has gone ahead.
+  pub readonly nanas_lead: F64 = 0.0,
   vigours: [F64; chamber_count] = [0.0; chamber_count],
   // How many ticks it is since each wonder was in range and still to be noticed.
   ticks_since_beckoning: [F64; wonder_count] = [0.0; wonder_count],
@@ -72,6 +77,12 @@ pub fn Scene.new() -> Scene {
 pub fn ease(value: F64, from: F64, to: F64) -> F64 {
   part = ((value - from) / (to - from)).clamp(0.0, 1.0)
   part * part * (3.0 - 2.0 * part)
+}
+
+// Moves a value toward 1 or toward 0, at a pace that gets from one to the other in two thirds of a
+// second.
+fn slid(value: F64, is_rising: Bool) -> F64 {
+  if is_rising { min(value + 0.025, 1.0) } else { max(value - 0.025, 0.0) }
 }
 
 pub fn Scene.seconds(self) -> F64 { F64(@ticks) / F64(ticks_per_second) }
@@ -97,6 +108,14 @@ pub fn Scene.nearness(self, wonder: Wonder) -> F64 {
 
 pub fn Scene.has_just_left_birds_behind(self) -> Bool {
   @latest_straggler is some(tick) and @ticks - tick < straggler_ticks
+}
+
+// She goes ahead to show a byway, and to wait at her place.
+fn Scene.is_nana_ahead(self) -> Bool {
+  dive = @game.dive
+  dive.byway_near() is not none
+    or dive.detour is not none
+    or dive.place.swim_work() - dive.swum <= last_stretch
 }
 
 pub fn Scene.is_herding(self) -> Bool { @act == :diving and @game.dive.ending is none }
@@ -244,6 +263,7 @@ pub fn Scene.step(edit self) {
     ticks = if is_beckoning { 0.0 } else { ticks + 1.0 }
   }
 
+  @nanas_lead = slid(@nanas_lead, @is_nana_ahead())
   @stroke += 0.012 + @vigour(:legs) * 0.04 + F64(@game.dive.working.legs) * 0.001
 }
 

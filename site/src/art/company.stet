@@ -3,11 +3,11 @@ import browser
 import ../rules/dive { Dive }
 import ../rules/places { memory_work }
 import ../scene { Scene, ease }
-import ../stage { Pose }
+import ../stage { Pose, Stage }
 import ../vector { Vector, at }
 import ./colour { gold, plumage }
 import ./cutout { dots, draw_cutout, eye, line, shape }
-import ./outlook { Outlook, distance_on }
+import ./outlook { Outlook }
 import ./paper { Pen, disc, faded, placed, quirk, strip_through }
 
 const seal = [
@@ -50,8 +50,17 @@ const nana = [
   ),
   dots(0xee9577, 16, [(124, -16)]),
   line(0x1f2145, 3, "M128 -34 Q135 -42 143 -34 M134 -5 Q141 0 149 -7"),
+]
+
+const swimming_arm = [
   line(0xf0bd8e, 17, "M90 40 L112 54 L168 46 L184 38").hinged(56, 12, 0.14),
   line(0xf3e4cb, 25, "M56 12 L100 46").hinged(56, 12, 0.14),
+]
+
+const beckoning_arm = [
+  line(0xf0bd8e, 17, "M122 60 L182 66 L198 58").hinged(122, 60, 0.6),
+  line(0xf0bd8e, 17, "M90 40 L122 60"),
+  line(0xf3e4cb, 25, "M56 12 L100 46"),
 ]
 
 pub const whale = [
@@ -79,19 +88,35 @@ pub fn draw_seal(pen: Pen, scene: Scene, look: Outlook, pose: Pose) {
   placed(pen, position, turn: pose.tilt, size: size, () => draw_cutout(pen, seal, look.seconds))
 }
 
-// Nana swims alongside. As they come to her place she goes on ahead, and turns round to wait.
+// Where Nana is, and how wide she's drawn. That's negative once she has turned to face the diver.
+data Berth { position: Vector, width: F64 }
+
+// Small windows have no way past the diver's head that's clear of the panels. So to go ahead, Nana
+// folds edge on and unfolds there.
+fn berth_of(scene: Scene, stage: Stage) -> Berth {
+  bob = at(0.0, scene.seconds().sin() * 8.0)
+  width = ease((scene.nanas_lead - 0.5).abs(), 0.0, 0.5)
+  if scene.nanas_lead < 0.5 {
+    return Berth { position: stage.spot(at(-290.0, -222.0), at(196.0, -340.0)) + bob, width }
+  }
+
+  ahead = stage.spot(at(min(stage.width / 2.0 - 190.0, 640.0), -200.0), at(196.0, -290.0))
+  Berth { position: ahead + bob, width: if stage.is_tall { width } else { -width } }
+}
+
 pub fn draw_nana(pen: Pen, scene: Scene, look: Outlook) {
-  dive = scene.game.dive
-  to_go = distance_on(look.stage, dive.place.swim_work() - dive.swum)
-  alongside = look.stage.spot(at(-290.0, -255.0), at(200.0, -340.0))
-  ahead = look.stage.spot(at(530.0, -190.0), at(210.0, -290.0))
-  position = ahead.toward(alongside, ease(to_go, 0.0, 700.0)) + at(0.0, look.seconds.sin() * 8.0)
+  berth = berth_of(scene, look.stage)
   faded(pen, ease(scene.vigour(:memory), 0.0, 0.2), () => {
-    placed(pen, position, () => {
-      if not look.stage.is_tall { pen.scale(2.0 * ease(to_go, 0.0, 90.0) - 1.0, 1) }
+    placed(pen, berth.position, () => {
+      pen.scale(berth.width, 1)
       pen.rotate(look.stage.swimming_pose().tilt)
       draw_sparks(pen, look.seconds)
       draw_cutout(pen, nana, look.seconds)
+      if scene.game.dive.offer() is none {
+        draw_cutout(pen, swimming_arm, look.seconds)
+      } else {
+        draw_cutout(pen, beckoning_arm, look.seconds * 2.5)
+      }
     })
   })
 }
