@@ -161,8 +161,14 @@ fn on_the_way(scene: Scene) -> Caption {
 
   if unheeded is some(wonder) {
     or_else = if dive.working.legs == 0 { ", or to her legs to swim on" } else { "" }
-    is_unshown = dive.byway_near() is not none and dive.offer() is none
-    hint = if is_unshown { " Her memory knows a byway here." } else { "" }
+    hint = if dive.offer() is not none {
+      " Nana is beckoning, too."
+    } else if dive.byway_near() is not none {
+      " Her memory knows a byway here."
+    } else {
+      ""
+    }
+
     if wonder.sense == :eyes {
       return say(
         "Something folded is drifting near.",

@@ -1,7 +1,7 @@
 // All that's on the stage: the game, the breath that leads into it, and how awake each sense looks.
 import ./game { Game, Order, has_kept_a_calm_handful, only_workers_faded }
 import ./rules/breath { flock_size, mean_life, ticks_per_second }
-import ./rules/byways { Keepsake }
+import ./rules/byways { Detour, Keepsake }
 import ./rules/chambers { Chamber }
 import ./rules/dive { Ending, ascent_ticks, has_risen_a_tick }
 import ./rules/heart { has_felt_the_hand }
@@ -56,6 +56,11 @@ pub type Scene {
   pub readonly stroke: F64 = 0.0,
   // This is 0 while Nana swims alongside, and 1 once she has gone ahead.
   pub readonly nanas_lead: F64 = 0.0,
+  // The byway that she's in or has just left, how far it has closed around her, and how far she has
+  // turned round in it. Those go from 0 to 1.
+  pub readonly latest_detour: Detour? = none,
+  pub readonly seclusion: F64 = 0.0,
+  pub readonly turn: F64 = 0.0,
   vigours: [F64; chamber_count] = [0.0; chamber_count],
   // How many ticks it is since each wonder was in range and still to be noticed.
   ticks_since_beckoning: [F64; wonder_count] = [0.0; wonder_count],
@@ -263,6 +268,9 @@ pub fn Scene.step(edit self) {
     ticks = if is_beckoning { 0.0 } else { ticks + 1.0 }
   }
 
+  if @game.dive.detour is some(detour) { @latest_detour = detour }
+  @seclusion = slid(@seclusion, @game.dive.detour is not none and @is_herding())
+  @turn = if @seclusion == 0.0 { 0.0 } else { slid(@turn, @latest_detour?.has_turned == true) }
   @nanas_lead = slid(@nanas_lead, @is_nana_ahead())
   @stroke += 0.012 + @vigour(:legs) * 0.04 + F64(@game.dive.working.legs) * 0.001
 }

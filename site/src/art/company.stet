@@ -5,6 +5,7 @@ import ../rules/places { memory_work }
 import ../scene { Scene, ease }
 import ../stage { Pose, Stage }
 import ../vector { Vector, at }
+import ./byways { draw_trail }
 import ./colour { gold, plumage }
 import ./cutout { dots, draw_cutout, eye, line, shape }
 import ./outlook { Outlook }
@@ -100,12 +101,13 @@ fn berth_of(scene: Scene, stage: Stage) -> Berth {
     return Berth { position: stage.spot(at(-290.0, -222.0), at(196.0, -340.0)) + bob, width }
   }
 
-  ahead = stage.spot(at(min(stage.width / 2.0 - 190.0, 640.0), -200.0), at(196.0, -290.0))
+  ahead = stage.spot(at(min(stage.width / 2.0 - 210.0, 640.0), -200.0), at(196.0, -290.0))
   Berth { position: ahead + bob, width: if stage.is_tall { width } else { -width } }
 }
 
 pub fn draw_nana(pen: Pen, scene: Scene, look: Outlook) {
   berth = berth_of(scene, look.stage)
+  draw_trail(pen, scene, look, berth.position)
   faded(pen, ease(scene.vigour(:memory), 0.0, 0.2), () => {
     placed(pen, berth.position, () => {
       pen.scale(berth.width, 1)

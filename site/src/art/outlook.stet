@@ -8,7 +8,7 @@ import ./colour { Colour, rgb }
 
 pub data Palette { light: Colour, dark: Colour, sand: Colour, leaves: [Colour; 4] }
 
-fn palette(light: Int, dark: Int, sand: Int, leaves: [Int; 4]) -> Palette {
+pub fn palette(light: Int, dark: Int, sand: Int, leaves: [Int; 4]) -> Palette {
   [a, b, c, d] = leaves
   Palette {
     light: rgb(light),

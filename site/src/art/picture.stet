@@ -5,6 +5,7 @@ import ../scene { Scene }
 import ../stage { Pose, Stage }
 import ../vector { Vector, at }
 import ./birds { draw_flock }
+import ./byways { draw_byway, draw_doorways, draw_freed_keepsake }
 import ./colour { plumage }
 import ./company { draw_homecoming, draw_nana, draw_seal, draw_whale }
 import ./cupped_hand { draw_hand }
@@ -32,29 +33,38 @@ pub fn draw(pen: Pen, scene: Scene, stage: Stage, sharpness: F64) {
   draw_sea(pen, scene, look, pose)
   placed(pen, pose.origin, turn: pose.tilt, () => {
     draw_diver(pen, scene)
-    draw_net(pen, scene.game.dive, look)
+    faded(pen, 1.0 - scene.seclusion, () => draw_net(pen, scene.game.dive, look))
   })
 
   draw_seal(pen, scene, look, pose)
   if scene.just_noticed() is some(wonder) { draw_wonder(pen, wonder, scene, look) }
+  draw_freed_keepsake(pen, scene, look, pose.to_stage(hollow_of(:fingers).middle()))
   sky = pose.to_body(stage.spot(at(530.0, -290.0), at(170.0, -370.0)))
   placed(pen, pose.origin, turn: pose.tilt, () => draw_herding(pen, scene, pose.tilt, sky))
 }
 
 fn draw_sea(pen: Pen, scene: Scene, look: Outlook, pose: Pose) {
+  ear = pose.to_stage(hollow_of(:ears).middle())
+  if scene.seclusion < 1.0 { draw_route(pen, scene, look, ear) }
+  draw_byway(pen, scene, look)
+  faded(pen, scene.seclusion, () => draw_whale(pen, scene, look, ear))
+  draw_passing_wonders(pen, scene, look)
+  draw_nana(pen, scene, look)
+}
+
+fn draw_route(pen: Pen, scene: Scene, look: Outlook, ear: Vector) {
   draw_sky(pen, look)
   draw_water(pen, look)
   draw_bank(pen, look, :far)
-  draw_whale(pen, scene, look, pose.to_stage(hollow_of(:ears).middle()))
+  draw_whale(pen, scene, look, ear)
   draw_homecoming(pen, scene, look)
   draw_shoals(pen, look)
   draw_plants(pen, look, :middle)
   draw_landmark(pen, scene, look)
+  draw_doorways(pen, scene, look)
   draw_sand(pen, look, :middle)
   draw_bank(pen, look, :near)
   draw_specks(pen, look)
-  draw_passing_wonders(pen, scene, look)
-  draw_nana(pen, scene, look)
 }
 
 fn draw_herding(pen: Pen, scene: Scene, tilt: F64, sky: Vector) {

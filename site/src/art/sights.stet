@@ -12,11 +12,15 @@ import ./paper { Pen, cut, disc, faded, placed, raised, strip }
 
 const notes = "M-10 16 V-18 L20 -25 V9 M-10 16 A6 5 0 1 0 -10 17 M20 9 A6 5 0 1 0 20 10"
 
-// The one that she has just noticed is left out, to be laid over the rest of the picture.
+// The one that she has just noticed is left out, to be laid over the rest of the picture. In a
+// byway there are none, once any that had come to meet her has drifted off.
 pub fn draw_passing_wonders(pen: Pen, scene: Scene, look: Outlook) {
   for wonder in wonders_of(look.place) {
     is_near = wonder.lead(scene.game.dive).abs() <= range * 3 / 2 or scene.nearness(wonder) > 0.0
-    if is_near and scene.just_noticed() != wonder { draw_wonder(pen, wonder, scene, look) }
+    if is_near and scene.just_noticed() != wonder {
+      opacity = max(1.0 - scene.seclusion, scene.nearness(wonder))
+      faded(pen, opacity, () => draw_wonder(pen, wonder, scene, look))
+    }
   }
 }
 

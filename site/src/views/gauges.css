@@ -26,11 +26,9 @@
 .byways { position: relative; height: 18px; margin-top: 11px }
 .byways li { position: absolute; display: flex; align-items: center; justify-content: center; gap: 2px; height: 100%; margin: 0; padding: 0 3px; translate: -50%; border: 1px solid var(--pencil); border-radius: 3px; background: white; font-size: 13px; line-height: 1 }
 .byways li::before { content: ""; position: absolute; z-index: -1; bottom: 100%; left: 50%; height: 12px; border-left: 1px solid var(--pencil) }
-.byways svg, .byways b { position: relative }
-.byways svg { width: 0.9em; height: 0.9em }
 .byways .done { background: var(--plumage) }
 .byways .entered { width: 5.5em; border-color: var(--red); background: white }
-.byways span { position: absolute; left: 0; height: 100%; border-radius: 2px; background: var(--plumage) }
+.byways span { position: absolute; z-index: -1; left: 0; height: 100%; border-radius: 2px; background: var(--plumage) }
 
 /* A tag hangs from --x, unless that would put any of it off the screen. */
 .tags li { left: var(--x); translate: clamp(6px - var(--x), var(--shift), 100vw - 6px - var(--x) - 100%) -50%; padding: 1px 7px; border-left: 5px solid var(--plumage); border-radius: 2px; background: var(--paper); box-shadow: var(--cast); font-size: clamp(10px, 1.6vmin, 15px); white-space: nowrap }
