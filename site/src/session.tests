@@ -279,9 +279,10 @@ test "F goes back to herding, and does nothing else unless Nana is beckoning" {
   expect in_hand(tab).size == 1 and spare(tab) == 189 and tab.is_visible("Go up")
 }
 
-test "the help lists Space, H, F and Escape" {
+test "the help explains the byways, and lists Space, H, F and Escape" {
   tab = open_page()
   tab.click("Help")
+  expect tab.is_visible("Follow Nana") and tab.is_visible("Leave it")
   tab.click(css("summary"))
   for label in [
     "Cup the hand, or let go",

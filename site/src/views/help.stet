@@ -3,15 +3,16 @@ import widgets/dialog
 import widgets/shortcuts
 import ../keys
 import ../rules/breath { reserve }
+import ../rules/byways { enough_pairs }
 import ../rules/chambers { Chamber }
 
 table use_of(chamber: Chamber) -> Str {
   :chest   => "They rest here, and don’t fade."
   :legs    => "She kicks. More birds are faster, and cost no more in all."
-  :fingers => "She loosens a net that has snagged her."
+  :fingers => "She loosens a net that has snagged her, or a keepsake’s knot."
   :eyes    => "The grey sea unfolds, and its creatures come to meet her."
   :ears    => "She hears the whales."
-  :memory  => "Nana swims alongside. At her place, its story comes back."
+  :memory  => "Nana swims alongside, and shows the byways. At her place, its story comes back."
 }
 
 pub view Help(on.close) {
@@ -45,12 +46,21 @@ pub view Help(on.close) {
       "every bird that works for nothing, so keep a few back. "
       "When only {reserve} birds are left, Button the seal carries her up."
     </p>
+    <p>
+      "Each dive has two byways, and the route shows their prices. Near one, put a bird in her memory. "
+      <b>"Follow Nana"</b>
+      ", or F, then takes the whole price from Spare. Kick to the keepsake, and free it with pairs of "
+      "birds: fingers and eyes in the first byway, fingers and ears in the second. "
+      "Up to {enough_pairs} pairs count. Then kick back. She keeps it, however the dive ends. "
+      <b>"Leave it"</b>
+      ", or F again, turns her round early, and Spare regains what she no longer has to spend."
+    </p>
     <details>
       <summary>"With a keyboard"</summary>
       <shortcuts.Sheet commands={keys.commands}/>
       <p>
         "You can type ahead of the hand, and Escape forgets the keys that are waiting. "
-        "Space presses a button that has the focus, and a digit or H goes back to herding."
+        "Space presses a button that has the focus, and a digit, H or F goes back to herding."
       </p>
     </details>
     <footer><button class="primary" on.click={on.close()}>"Close"</button></footer>
