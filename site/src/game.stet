@@ -6,7 +6,7 @@ import ./herding/hand { Hand, Handful }
 import ./herding/lodging { are_still_at_work, has_kept_all_that_fit, workers }
 import ./rules/breath { faded_in, flock_size }
 import ./rules/chambers { Chamber }
-import ./rules/dive { Dive, Ending, has_faded_fairly, has_risen_a_tick }
+import ./rules/dive { Dive, Ending, has_faded_fairly, has_kept_to_her_byway, has_risen_a_tick }
 import ./rules/heart { Heart, has_felt_the_hand }
 import ./rules/places { Place }
 import ./rules/wonders { Attention, has_paid_a_tick }
@@ -108,6 +108,8 @@ pub fn Game.step(edit self) {
 
   // What she notices follows from this tick's work.
   claim has_paid_a_tick(old @attention, @attention, @dive)
+
+  claim has_kept_to_her_byway(old @dive, @dive)
 
   // Keys are taken in the order that they were typed, and one at a time.
   claim @orders == old @orders or (old @orders.size > 0 and @orders == (old @orders)[1..])

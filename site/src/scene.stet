@@ -3,7 +3,9 @@ import ./game { Game, Order, has_kept_a_calm_handful, only_workers_faded }
 import ./rules/breath { flock_size, mean_life, ticks_per_second }
 import ./rules/byways { Detour, Keepsake }
 import ./rules/chambers { Chamber }
-import ./rules/dive { Ending, ascent_ticks, has_risen_a_tick }
+import ./rules/dive {
+  Ending, ascent_ticks, has_followed_or_left, has_kept_to_her_byway, has_risen_a_tick,
+}
 import ./rules/heart { has_felt_the_hand }
 import ./rules/places { Place }
 import ./rules/wonders { Wonder, has_paid_a_tick }
@@ -65,10 +67,12 @@ pub type Scene {
   // How many ticks it is since each wonder was in range and still to be noticed.
   ticks_since_beckoning: [F64; wonder_count] = [0.0; wonder_count],
 }
-  // Only a tick or a new breath changes the birds' lives or the act, or touches a rescue.
+  // Only a tick or a new breath changes the birds' lives, her keepsakes or the act, or touches a
+  // rescue.
   claim every method except [step, breathe_in] {
     @act == old @act
       and identical(@game.dive.breath, old @game.dive.breath)
+      and @game.dive.keepsakes == old @game.dive.keepsakes
       and (old @game.dive.ending is none or identical(@game.dive, old @game.dive))
   }
 
@@ -169,6 +173,13 @@ pub fn Scene.answer(edit self, gesture: Gesture) {
     if not bird.is_resting() { identical(@game.flock.birds[i], bird) }
   }
 
+  // Only the player's choice takes her into a byway, or turns her round early.
+  claim if gesture == :follow_or_leave {
+    has_followed_or_left(old @game.dive, @game.dive)
+  } else {
+    @game.dive.detour == old @game.dive.detour
+  }
+
   match gesture {
     :point(spot) => @game.point_at(spot)
     :press(spot) => {
@@ -216,6 +227,11 @@ pub fn Scene.step(edit self) {
   claim if old @act == :diving {
     has_paid_a_tick(old @game.attention, @game.attention, @game.dive)
   }
+
+  // So does her way through a byway. A keepsake that comes free is a find, which the page then
+  // saves.
+  claim if old @act == :diving { has_kept_to_her_byway(old @game.dive, @game.dive) }
+  claim if @game.dive.keepsakes != old @game.dive.keepsakes { @game.finds() > old @game.finds() }
 
   // The game waits until she's under, and she never sets off unasked.
   claim if old @act != :diving { identical(@game, old @game) }

@@ -87,18 +87,31 @@ pub fn Detour.percent_done(self) -> Int {
 
 pub fn Detour.turn_round(edit self) { @has_turned = true }
 
-// Whether a tick's work has got her just as far along a byway as it should. Every kick counts on
-// the way out and back, and at the keepsake only pairs do, up to ten.
+// The kicks of one tick that get her anywhere. All do, as far as the keepsake or her route.
+pub spec fn useful_kicks(work: Work, detour: Detour) -> Int {
+  way_out = (detour.keepsake.price - 10) * mean_life / 2
+  min(
+    work.legs,
+    if detour.has_turned { detour.swum_out - detour.swum_back } else { way_out - detour.swum_out },
+  )
+}
+
+// The pairs of one tick that loosen anything. Up to ten do, at a keepsake that she hasn't left.
+pub spec fn useful_pairs(work: Work, detour: Detour) -> Int {
+  is_there =
+    not detour.has_turned and 2 * detour.swum_out == (detour.keepsake.price - 10) * mean_life
+  pairs = min(min(work.fingers, work.at(detour.keepsake.sense)), 10)
+  if is_there { min(pairs, 10 * 600 - detour.loosened) } else { 0 }
+}
+
+// Whether a tick's work has got her just as far along a byway as it should.
 pub spec fn has_gone_on_by(work: Work, was: Detour, now: Detour) -> Bool {
-  way_out = (was.keepsake.price - 10) * mean_life / 2
-  is_there = not was.has_turned and was.swum_out == way_out
-  pairs = if is_there { min(min(work.fingers, work.at(was.keepsake.sense)), 10) } else { 0 }
+  kicks = useful_kicks(work, was)
   now.keepsake == was.keepsake
-    and now.swum_out == min(was.swum_out + if was.has_turned { 0 } else { work.legs }, way_out)
-    and now.loosened == min(was.loosened + pairs, 10 * 600)
+    and now.swum_out == was.swum_out + if was.has_turned { 0 } else { kicks }
+    and now.swum_back == was.swum_back + if was.has_turned { kicks } else { 0 }
+    and now.loosened == was.loosened + useful_pairs(work, was)
     and now.has_turned == (was.has_turned or now.loosened == 10 * 600)
-    and now.swum_back
-      == min(was.swum_back + if was.has_turned { work.legs } else { 0 }, was.swum_out)
 }
 
 pub fn Detour.step(edit self, work: Work) {

@@ -2,7 +2,7 @@
 import ./breath {
   Breath, faded_in, flock_size, full_strength, longest_life, mean_life, reserve, ticks_per_second,
 }
-import ./byways { Detour, Keepsake }
+import ./byways { Detour, Keepsake, has_gone_on_by, useful_kicks, useful_pairs }
 import ./chambers { Chamber, Depth, Work }
 import ./places { Place, memory_work }
 
@@ -39,6 +39,32 @@ pub type Dive {
   // She's never left below with a low flock.
   claim if @ending is none { @breath.birds > 30 and @ticks_risen == 0 }
   claim if @ending == Ending.ran_low { @breath.birds == 30 }
+  // She's only in a byway that leads off this part of her route, and has its keepsake once it's
+  // free.
+  claim if @detour is some(detour) {
+    detour.keepsake.is_near(@place, @swum)
+      and not detour.is_over()
+      and @keepsakes.has(detour.keepsake) == detour.has_freed_keepsake()
+  }
+  // Nothing gives back the price of a keepsake that she has freed.
+  claim most_surplus(self) <= first_surplus(@place)
+  claim every keepsake in @keepsakes {
+    keepsake.place == @place
+      and most_surplus(self) + keepsake.price * mean_life <= first_surplus(@place)
+  }
+  // So on the last three dives, no breath gets both.
+  claim if @place is :wreck | :lanterns | :doorstep {
+    @keepsakes.size + Int(@quest() is not none) <= 1
+  }
+
+spec fn first_surplus(place: Place) -> Int {
+  full_strength - place.swim_work() - place.net_work() - memory_work - reserve * longest_life
+}
+
+// Her surplus, if she were given back the whole price of the keepsake that she's after.
+spec fn most_surplus(dive: Dive) -> Int {
+  dive.surplus() + (dive.quest()?.price else 0) * mean_life
+}
 
 pub fn Dive.new(place: Place) -> Dive {
   claim result.breath.birds == 300 and result.ending is none
@@ -142,6 +168,23 @@ pub spec fn has_risen_a_tick(was: Dive, now: Dive) -> Bool {
     and now.depth() <= was.depth()
 }
 
+// Whether a tick has done just what it should in a byway, and has neither led her into one nor
+// freed or lost a keepsake otherwise.
+pub spec fn has_kept_to_her_byway(was: Dive, now: Dive) -> Bool {
+  detour = was.detour else return now.detour is none and now.keepsakes == was.keepsakes
+  (kicks, pairs) = (useful_kicks(now.working, detour), useful_pairs(now.working, detour))
+  is_freed = pairs > 0 and detour.loosened + pairs == 10 * 600
+  is_back = detour.has_turned and detour.swum_back + kicks == detour.swum_out
+  wasted = now.working.total() - kicks - 2 * pairs
+  (now.swum, now.loosened, now.recalled) == (was.swum, was.loosened, was.recalled)
+    and now.surplus() == was.surplus() - wasted
+    and now.keepsakes == if is_freed { was.keepsakes + [detour.keepsake] } else { was.keepsakes }
+    and match now.detour {
+      some(later) => not is_back and has_gone_on_by(now.working, detour, later)
+      none => is_back
+    }
+}
+
 // Moves the dive on by one tick. `posts` says where each bird is working.
 pub fn Dive.step(edit self, posts: [Chamber]) {
   require posts.size == flock_size
@@ -171,6 +214,8 @@ pub fn Dive.step(edit self, posts: [Chamber]) {
   spec at_memory = if needed == :memory { 5 } else { 0 }
   claim @loosened == min(old @loosened + min(@working.fingers, at_net), goal.net_work())
   claim @recalled == min(old @recalled + min(@working.memory, at_memory), memory_work)
+
+  claim has_kept_to_her_byway(old self, self)
 
   // A tick never turns her back unasked.
   claim if @ending == Ending.turned_back { old @ending == Ending.turned_back }
@@ -216,9 +261,43 @@ pub fn Dive.turn_back(edit self) {
   if @ending is none { @ending = :turned_back }
 }
 
+pub spec fn can_follow_nana(dive: Dive, keepsake: Keepsake) -> Bool {
+  dive.ending is none
+    and dive.detour is none
+    and dive.working.memory > 0
+    and keepsake.place == dive.place
+    and (keepsake.after - 14) * mean_life <= dive.swum <= (keepsake.after + 14) * mean_life
+    and not dive.keepsakes.has(keepsake)
+    and keepsake.price <= dive.spare_birds()
+}
+
+// Whether she has entered the byway that she could, from its start and for its whole price, or has
+// turned round in the one that she was in. Nothing else may have changed.
+pub spec fn has_followed_or_left(was: Dive, now: Dive) -> Bool {
+  has_followed = every keepsake: Keepsake {
+    if can_follow_nana(was, keepsake) {
+      now.detour == Detour(keepsake) and now.spare_birds() == was.spare_birds() - keepsake.price
+    }
+  }
+
+  is_as_asked = if was.ending is none and was.detour is some(detour) and not detour.has_turned {
+    // She has only the way that she came still to swim.
+    unspent = detour.keepsake.price * mean_life - 2 * detour.swum_out - 2 * detour.loosened
+    now.quest() is none
+      and now.surplus() == was.surplus() + unspent
+      and (now.detour?.distance_from_route() else 0) == detour.swum_out
+  } else {
+    now.detour == was.detour or any keepsake: Keepsake { can_follow_nana(was, keepsake) }
+  }
+
+  has_followed and is_as_asked and identical(now, Dive { ..was, detour: now.detour })
+}
+
 // Follows Nana if she's beckoning and Spare covers the price, or gives up a keepsake that isn't
 // free yet. Otherwise it does nothing.
 pub fn Dive.follow_or_leave(edit self) {
+  claim has_followed_or_left(old self, self)
+
   if @offer() is some(keepsake) {
     if @birds_lacking_for(keepsake) == 0 { @detour = Detour(keepsake) }
   } else if @can_leave_it() and edit @detour is some(detour) {
