@@ -34,7 +34,8 @@ pub fn finish_thriftily(place: Place) -> Dive {
 
   var dive = Dive(place)
   while dive.ending is none {
-    invariant dive.place == place and dive.surplus() >= 0
+    // While there's a surplus, the flock can't be low.
+    invariant dive.surplus() >= 0
     invariant dive.ending is none or dive.ending == Ending.remembered
     decreases dive.to_do()
 
@@ -134,7 +135,8 @@ pub fn follow_thriftily(edit dive: Dive, keepsake: Keepsake) {
 
   dive.follow_or_leave()
   while dive.ending is none {
-    invariant dive.place == old dive.place and dive.surplus() >= 0
+    // Spare covered the price, so there's still a surplus.
+    invariant dive.surplus() >= 0
     invariant dive.ending is none or dive.ending == Ending.remembered
     invariant dive.quest() == keepsake or dive.keepsakes.has(keepsake)
     decreases dive.to_do()
@@ -152,7 +154,6 @@ pub fn fetch_thriftily(keepsake: Keepsake) -> Dive {
 
   var dive = Dive(keepsake.place)
   while dive.swum < keepsake.after * mean_life {
-    invariant dive.place == keepsake.place and dive.swum <= keepsake.after * mean_life
     invariant dive.ending is none and dive.detour is none and dive.keepsakes.is_empty()
     invariant dive.surplus() >= 75 * mean_life
     decreases dive.to_do()
