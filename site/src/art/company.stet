@@ -101,7 +101,7 @@ fn berth_of(scene: Scene, stage: Stage) -> Berth {
     return Berth { position: stage.spot(at(-290.0, -222.0), at(196.0, -340.0)) + bob, width }
   }
 
-  ahead = stage.spot(at(min(stage.width / 2.0 - 210.0, 640.0), -200.0), at(196.0, -290.0))
+  ahead = stage.spot(at(min(stage.width / 2.0 - 200.0, 640.0), -140.0), at(196.0, -290.0))
   Berth { position: ahead + bob, width: if stage.is_tall { width } else { -width } }
 }
 
