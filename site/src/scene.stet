@@ -43,10 +43,13 @@ pub type Gesture =
   | follow_or_leave
   | interrupt
   | turn_back
+  | dive_again
 
 pub type Scene {
   pub readonly game: Game,
   pub readonly act: Act = :afloat,
+  // Whether the player has asked for another breath at this place, which she has yet to take.
+  pub readonly will_dive_again: Bool = false,
   pub readonly ticks: Int = 0,
   // The tick on which she last noticed something.
   pub readonly latest_notice: Int = 0,
@@ -69,7 +72,7 @@ pub type Scene {
 }
   // Only a tick or a new breath changes the birds' lives, her keepsakes or the act, or touches a
   // rescue.
-  claim every method except [step, breathe_in] {
+  claim every method except [step, breathe_in, set_off_if_asked] {
     @act == old @act
       and identical(@game.dive.breath, old @game.dive.breath)
       and @game.dive.keepsakes == old @game.dive.keepsakes
@@ -129,6 +132,10 @@ fn Scene.is_nana_ahead(self) -> Bool {
 
 pub fn Scene.is_herding(self) -> Bool { @act == :diving and @game.dive.ending is none }
 
+pub fn Scene.can_dive_again(self) -> Bool {
+  not @will_dive_again and (@act == :diving or @game.dive.has_surfaced())
+}
+
 // This is 0 while her head is above the water, and 1 once she's swimming below it.
 pub fn Scene.submersion(self) -> F64 {
   match @act {
@@ -164,6 +171,12 @@ pub fn Scene.breathe_in(edit self, place: Place) {
   if @act != :afloat { return }
   @game = Game(place)
   @act = :inhaling(0)
+  @will_dive_again = false
+}
+
+// Takes the breath that the player has asked for, once she's afloat.
+pub fn Scene.set_off_if_asked(edit self) {
+  if @will_dive_again { @breathe_in(@game.dive.place) }
 }
 
 pub fn Scene.answer(edit self, gesture: Gesture) {
@@ -192,6 +205,11 @@ pub fn Scene.answer(edit self, gesture: Gesture) {
     :follow_or_leave => @game.follow_or_leave()
     :interrupt => @game.drop_gesture()
     :turn_back => @game.turn_back()
+    :dive_again => if @can_dive_again() {
+      // No new bird appears until she surfaces, so she has to go up first.
+      @game.turn_back()
+      @will_dive_again = true
+    }
   }
 }
 
