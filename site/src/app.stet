@@ -36,7 +36,12 @@ view Page() {
     }
     if session.overlay is some(overlay) {
       match overlay {
-        :report => <Report game={present.now.game} on.close={session.show(none)}/>
+        :report => <Report
+          game={present.now.game}
+          on.close={session.show(none)}
+          on.dive_again={session.dive_again()}
+          on.keydown={session.press_key(event)}
+        />
         :logbook => <Logbook journal={session.logbook} on.close={session.show(none)}/>
         :help => <Help on.close={session.show(none)}/>
       }

@@ -1,5 +1,5 @@
 // What a player does, for the page's tests. The window is 1280 by 800 unless a test resizes it.
-import test_tabs { BoundingBox, BrowserTab, css, open_blank_tab, wait }
+import test_tabs { BoundingBox, BrowserTab, becomes_true, css, open_blank_tab, wait }
 
 pub const sea = "canvas"
 
@@ -59,6 +59,16 @@ pub fn type_keys(tab: BrowserTab, typed: Str) {
   for key in typed.words() { tab.press(key) }
 }
 
+// Keeps some chambers supplied from the keyboard, until `is_done`.
+pub fn supply(tab: BrowserTab, digits: Str, is_done: fn() -> Bool) {
+  for _ in 0..20 {
+    for digit in digits.words() { type_keys(tab, "1 space {digit} space") }
+    if becomes_true(9s, is_done) { break }
+  }
+
+  expect is_done()
+}
+
 pub fn is_grey(tab: BrowserTab, spot: (F64, F64)) -> Bool {
   colour = tab.color_at(css(sea), spot.0, spot.1)
   (colour.r - colour.g).abs() < 12 and (colour.g - colour.b).abs() < 12
@@ -70,9 +80,13 @@ pub fn at_work(tab: BrowserTab) -> List<Text> { tab.texts(css(".tags .done:not(.
 // The birds, the spare ones, the depth and her pulse.
 pub fn readings(tab: BrowserTab) -> List<Text> { tab.texts(css(".gauges dd")) }
 
-// Swims to the garden's first byway, and stops there with birds in her memory.
 pub fn call_nana_in_the_garden(tab: BrowserTab) {
   dive_in(tab)
+  swim_to_nana(tab)
+}
+
+// Swims to the garden's first byway, and stops there with birds in her memory.
+pub fn swim_to_nana(tab: BrowserTab) {
   type_keys(tab, "1 space 2 space h h 1 space 6 space h 2 space 1 space")
   wait(11s)
   expect at_work(tab) == ["Memory 5"]

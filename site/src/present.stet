@@ -7,4 +7,5 @@ pub var now = Scene()
 
 pub fn step() { @now.step() }
 pub fn breathe_in(place: Place) { @now.breathe_in(place) }
+pub fn set_off_if_asked() { @now.set_off_if_asked() }
 pub fn answer(gesture: Gesture) { @now.answer(gesture) }

@@ -71,6 +71,7 @@ fn tick() {
   if not was_diving { close_under_holder() }
   for tone in score.tones_for(present.now) { sound.play(tone) }
   if present.now.game.finds() > found { write_down_finds() }
+  present.set_off_if_asked()
   if was_diving and present.now.act == :afloat { show(:report) }
 }
 
@@ -90,6 +91,16 @@ fn write_down_finds() {
 pub fn breathe_in(place: Place) {
   if @logbook.is_open(place) { present.breathe_in(place) }
   sound.wake()
+  Window.focus("sea")
+}
+
+// Under water, a later tick sets her off. From a report she's afloat already.
+pub fn dive_again() {
+  is_offered = if present.now.act == :afloat { @overlay == :report } else { @overlay is none }
+  if not is_offered or not present.now.can_dive_again() { return }
+  @overlay = none
+  present.answer(:dive_again)
+  present.set_off_if_asked()
   Window.focus("sea")
 }
 
@@ -132,12 +143,14 @@ pub fn lift_pointer(event: PointerEvent) {
 }
 
 pub fn press_key(event: KeyEvent) {
-  if @overlay is not none or event.repeat or is_for_a_button(event) { return }
-  key = @listener.press(event, keys.accepted) else return
+  if @overlay == :help or @overlay == :logbook or event.repeat or is_for_a_button(event) { return }
+  commands = if @overlay == :report { keys.in_report } else { keys.accepted }
+  key = @listener.press(event, commands) else return
   match key {
     :give(order) => give(order)
     :follow_or_leave => answer_key(:follow_or_leave)
     :take_back => interrupt()
+    :dive_again => dive_again()
   }
 }
 

@@ -19,3 +19,7 @@ blockquote { margin: 0 0 16px; padding: 12px 18px; border: 0; background: #ffe1e
 .shares { display: flex; flex-wrap: wrap; gap: 2px 16px; margin-top: 6px; font-size: 13px }
 .shares li { margin: 0 }
 .shares li::before { content: ""; display: inline-block; width: 10px; height: 10px; margin-right: 5px; border: 1px solid var(--pencil); background: var(--plumage) }
+
+/* "Back to the chart" is at the right, and is the first that Tab reaches. */
+footer.choices { gap: 8px }
+.choices .primary { order: 1 }

@@ -13,10 +13,10 @@ import ../rules/wonders { Wonder, wonders_of }
 import ../story
 import ./mark { KeepsakeMark, Mark }
 
-pub view Report(game: Game, on.close) {
+pub view Report(game: Game, on.close, on.dive_again, ...dialog) {
   live place = game.dive.place
 
-  <dialog.AlertDialog class="book" aria-label="After the dive" on.close={on.close()}>
+  <dialog.AlertDialog class="book" aria-label="After the dive" on.close={on.close()} ...>
     <h2 tabindex="-1" autofocus>{story.title_of(@place)}</h2>
     if game.dive.ending is some(ending) { <p class="outcome">{outcome(ending, @place)}</p> }
     <Finds
@@ -26,7 +26,10 @@ pub view Report(game: Game, on.close) {
     />
     <Keepsakes place={@place} freed={game.dive.keepsakes}/>
     <Spending dive={game.dive}/>
-    <footer><button class="primary" on.click={on.close()}>"Back to the chart"</button></footer>
+    <footer class="choices">
+      <button class="primary" on.click={on.close()}>"Back to the chart"</button>
+      <button title="Start this dive again (A)" on.click={on.dive_again()}>"Dive again"</button>
+    </footer>
   </dialog.AlertDialog>
 }
 

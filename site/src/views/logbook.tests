@@ -1,7 +1,7 @@
 import json
 import test_tabs { BrowserTab, becomes_true, css, wait }
 import ../helpers {
-  at_work, chest, dive_in, ears, eyes, fingers, herd, legs, memory, open_page, readings, type_keys,
+  at_work, chest, dive_in, ears, eyes, fingers, herd, legs, memory, open_page, readings, supply, type_keys,
 }
 
 with test_tabs
@@ -113,16 +113,6 @@ test "the chart and the logbook show each keepsake that's found, and the letter 
   expect tab.count(css(".keepsakes .portrait")) == count
   expect tab.is_visible("A letter from Nana") == (count == 10)
   expect tab.is_visible("All my love, Nana") == (count == 10)
-}
-
-// Keeps some chambers supplied from the keyboard, until `is_done`.
-fn supply(tab: BrowserTab, digits: Str, is_done: fn() -> Bool) {
-  for _ in 0..20 {
-    for digit in digits.words() { type_keys(tab, "1 space {digit} space") }
-    if becomes_true(9s, is_done) { break }
-  }
-
-  expect is_done()
 }
 
 test "a keepsake is saved as it comes free, and is kept when the flock runs low" {
