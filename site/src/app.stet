@@ -6,7 +6,9 @@ import ./rules/dive { Dive }
 import ./scene { Scene }
 import ./session
 import ./sound
-import ./views/gauges { BywayButton, Captions, Gauges, HandCount, HandfulButton, Route, Tags }
+import ./views/gauges {
+  BywayButton, Captions, DiveAgainButton, Gauges, HandCount, HandfulButton, Route, Tags,
+}
 import ./views/help { Help }
 import ./views/logbook { Logbook, Report }
 import ./views/sea_canvas { SeaCanvas }
@@ -34,6 +36,7 @@ view Page() {
     if present.now.game.dive.offer() is not none or present.now.game.dive.can_leave_it() {
       <BywayButton/>
     }
+    if present.now.act == :diving { <DiveAgainButton/> }
     if session.overlay is some(overlay) {
       match overlay {
         :report => <Report

@@ -21,7 +21,7 @@ pub fn caption_for(scene: Scene) -> Caption {
     )
   }
 
-  if dive.ending is some(ending) { return on_the_way_up(dive, ending) }
+  if dive.ending is some(ending) { return on_the_way_up(dive, ending, scene.will_dive_again) }
   if scene.game.heart.is_racing() {
     return say(
       "Her heart is racing, and the flock scatters.",
@@ -49,9 +49,10 @@ pub fn caption_for(scene: Scene) -> Caption {
   if dive.needs() == :legs { on_the_way(scene) } else { at_a_standstill(dive) }
 }
 
-fn on_the_way_up(dive: Dive, ending: Ending) -> Caption {
+fn on_the_way_up(dive: Dive, ending: Ending, will_dive_again: Bool) -> Caption {
   match ending {
     :remembered => Caption { line: story.memory_of(dive.place)[2], is_memory: true }
+    _ if will_dive_again => say("She’ll dive again.", "Button carries her up for a new breath.")
     :ran_low => say("The flock is low, and Button knows it.", "He carries her safely up.")
     :turned_back => say("That’s enough for one breath.", "Button carries her safely up.")
   }

@@ -156,3 +156,17 @@ test "someone who does only what the captions say gets through a byway with its 
 
   expect scene.game.dive.detour is none and scene.game.dive.keepsakes == [keepsake]
 }
+
+test "the caption says that she'll dive again, except over the last line of a memory" {
+  var scene = under_way(:garden)
+  has_remembered = each(false, true)
+  if has_remembered {
+    skip_to(edit scene, 70)
+    send_handful(edit scene, :memory)
+    while scene.is_herding() { scene.step() }
+  }
+
+  scene.answer(:dive_again)
+  expect caption_for(scene).line
+    == if has_remembered { story.memory_of(:garden)[2] } else { "She’ll dive again." }
+}

@@ -107,5 +107,6 @@ pub fn covers_on(tab: BrowserTab, width: Int, height: Int) -> List<BoundingBox> 
     height: tallest,
   }
 
-  tab.bounding_boxes(css(".tags li, .gauges, .route, .handful, .tools, .byway-button")) + [room]
+  tab.bounding_boxes(css(".tags li, .gauges, .route, .handful, .tools, .byway-button, .dive-again"))
+    + [room]
 }

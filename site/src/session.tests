@@ -80,8 +80,8 @@ test "Space does just what a click does, on every button in a dive" {
   clicked.click("Breathe in")
   dive_in(keyed)
 
-  // Go up comes last, since it ends the herding.
-  buttons = ["Sound", "Help", "Handful 40", "Go up"]
+  // Go up comes after the others that need her to be herding.
+  buttons = ["Sound", "Help", "Handful 40", "Go up", "Dive again"]
   expect keyed.count(css("button")) == buttons.size
   for button in buttons {
     before = keyed.screen()
@@ -487,4 +487,63 @@ test "an A that's held down asks only once" {
   }
 
   expect tab.is_visible("Go up")
+}
+
+test "Dive again is over the sea from when herding begins, and on the way up it skips the report" {
+  set_time_limit(120s)
+  tab = open_page()
+  expect not tab.is_visible("Dive again")
+  tab.click("Breathe in")
+  wait(4600ms)
+  expect not tab.is_visible("Dive again")
+  wait(1s)
+  box = tab.bounding_box("Dive again")
+  tab.click("Go up")
+  wait(5s)
+  expect tab.bounding_box("Dive again") == box
+  tab.click("Dive again")
+  expect tab.is_disabled("Dive again") and tab.is_visible("She’ll dive again.")
+
+  // The help holds up the way there, but doesn't take the request back.
+  tab.click("Help")
+  wait(10s)
+  tab.click("Close")
+  wait(2s)
+  expect not tab.is_visible("Dive again") and tab.count(css("dialog, .chart")) == 0
+  wait(5s)
+  expect_a_fresh_dive(tab, "The Kitchen Garden, 6 m", 189)
+  expect not tab.is_disabled("Dive again")
+  go_up(tab)
+  tab.click("Back to the chart")
+  expect not tab.is_visible("Dive again")
+}
+
+test "a second finger presses Dive again, and the first cups the hand if it's held all the while" {
+  set_time_limit(120s)
+  tab = open_page()
+  dive_in(tab)
+  tab.press("h")
+  tab.finger_down(css(sea), chest.0, chest.1)
+  wait(1s)
+  expect in_hand(tab) == ["15"]
+  tab.finger_down("Dive again", 20.0, 20.0, finger: 2)
+  tab.finger_up(finger: 2)
+  wait(1s)
+  expect tab.is_disabled("Dive again") and in_hand(tab) == []
+  wait(12s)
+  expect in_hand(tab) == ["40"] and tab.is_visible("Go up")
+}
+
+test "A still works in a report after a click outside it" {
+  set_time_limit(120s)
+  tab = open_page()
+  dive_in(tab)
+  go_up(tab)
+  tab.point_at(css("dialog"), -100.0, 20.0)
+  tab.pointer_down()
+  tab.pointer_up()
+  expect tab.is_visible("Back to the chart")
+  tab.press("a")
+  wait(6s)
+  expect_a_fresh_dive(tab, "The Kitchen Garden, 6 m", 189)
 }

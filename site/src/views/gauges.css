@@ -10,6 +10,10 @@
 .handful:hover { background: white }
 .handful span { display: flex; align-items: center; justify-content: center; gap: 3px }
 
+.dive-again { position: absolute; top: 64px; right: 14px; height: 44px; border: 0; background: var(--paper); color: var(--ink); box-shadow: var(--cast); touch-action: manipulation }
+.dive-again:enabled:hover { background: white }
+.dive-again:disabled { outline: 2px dashed var(--pencil); outline-offset: -2px; color: var(--pencil); opacity: 1 }
+
 .byway-button { position: absolute; z-index: 1; left: max(6px, var(--x) - var(--width) / 2); translate: 0 -50%; --width: 156px; display: grid; place-content: center; gap: 0; width: var(--width); height: 58px; padding: 0; border: 2px solid var(--ink); border-radius: 4px; background: var(--paper); color: var(--ink); box-shadow: var(--cast); white-space: nowrap; touch-action: manipulation }
 .byway-button span { font: 21px/1.15 var(--serif) }
 .byway-button small { font-size: 14px; line-height: 1.2; color: inherit }
@@ -72,6 +76,11 @@
 
 @media (max-width: 660px) {
   .route { top: 62px; left: 80px; translate: none; width: calc(100% - 94px) }
+}
+
+/* On a phone it's in the open water at the left, where a slip from another button won't end a dive. */
+@media (max-width: 660px), (max-height: 520px) {
+  .dive-again { top: 50%; right: auto; left: 14px; translate: 0 -50%; flex-direction: column; gap: 2px; width: 48px; height: 52px; padding: 0; font-size: 12px; line-height: 1; white-space: normal }
 }
 
 @media (max-width: 340px) {

@@ -39,6 +39,20 @@ pub view HandfulButton() {
   </button>
 }
 
+// It stays on the way up, and is greyed once it has been pressed. A browser makes no click of a tap
+// while another finger is down, so under a held pointer the press itself acts.
+pub view DiveAgainButton() {
+  <button
+    class="dive-again slip"
+    title="Start this dive again (A)"
+    disabled={not present.now.can_dive_again()}
+    on.pointerdown={if session.is_pointer_held() and event.button == 0 { session.dive_again() }}
+    on.click={session.dive_again()}
+  >
+    <Icon name={icons.rotate_ccw}/><span>"Dive again"</span>
+  </button>
+}
+
 // It offers the byway that Nana is beckoning to, and then lets her give it up.
 pub view BywayButton() {
   live dive = present.now.game.dive

@@ -113,8 +113,8 @@ test "with or without its count, each tag shows whole beside its own, in every w
 // The tags that are partly off the screen, under a panel or another tag, or not by their chambers.
 fn misplaced_tags(tab: BrowserTab, width: Int, height: Int) -> List<Text> {
   boxes = tab.bounding_boxes(css(".tags li"))
-  panels = tab.bounding_boxes(css(".gauges, .route, .caption, .tools, .handful"))
-  expect boxes.size == 6 and panels.size == 5
+  panels = tab.bounding_boxes(css(".gauges, .route, .caption, .tools, .handful, .dive-again"))
+  expect boxes.size == 6 and panels.size == 6
   expect panels.all(panel => fits(panel, width, height))
   expect panels.all(panel => panels.count(other => other.overlaps(panel)) == 1)
   var misplaced = List<Text>()
@@ -157,7 +157,7 @@ test "on a phone, the tags of her ears and her chest are beside them" {
   expect astray == []
 }
 
-test "the byway's button is big enough to tap, and clear of all else, in every window" {
+test "the byway's button and Dive again are big enough to tap, and clear of all else, in every window" {
   set_time_limit(5m)
   tab = open_page()
   call_nana_in_the_garden(tab)
@@ -167,12 +167,14 @@ test "the byway's button is big enough to tap, and clear of all else, in every w
   for (width, height) in windows {
     tab.resize(width, height)
     wait(200ms)
-    button = tab.bounding_box(css(".byway-button"))
-    expect fits(button, width, height) and button.height >= 44.0
-    expect not tab.overflows_horizontally(css(".byway-button"))
-    covers = covers_on(tab, width, height).filter(cover => cover.overlaps(button))
-    expect (width, height, covers) == (width, height, [button])
-    expect Chamber.all.all(chamber => gap_between(button, chamber, Stage(width, height)) > 26.0)
+    for target in [css(".byway-button"), css(".dive-again")] {
+      button = tab.bounding_box(target)
+      expect fits(button, width, height) and min(button.width, button.height) >= 44.0
+      expect not tab.overflows_horizontally(target)
+      covers = covers_on(tab, width, height).filter(cover => cover.overlaps(button))
+      expect (width, height, covers) == (width, height, [button])
+      expect Chamber.all.all(chamber => gap_between(button, chamber, Stage(width, height)) > 26.0)
+    }
   }
 }
 

@@ -1,7 +1,8 @@
 import json
 import test_tabs { BrowserTab, becomes_true, css, wait }
 import ../helpers {
-  at_work, chest, dive_in, ears, eyes, fingers, herd, legs, memory, open_page, readings, supply, type_keys,
+  at_work, chest, dive_in, ears, eyes, fingers, fits, herd, legs, memory, open_page, readings,
+  supply, type_keys, windows,
 }
 
 with test_tabs
@@ -141,4 +142,21 @@ test "a keepsake is saved as it comes free, and is kept when the flock runs low"
   tab.click("Logbook")
   expect tab.is_visible("4 of 5 memories, 0 of 18 wonders, and 1 of 10 keepsakes.")
   expect tab.texts(css(".keepsakes b")) == ["A pink conch"]
+}
+
+test "both of a report's buttons show whole in every window" {
+  set_time_limit(120s)
+  tab = open_page()
+  dive_in(tab)
+  tab.click("Go up")
+  wait(7s)
+  for (width, height) in windows {
+    tab.resize(width, height)
+    (again, back) = (tab.bounding_box("Dive again"), tab.bounding_box("Back to the chart"))
+    book = tab.bounding_box(css("dialog"))
+    expect fits(book, width, height)
+    expect book.x <= again.x and again.x + again.width < back.x <= book.x + book.width - back.width
+    expect again.y == back.y and book.y <= back.y <= book.y + book.height - back.height
+    expect not tab.overflows_horizontally(css("dialog, dialog button"))
+  }
 }
