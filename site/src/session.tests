@@ -279,16 +279,19 @@ test "F goes back to herding, and does nothing else unless Nana is beckoning" {
   expect in_hand(tab).size == 1 and spare(tab) == 189 and tab.is_visible("Go up")
 }
 
-test "the help explains the byways, and lists Space, H, F and Escape" {
+test "the help explains the byways and diving again, and lists Space, H, F, Escape and A" {
   tab = open_page()
   tab.click("Help")
-  expect tab.is_visible("Follow Nana") and tab.is_visible("Leave it")
+  expect tab.is_visible("Follow Nana")
+    and tab.is_visible("Leave it")
+    and tab.is_visible("Dive again")
   tab.click(css("summary"))
   for label in [
     "Cup the hand, or let go",
     "Change the size of a handful",
     "Follow Nana, or leave it",
     "Take back a gesture",
+    "Start this dive again",
   ] {
     expect tab.is_visible(label)
   }

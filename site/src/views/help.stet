@@ -55,6 +55,12 @@ pub view Help(on.close) {
       <b>"Leave it"</b>
       ", or F again, turns her round early, and Spare regains what she no longer has to spend."
     </p>
+    <p>
+      <b>"Dive again"</b>
+      ", or A, starts the same dive afresh, from under water or from its report. "
+      "Button carries her up first, and she takes a whole new breath. "
+      "The logbook keeps all that she has found."
+    </p>
     <details>
       <summary>"With a keyboard"</summary>
       <shortcuts.Sheet commands={keys.commands}/>
