@@ -18,6 +18,9 @@ import ./views/shore { Chart, Title }
 claim never uses Breath.new except [Scene.breathe_in, Scene.new]
 claim never uses Dive.step except [Scene.step]
 
+// She sets off only from the chart, or on a request to dive again.
+claim never uses Scene.breathe_in except [session.breathe_in, Scene.set_off_if_asked]
+
 view Page() {
   <main class="light" on.keydown={session.press_key(event)}>
     <SeaCanvas/>

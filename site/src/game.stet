@@ -87,6 +87,7 @@ pub fn Game.step(edit self) {
 
   // Nor can they hold up her rescue.
   claim if old @dive.ending is not none { has_risen_a_tick(old @dive, @dive) }
+  claim if old @dive.ending is not none { has_the_same_finds(old self, self) }
 
   // Nor turn her back unasked.
   claim if @dive.ending == Ending.turned_back { old @dive.ending == Ending.turned_back }
@@ -138,6 +139,12 @@ pub fn Game.birds_in(self, chamber: Chamber) -> Int {
 // How many things she has to write in her logbook.
 pub fn Game.finds(self) -> Int {
   @attention.noticed.size + @dive.keepsakes.size + if @dive.memory() is none { 0 } else { 1 }
+}
+
+pub spec fn has_the_same_finds(was: Game, now: Game) -> Bool {
+  now.dive.memory() == was.dive.memory()
+    and now.attention.noticed == was.attention.noticed
+    and now.dive.keepsakes == was.dive.keepsakes
 }
 
 pub fn Game.turn_back(edit self) {

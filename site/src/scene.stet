@@ -1,5 +1,5 @@
 // All that's on the stage: the game, the breath that leads into it, and how awake each sense looks.
-import ./game { Game, Order, has_kept_a_calm_handful, only_workers_faded }
+import ./game { Game, Order, has_kept_a_calm_handful, has_the_same_finds, only_workers_faded }
 import ./rules/breath { flock_size, mean_life, ticks_per_second }
 import ./rules/byways { Detour, Keepsake }
 import ./rules/chambers { Chamber }
@@ -78,9 +78,16 @@ pub type Scene {
       and @game.dive.keepsakes == old @game.dive.keepsakes
       and (old @game.dive.ending is none or identical(@game.dive, old @game.dive))
   }
+  // A request to dive again waits only on a dive that has ended, so none outlives the next breath.
+  claim if @will_dive_again { @game.dive.ending is not none }
+  claim if @act is :inhaling(_) { not @will_dive_again and not @game.dive.has_surfaced() }
+  // Only a gesture makes such a request, and only a new breath uses it up.
+  claim every method except [answer, breathe_in, set_off_if_asked] {
+    @will_dive_again == old @will_dive_again
+  }
 
 pub fn Scene.new() -> Scene {
-  claim result.act == :afloat
+  claim result.act == :afloat and not result.will_dive_again
 
   Scene { game: Game(:garden) }
 }
@@ -168,6 +175,9 @@ pub fn Scene.breathe_in(edit self, place: Place) {
       and every wonder: Wonder { @game.attention.paid_to(wonder) == 0 }
   }
 
+  // Nothing of the last dive is left in the game.
+  claim if old @act == :afloat { identical(@game, Game(place)) }
+
   if @act != :afloat { return }
   @game = Game(place)
   @act = :inhaling(0)
@@ -176,6 +186,13 @@ pub fn Scene.breathe_in(edit self, place: Place) {
 
 // Takes the breath that the player has asked for, once she's afloat.
 pub fn Scene.set_off_if_asked(edit self) {
+  // It's the same place, with just what breathing in from the chart gives.
+  claim if old @act == :afloat and old @will_dive_again {
+    @act == :inhaling(0) and identical(@game, Game(old @game.dive.place)) and not @will_dive_again
+  } else {
+    identical(self, old self)
+  }
+
   if @will_dive_again { @breathe_in(@game.dive.place) }
 }
 
@@ -192,6 +209,17 @@ pub fn Scene.answer(edit self, gesture: Gesture) {
   } else {
     @game.dive.detour == old @game.dive.detour
   }
+
+  // Only the player's choice asks to dive again, and no gesture takes that back. Asking does
+  // nothing while she's already on her way to a new dive.
+  spec has_a_dive = old @act == :diving or (old @act == :afloat and old @game.dive.has_surfaced())
+  claim @will_dive_again == (old @will_dive_again or (gesture == :dive_again and has_a_dive))
+  claim if gesture == :dive_again and (old @will_dive_again or not has_a_dive) {
+    identical(self, old self)
+  }
+
+  // No gesture costs her a find.
+  claim has_the_same_finds(old @game, @game)
 
   match gesture {
     :point(spot) => @game.point_at(spot)
@@ -250,6 +278,11 @@ pub fn Scene.step(edit self) {
   // saves.
   claim if old @act == :diving { has_kept_to_her_byway(old @game.dive, @game.dive) }
   claim if @game.dive.keepsakes != old @game.dive.keepsakes { @game.finds() > old @game.finds() }
+
+  // Nothing else is found or lost unless it counts as a find too, and nothing is on the way up. So
+  // the page has saved it all before a new breath.
+  claim has_the_same_finds(old @game, @game) or @game.finds() > old @game.finds()
+  claim if old @game.dive.ending is not none { has_the_same_finds(old @game, @game) }
 
   // The game waits until she's under, and she never sets off unasked.
   claim if old @act != :diving { identical(@game, old @game) }
@@ -328,6 +361,43 @@ pub fn come_afloat(edit scene: Scene, gestures_by_tick: [List<Gesture>]) {
     for gesture in gestures { scene.answer(gesture) }
     scene.step()
   }
+}
+
+// The whole way from one request to the next breath, by the calls that the page makes. Whatever the
+// player does before each tick, she's afloat within six seconds with all that she had found, and
+// then starts the same place afresh, with no request left over. It returns the game as she
+// surfaced.
+pub fn go_round_again(edit scene: Scene, gestures_by_tick: [List<Gesture>]) -> Game {
+  require scene.act == :diving
+  require gestures_by_tick.size == 6 * 60
+  claim result.dive.depth() == 0 and has_the_same_finds(old scene.game, result)
+  claim identical(result.dive.breath, old scene.game.dive.breath)
+  claim scene.act == :inhaling(0) and not scene.will_dive_again
+  claim identical(scene.game, Game(old scene.game.dive.place))
+
+  scene.answer(:dive_again)
+  for tick, gestures in gestures_by_tick {
+    invariant scene.game.dive.ticks_risen >= tick
+    invariant scene.act == :diving and tick < ascent_ticks and scene.will_dive_again
+    invariant scene.game.dive.place == old scene.game.dive.place
+    invariant identical(scene.game.dive.breath, old scene.game.dive.breath)
+    invariant has_the_same_finds(old scene.game, scene.game)
+
+    for gesture in gestures {
+      invariant has_the_same_finds(old scene.game, scene.game) and scene.will_dive_again
+      invariant scene.game.dive.ticks_risen >= tick
+
+      scene.answer(gesture)
+    }
+
+    scene.step()
+    if scene.act == :afloat { break }
+    scene.set_off_if_asked()
+  }
+
+  surfaced = scene.game
+  scene.set_off_if_asked()
+  surfaced
 }
 
 test "she can't take a second breath until she has surfaced" {

@@ -108,6 +108,9 @@ pub fn Attention.step(edit self, dive: Dive) {
     }
   }
 
+  // She notices nothing on the way up.
+  claim if dive.ending is not none { identical(self, old self) }
+
   for done, wonder in Wonder.all {
     invariant every other: Wonder {
       due = if Int(other) < done { due_to(other, old self, dive) } else { 0 }
