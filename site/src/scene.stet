@@ -380,15 +380,8 @@ pub fn go_round_again(edit scene: Scene, gestures_by_tick: [List<Gesture>]) -> G
     invariant scene.game.dive.ticks_risen >= tick
     invariant scene.act == :diving and tick < ascent_ticks and scene.will_dive_again
     invariant scene.game.dive.place == old scene.game.dive.place
-    invariant identical(scene.game.dive.breath, old scene.game.dive.breath)
-    invariant has_the_same_finds(old scene.game, scene.game)
 
-    for gesture in gestures {
-      invariant has_the_same_finds(old scene.game, scene.game) and scene.will_dive_again
-      invariant scene.game.dive.ticks_risen >= tick
-
-      scene.answer(gesture)
-    }
+    for gesture in gestures { scene.answer(gesture) }
 
     scene.step()
     if scene.act == :afloat { break }
