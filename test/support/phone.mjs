@@ -101,9 +101,11 @@ export async function openPhone(site) {
       await waitFor("Breathe in");
     },
 
-    // Lands two fingers in turn, and moves them until they're `times` as far apart.
-    async pinch(first, second, times) {
-      await touch("touchStart", [first]);
+    // Lands two fingers in turn, and moves them until they're `times` as far apart. The first slides
+    // `head` pixels to its spot before the second lands.
+    async pinch(first, second, times, head = 0) {
+      await touch("touchStart", [[first[0], first[1] - head]]);
+      if (head > 0) await touch("touchMove", [first]);
       await touch("touchStart", [first, second]);
       const middle = first.map((value, axis) => (value + second[axis]) / 2);
       for (let step = 1; step <= 8; step++) {
@@ -111,16 +113,18 @@ export async function openPhone(site) {
         const moved = spot => spot.map((value, axis) => middle[axis] + (value - middle[axis]) * spread);
         await touch("touchMove", [moved(first), moved(second)]);
       }
-      await touch("touchEnd", []);
     },
 
-    seaFarthestFrom: spot => ask(([x, y]) => {
+    lift: () => touch("touchEnd", []),
+
+    // Some spots where the sea shows, from the nearest to `spot` to the farthest.
+    seaAround: spot => ask(([x, y]) => {
       const { offsetLeft, offsetTop, width, height, scale } = visualViewport;
       const parts = [0.1, 0.3, 0.5, 0.7, 0.9];
       return parts.flatMap(across => parts.map(down => [across * width, down * height]))
         .filter(([x, y]) => document.elementFromPoint(offsetLeft + x, offsetTop + y).id === "sea")
         .map(spot => spot.map(value => value * scale))
-        .sort((a, b) => Math.hypot(b[0] - x, b[1] - y) - Math.hypot(a[0] - x, a[1] - y))[0];
+        .sort((a, b) => Math.hypot(a[0] - x, a[1] - y) - Math.hypot(b[0] - x, b[1] - y));
     }, spot),
 
     // The text of each match that isn't wholly on the screen.
