@@ -27,6 +27,9 @@ ul, ol { padding: 0; list-style: none }
 canvas { position: absolute; inset: 0; width: 100%; height: 100%; touch-action: none; outline: none }
 canvas.herding { cursor: none }
 
+/* The sea fills the window in a dive, so it has to take the pinch that undoes a zoom. */
+canvas.zoomed { touch-action: pinch-zoom }
+
 .slip, .tools { z-index: 1 }
 .slip { background: var(--paper); border-radius: 4px; box-shadow: var(--cast) }
 

@@ -1,4 +1,5 @@
 // All that the player can do, and the page's state apart from the scene.
+import browser
 import storage
 import widgets/shortcuts
 import ./game { Order }
@@ -24,6 +25,9 @@ data Pointer { id: Int, spot: Vector }
 pub var overlay: Overlay? = none
 pub var layout = measure()
 
+// Whether the page has been pinched larger.
+pub var is_zoomed = false
+
 live saved = storage.slot("journal", Journal {})
 pub live logbook = @saved.value
 
@@ -43,6 +47,14 @@ task follow_window_size {
     await Window.wait_for(["resize"])
     @layout = measure()
     interrupt()
+  }
+}
+
+task follow_zoom {
+  viewport = window.visual_viewport else return
+  loop {
+    @is_zoomed = viewport.scale > 1.001
+    _ = await viewport.next_resize()
   }
 }
 
@@ -126,6 +138,10 @@ pub fn move_pointer(event: PointerEvent) {
 }
 
 pub fn press_pointer(event: PointerEvent) {
+  // A second finger on an enlarged sea begins a pinch, and the browser doesn't always cancel the
+  // first.
+  if @holder is not none and event.touch and @is_zoomed { return interrupt() }
+
   if @holder is not none or event.button != 0 { return }
   interrupt()
   @holder = pointer_of(event)

@@ -11,6 +11,7 @@ pub view SeaCanvas() {
     role="img"
     aria-label="A paper diver in a paper sea, with her breath as a flock of birds"
     class.herding={present.now.is_herding()}
+    class.zoomed={session.is_zoomed}
     on.pointermove={session.move_pointer(event)}
     on.pointerdown={session.press_pointer(event)}
     on.pointerup={session.lift_pointer(event)}
