@@ -37,6 +37,26 @@ pub fn dive_in(tab: BrowserTab) {
 
 pub fn point(tab: BrowserTab, spot: (F64, F64)) { tab.point_at(css(sea), spot.0, spot.1) }
 
+pub fn middle_of(tab: BrowserTab, target: Str) -> (F64, F64) {
+  box = tab.bounding_box(target)
+  (box.x + box.width / 2.0, box.y + box.height / 2.0)
+}
+
+// The count on the hand, if it's cupped.
+pub fn in_hand(tab: BrowserTab) -> List<Text> { tab.texts(css(".hand-count")) }
+
+// Drags in steps that are calm in that window even at five frames a second, and expects her heart to
+// stay at rest.
+pub fn lead_calmly(tab: BrowserTab, from: (F64, F64), to: (F64, F64), move_to: fn((F64, F64))) {
+  steps = ((to.0 - from.0).hypot(to.1 - from.1) / 26.0).ceil().to_int_clamped(1, 100)
+  for step in 0..=steps {
+    part = F64(step) / F64(steps)
+    move_to((from.0 + (to.0 - from.0) * part, from.1 + (to.1 - from.1) * part))
+    wait(200ms)
+    expect readings(tab)[3] == "56"
+  }
+}
+
 // Gathers a handful and leads it slowly somewhere, without letting go.
 pub fn lead(tab: BrowserTab, from: (F64, F64), to: (F64, F64)) {
   point(tab, from)

@@ -1,23 +1,10 @@
 import test_tabs { BrowserTab, becomes_true, css, wait }
 import ./helpers {
-  at_work, call_nana_in_the_garden, chest, dive_in, fingers, herd, lead, legs, open_page, point,
+  at_work, call_nana_in_the_garden, chest, dive_in, fingers, herd, in_hand, lead, lead_calmly, legs, open_page, point,
   readings, sea, spare, supply, swim_to_nana, type_keys,
 }
 
 with test_tabs
-
-// The count on the hand, if it's cupped.
-fn in_hand(tab: BrowserTab) -> List<Text> { tab.texts(css(".hand-count")) }
-
-// Goes from her chest to her legs, in steps that are calm even at five frames a second.
-fn lead_calmly(tab: BrowserTab, move_to: fn((F64, F64))) {
-  for step in 0..=10 {
-    part = F64(step) / 10.0
-    move_to((chest.0 + (legs.0 - chest.0) * part, chest.1 + (legs.1 - chest.1) * part))
-    wait(200ms)
-    expect readings(tab)[3] == "56"
-  }
-}
 
 test "a press that begins as she ducks under cups a handful" {
   set_time_limit(120s)
@@ -27,7 +14,7 @@ test "a press that begins as she ducks under cups a handful" {
   point(tab, chest)
   tab.pointer_down()
   wait(2s)
-  lead_calmly(tab, spot => point(tab, spot))
+  lead_calmly(tab, chest, legs, spot => point(tab, spot))
   tab.pointer_up()
   wait(1s)
   expect at_work(tab) == ["Legs 40"]
@@ -52,7 +39,7 @@ test "an early press counts just if it's still held, wherever and whenever it be
   wait(600ms)
   expect in_hand(tab).join("") == if is_held { "40" } else { "" }
   if is_held {
-    lead_calmly(tab, spot => tab.finger_move(css(sea), spot.0, spot.1))
+    lead_calmly(tab, chest, legs, spot => tab.finger_move(css(sea), spot.0, spot.1))
     tab.finger_up()
   } else {
     // This closes an open hand, but would let go of any birds in a cupped one.

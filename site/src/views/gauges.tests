@@ -1,7 +1,8 @@
 import test_tabs { BoundingBox, BrowserTab, becomes_true, css, role, wait }
 import ../helpers {
   at_work, call_nana_in_the_garden, chest, covers_on, dive_in, ears, eyes, fingers, fits, herd,
-  lead, legs, memory, open_page, point, readings, sea, type_keys, windows,
+  in_hand, lead, lead_calmly, legs, memory, middle_of, open_page, point, readings, sea, type_keys,
+  windows,
 }
 import ../stage { Stage }
 
@@ -203,4 +204,39 @@ test "the route's panel, the tags and the caption follow her through a byway and
   type_keys(tab, "1 space 2 space")
   expect becomes_true(20s, () => tab.is_visible("The Kitchen Garden, 6 m"))
   expect tab.count(bar) == 0 and tab.texts(css(".byways .done")) == ["50"]
+}
+
+fn tag_of(chamber: Chamber) -> Text { css(".tags .in-{chamber.name}") }
+
+test "birds that are led calmly to the tag of her legs go to work there" {
+  set_time_limit(120s)
+  tab = open_page()
+  dive_in(tab)
+  point(tab, chest)
+  tab.pointer_down()
+  wait(1s)
+  lead_calmly(tab, chest, middle_of(tab, tag_of(:legs)), spot => point(tab, spot))
+  tab.pointer_up()
+  wait(2s)
+  expect at_work(tab) == ["Legs 40"] and readings(tab)[3] == "56"
+}
+
+test "a press on the tag of her chest cups a handful, which goes home from open water" {
+  set_time_limit(120s)
+  tab = open_page()
+  dive_in(tab)
+  start = middle_of(tab, tag_of(:chest))
+  point(tab, start)
+  tab.pointer_down()
+  wait(1s)
+  expect in_hand(tab) == ["40"]
+
+  // This passes over the tag of her legs.
+  passed = middle_of(tab, tag_of(:legs))
+  lead_calmly(tab, start, passed, spot => point(tab, spot))
+  lead_calmly(tab, passed, (legs.0, 560.0), spot => point(tab, spot))
+  expect in_hand(tab) == ["40"]
+  tab.pointer_up()
+  wait(3s)
+  expect at_work(tab) == [] and readings(tab) == ["300", "189", "0 m", "56"]
 }
