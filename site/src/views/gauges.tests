@@ -240,3 +240,68 @@ test "a press on the tag of her chest cups a handful, which goes home from open 
   wait(3s)
   expect at_work(tab) == [] and readings(tab) == ["300", "189", "0 m", "56"]
 }
+
+// The middle of a tag, or a spot just inside one of its corners.
+fn spot_on(tab: BrowserTab, chamber: Chamber, corner: (F64, F64)) -> (F64, F64) {
+  box = tab.bounding_box(tag_of(chamber))
+  (box.x + 1.0 + (box.width - 2.0) * corner.0, box.y + 1.0 + (box.height - 2.0) * corner.1)
+}
+
+// Gathers a handful on one tag, and lets it go on another before the hand has had time to be rough.
+fn toss(tab: BrowserTab, from: Chamber, to: Chamber, corner: (F64, F64), time: Duration) {
+  point(tab, spot_on(tab, from, corner))
+  tab.pointer_down()
+  wait(time)
+  point(tab, spot_on(tab, to, corner))
+  tab.pointer_up()
+}
+
+test "every tag takes birds for its chamber and gives them back, in every window" {
+  set_time_limit(10m)
+  first = each(0, 5, 10)
+  corners = [(0.5, 0.5), (0.0, 0.0), (1.0, 0.0), (0.0, 1.0), (1.0, 1.0)]
+  tab = open_page()
+  dive_in(tab)
+  type_keys(tab, "h h")
+  for turn, (width, height) in windows[first..min(first + 5, windows.size)] {
+    tab.resize(width, height)
+    wait(200ms)
+    for i, chamber in Chamber.all[1..] {
+      toss(tab, :chest, chamber, corners[(i + turn) % 5], 200ms)
+    }
+
+    five_each: List<Text> = ["Legs 5", "Fingers 5", "Eyes 5", "Ears 5", "Memory 5"]
+    _ = becomes_true(5s, () => at_work(tab) == five_each)
+    expect (width, height, at_work(tab)) == (width, height, five_each)
+    for i, chamber in Chamber.all[1..] {
+      toss(tab, chamber, :chest, corners[(i + turn) % 5], 200ms)
+    }
+
+    expect (width, height, at_work(tab), readings(tab)[3]) == (width, height, [], "56")
+  }
+}
+
+test "on a phone, a tag gets as many birds as its chamber has room for, and a press takes them all" {
+  set_time_limit(120s)
+  tab = open_page()
+  tab.resize(390, 800)
+  dive_in(tab)
+  for chamber in Chamber.all[2..] { toss(tab, :chest, chamber, (0.5, 0.5), 800ms) }
+  wait(4s)
+  expect at_work(tab) == ["Fingers 28", "Eyes 26", "Ears 18", "Memory 10"]
+  for chamber in Chamber.all[2..] { toss(tab, chamber, :chest, (0.5, 0.5), 800ms) }
+  expect at_work(tab) == []
+}
+
+test "a press that's held where a tag appears counts as a press on it" {
+  set_time_limit(120s)
+  tab = open_page()
+  dive_in(tab)
+  spot = middle_of(tab, tag_of(:chest))
+  tab.reload()
+  tab.click("Breathe in")
+  point(tab, spot)
+  tab.pointer_down()
+  wait(6s)
+  expect in_hand(tab) == ["40"]
+}
