@@ -77,7 +77,7 @@ test "a memory comes before birds that were left behind, and a wonder comes afte
 
 test "the first caption says to press and hold only until there's a bird to lead" {
   var scene = under_way(:garden)
-  scene.answer(:press(Vector {}))
+  scene.answer(:press(Vector {}, none))
   expect caption_for(scene).line.starts_with("Press and hold")
   scene.step()
   expect caption_for(scene)

@@ -1,6 +1,5 @@
 // One breath as it's played: the dive's rules, joined to the flock, the hand and her heart.
 import ./herding/bird { Bird }
-import ./herding/body { chamber_under }
 import ./herding/flock { Flock, are_still_held }
 import ./herding/hand { Hand, Handful }
 import ./herding/lodging { are_still_at_work, has_kept_all_that_fit, workers }
@@ -156,8 +155,8 @@ pub fn Game.turn_back(edit self) {
 
 pub fn Game.follow_or_leave(edit self) { @dive.follow_or_leave() }
 
-pub fn Game.point_at(edit self, spot: Vector) { @hand.follow(spot) }
-pub fn Game.land_at(edit self, spot: Vector) { @hand.jump_to(spot) }
+pub fn Game.point_at(edit self, spot: Vector, tag: Chamber?) { @hand.follow(spot, tag: tag) }
+pub fn Game.land_at(edit self, spot: Vector, tag: Chamber?) { @hand.jump_to(spot, tag: tag) }
 
 pub fn Game.close_hand(edit self) {
   claim @hand.is_cupped and (old @hand.is_cupped or not @hand.has_been_rough)
@@ -173,7 +172,7 @@ pub fn Game.open_hand(edit self) {
 
   depth = @dive.depth()
   @hand.is_cupped = false
-  @flock.release(chamber_under(@hand.aim(), depth) else :chest, @dive.breath, depth)
+  @flock.release(@hand.chamber(depth) else :chest, @dive.breath, depth)
 }
 
 // Keys are quicker than the hand, so each order waits until the one before it has been carried out.

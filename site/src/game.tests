@@ -744,3 +744,47 @@ test "the same holds through a whole dive that's played at random, and all the w
     make_move(edit game, random_move(edit rng, game.dive.needs()))
   }
 }
+
+// Presses somewhere for long enough to fill the hand.
+fn gather_at(edit game: Game, spot: Vector, tag: Chamber?) {
+  game.land_at(spot, tag)
+  game.close_hand()
+  pass(edit game, 45)
+}
+
+test "at any depth, a tag in open water takes and gives as many birds as its chamber" {
+  set_time_limit(5m)
+  chamber = each(Chamber.all[1..])
+  var direct = hurried_down(each(stages))
+  var tagged = copy direct
+  (middle, open_water) = (hollow_of(chamber).middle(), at(-100.0, 260.0))
+  gather_at(edit direct, Hollow.chest.middle(), none)
+  gather_at(edit tagged, open_water, :chest)
+  expect tagged.flock.held() == direct.flock.held() == 40
+
+  direct.point_at(middle, none)
+  tagged.point_at(open_water, chamber)
+  direct.open_hand()
+  tagged.open_hand()
+
+  // They're counted as they set off, since the two hands hold birds that fade at different times.
+  sent = [direct, tagged].map(game => game.flock.birds.count(bird => bird.home == chamber))
+  room = min(chamber.room(direct.dive.depth()), 40)
+  expect sent == [room, room]
+  pass(edit direct, 300)
+  pass(edit tagged, 300)
+  expect tagged.birds_in(chamber) > 0 and direct.birds_in(chamber) > 0
+
+  gather_at(edit direct, middle, none)
+  gather_at(edit tagged, open_water, chamber)
+  expect tagged.birds_in(chamber) == direct.birds_in(chamber) == 0
+  expect tagged.heart.beats_a_minute() == 56
+}
+
+test "the keyboard takes the hand off the tag where the pointer left it" {
+  var game = Game(:garden)
+  game.land_at(at(-100.0, 260.0), :eyes)
+  game.give_order(:reach_for(:legs))
+  pass(edit game, 2)
+  expect game.hand.chamber(0) is none
+}

@@ -33,10 +33,10 @@ const wonder_count = Wonder.all.size
 
 pub type Act = afloat | inhaling(ticks: Int) | diving
 
-// All that a player can do to a dive between two ticks.
+// All that a player can do to a dive between two ticks. A pointer may be on a chamber's tag.
 pub type Gesture =
-  | point(Vector)
-  | press(Vector)
+  | point(spot: Vector, tag: Chamber?)
+  | press(spot: Vector, tag: Chamber?)
   | lift
   | key(Order)
   | change_handful
@@ -222,9 +222,9 @@ pub fn Scene.answer(edit self, gesture: Gesture) {
   claim has_the_same_finds(old @game, @game)
 
   match gesture {
-    :point(spot) => @game.point_at(spot)
-    :press(spot) => {
-      @game.land_at(spot)
+    :point(spot, tag) => @game.point_at(spot, tag)
+    :press(spot, tag) => {
+      @game.land_at(spot, tag)
       @game.close_hand()
     }
     :lift => @game.open_hand()

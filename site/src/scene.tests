@@ -19,19 +19,19 @@ pub fn pass(edit scene: Scene, ticks: Int) {
 // Holds on her chest for 0.75 s, and then drags straight, easing in and out, without letting go.
 pub fn drag_to(edit scene: Scene, chamber: Chamber, ticks: Int) {
   (start, end) = (hollow_of(:chest).middle(), hollow_of(chamber).middle())
-  scene.answer(:press(start))
+  scene.answer(:press(start, none))
   pass(edit scene, 45)
   for done in 1..=ticks {
-    scene.answer(:point(start.toward(end, ease(F64(done), 0.0, F64(ticks)))))
+    scene.answer(:point(start.toward(end, ease(F64(done), 0.0, F64(ticks))), none))
     scene.step()
   }
 }
 
 // Gathers a handful and lets it go over a chamber, before the hand has had time to be rough.
 pub fn toss_to(edit scene: Scene, chamber: Chamber) {
-  scene.answer(:press(hollow_of(:chest).middle()))
+  scene.answer(:press(hollow_of(:chest).middle(), none))
   pass(edit scene, 45)
-  scene.answer(:point(hollow_of(chamber).middle()))
+  scene.answer(:point(hollow_of(chamber).middle(), none))
   scene.answer(:lift)
 }
 

@@ -1,11 +1,13 @@
 // All that the player can do, and the page's state apart from the scene.
 import browser
+import page
 import storage
 import widgets/shortcuts
 import ./game { Order }
 import ./keys
 import ./present
 import ./rules/breath { ticks_per_second }
+import ./rules/chambers { Chamber }
 import ./rules/journal { Journal }
 import ./rules/places { Place }
 import ./scene { Gesture }
@@ -20,7 +22,8 @@ const longest_frame = 250.0
 // What can be laid over the page. A dive waits while one is.
 pub type Overlay = report | logbook | help
 
-data Pointer { id: Int, spot: Vector }
+// `spot` is in her body's units, and `pixel` in the window's.
+data Pointer { id: Int, spot: Vector, pixel: Vector }
 
 pub var overlay: Overlay? = none
 pub var layout = measure()
@@ -80,7 +83,7 @@ fn tick() {
   found = present.now.game.finds()
   was_diving = present.now.act == :diving
   present.step()
-  if not was_diving { close_under_holder() }
+  if not was_diving and present.now.is_herding() { close_under_early_holder() }
   for tone in score.tones_for(present.now) { sound.play(tone) }
   if present.now.game.finds() > found { write_down_finds() }
   present.set_off_if_asked()
@@ -124,7 +127,16 @@ pub fn is_pointer_held() -> Bool { @holder is not none }
 
 fn pointer_of(event: PointerEvent) -> Pointer {
   spot = @layout.swimming_pose().to_body(at(event.x, event.y) / @layout.scale)
-  Pointer { id: event.id, spot }
+  Pointer { id: event.id, spot, pixel: at(event.client_x, event.client_y) }
+}
+
+// A tag's size depends on its count and its font, so it's measured as it's drawn.
+fn Pointer.tag(self) -> Chamber? {
+  Chamber.all.first_where(chamber => {
+    page.rect(".tags .in-{chamber.name}") is some(box)
+      and box.x <= @pixel.x <= box.x + box.width
+      and box.y <= @pixel.y <= box.y + box.height
+  })
 }
 
 pub fn move_pointer(event: PointerEvent) {
@@ -134,7 +146,7 @@ pub fn move_pointer(event: PointerEvent) {
 
   // A nudge of the mouse mustn't snatch the hand from the keyboard.
   is_free = @holder is none and not present.now.game.is_hand_busy()
-  if is_free or is_holder { present.answer(:point(pointer.spot)) }
+  if is_free or is_holder { present.answer(:point(pointer.spot, pointer.tag())) }
 }
 
 pub fn press_pointer(event: PointerEvent) {
@@ -149,12 +161,24 @@ pub fn press_pointer(event: PointerEvent) {
 }
 
 fn close_under_holder() {
-  if @holder is some(holder) and present.now.is_herding() { present.answer(:press(holder.spot)) }
+  if @holder is some(holder) and present.now.is_herding() { present.answer(:press(holder.spot, holder.tag())) }
+}
+
+// The tags are first drawn as herding begins.
+action close_under_early_holder() {
+  skip if running
+
+  await next_draw()
+  close_under_holder()
 }
 
 pub fn lift_pointer(event: PointerEvent) {
   if @holder?.id != event.id { return }
   @holder = none
+
+  // A tag grows as birds arrive, and may have come under a pointer that was keeping still.
+  pointer = pointer_of(event)
+  if pointer.tag() is some(tag) { present.answer(:point(pointer.spot, tag)) }
   present.answer(:lift)
 }
 

@@ -1,6 +1,6 @@
 // Lays every sheet of the picture, from the back to the front.
 import browser
-import ../herding/body { chamber_under, hollow_of }
+import ../herding/body { hollow_of }
 import ../scene { Scene }
 import ../stage { Pose, Stage }
 import ../vector { Vector, at }
@@ -79,7 +79,7 @@ fn draw_herding(pen: Pen, scene: Scene, tilt: F64, sky: Vector) {
 // Lights the chamber where the birds in the hand would settle if they were let go.
 fn draw_aim(pen: Pen, scene: Scene) {
   depth = scene.game.dive.depth()
-  if scene.game.hand.is_cupped and chamber_under(scene.game.hand.aim(), depth) is some(chamber) {
+  if scene.game.hand.is_cupped and scene.game.hand.chamber(depth) is some(chamber) {
     hollow = hollow_of(chamber)
     faded(pen, 0.22, () => draw_hollow(pen, plumage(chamber), hollow, hollow.radius_at(depth)))
   }

@@ -78,10 +78,13 @@ pub fn Hollow.next_toward(self, goal: Hollow) -> Hollow {
   @parent
 }
 
-// The chamber that a hand at this point is over, if any.
-pub fn chamber_under(point: Vector, depth: Depth) -> Chamber? {
+// The chamber that a hand at this point is over, if any. A tag that's there stands for its own
+// chamber, except inside another's walls.
+pub fn chamber_under(point: Vector, depth: Depth, tag: Chamber? = none) -> Chamber? {
   nearest = try Chamber.all.min_by(chamber => hollow_of(chamber).gap_to(point, depth))
-  if hollow_of(nearest).gap_to(point, depth) < aim_margin { nearest } else { none }
+  gap = hollow_of(nearest).gap_to(point, depth)
+  if gap > 0.0 and tag is not none { return tag }
+  if gap < aim_margin { nearest } else { none }
 }
 
 // Where birds go to follow a hand at this point.

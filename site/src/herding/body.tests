@@ -15,3 +15,15 @@ test "a hand finds the chamber that it's over" (chamber: Chamber, depth: Depth) 
 
 expect chamber_under(Hollow.forearm.middle(), 0) is none
 expect Hollow.waist.radius_at(4000) == 11.0 and Hollow.chest.radius_at(4000) == 57.0
+
+test "inside a chamber's walls that chamber wins, and just outside them any tag does" (
+  chamber: Chamber,
+  tag: Chamber,
+  depth: Depth,
+) {
+  hollow = hollow_of(chamber)
+  (inside, outside) = (hollow.radius_at(depth) - 1.0, hollow.radius_at(depth) + 1.0)
+  expect chamber_under(hollow.to - at(0.0, inside), depth, tag: tag) == chamber
+  expect chamber_under(hollow.to - at(0.0, outside), depth, tag: tag) == tag
+  expect chamber_under(hollow.to - at(0.0, outside), depth) == chamber
+}

@@ -138,9 +138,15 @@ pub fn Flock.next_to_hop(self, breath: Breath, hand: Hand) -> Int? {
   var nearest: Int? = none, least = calling_radius
   for i, bird in @birds {
     if breath.lives[i] == 0 or bird.is_held or bird.fright > 0 { continue }
-    distance = bird.position.distance_to(hand.position)
+    is_called = hand.is_gathering_in(bird.home)
+    distance = if is_called {
+      hand.calling_distance(bird.position)
+    } else {
+      bird.position.distance_to(hand.position)
+    }
+
     is_swept_up = bird.home == :chest and distance < cup_radius
-    if distance < least and (is_swept_up or hand.is_gathering_in(bird.home)) {
+    if distance < least and (is_swept_up or is_called) {
       nearest = i
       least = distance
     }

@@ -23,6 +23,8 @@ pub data Hand {
   position: Vector = Vector { x: -40.0, y: 190.0 },
   target: Vector = Vector { x: -40.0, y: 190.0 },
   velocity: Vector = Vector {},
+  // The chamber whose tag the pointer is on.
+  tag: Chamber? = none,
   // A hand that the keyboard has sent somewhere glides there, at a pace that birds can follow.
   is_gliding: Bool = false,
   is_cupped: Bool = false,
@@ -32,21 +34,25 @@ pub data Hand {
   has_been_rough: Bool = false,
   // It takes working birds only from the chamber where it closed, so it can pass over the others.
   closed_over: Chamber? = none,
+  // If it closed on that chamber's tag, this is the way from there to the chamber's middle.
+  way_in: Vector = Vector {},
 }
 
-pub fn Hand.follow(edit self, pointer: Vector) {
+pub fn Hand.follow(edit self, pointer: Vector, tag: Chamber? = none) {
   @target = pointer
+  @tag = tag
   @is_gliding = false
 }
 
 // A finger can land anywhere, and getting there isn't rough.
-pub fn Hand.jump_to(edit self, pointer: Vector) {
-  @follow(pointer)
+pub fn Hand.jump_to(edit self, pointer: Vector, tag: Chamber? = none) {
+  @follow(pointer, tag: tag)
   @position = pointer
 }
 
 pub fn Hand.glide_to(edit self, chamber: Chamber) {
   @target = hollow_of(chamber).middle()
+  @tag = none
   @is_gliding = true
 }
 
@@ -54,6 +60,8 @@ pub fn Hand.glide_to(edit self, chamber: Chamber) {
 pub fn Hand.aim(self) -> Vector {
   if @is_gliding { @position } else { @target }
 }
+
+pub fn Hand.chamber(self, depth: Depth) -> Chamber? { chamber_under(@aim(), depth, tag: @tag) }
 
 pub fn Hand.has_arrived(self) -> Bool { @position.distance_to(@target) < 1.0 }
 
@@ -66,11 +74,22 @@ pub fn Hand.is_gathering_in(self, chamber: Chamber) -> Bool {
   @is_cupped and @closed_over == chamber
 }
 
+// How far its call has to carry to a bird of the chamber where it closed. From a tag it also calls
+// as if it had closed on the chamber's middle, since going there and back would be rough.
+pub fn Hand.calling_distance(self, spot: Vector) -> F64 {
+  min(spot.distance_to(@position), spot.distance_to(@position + @way_in))
+}
+
 pub fn Hand.close(edit self, handful: Handful, depth: Depth) {
   @is_cupped = true
   @handful = handful
   @has_been_rough = false
-  @closed_over = chamber_under(@aim(), depth)
+  @closed_over = @chamber(depth)
+  @way_in = if @tag is some(tag) and @closed_over == tag {
+    hollow_of(tag).middle() - @aim()
+  } else {
+    Vector {}
+  }
 
   // How fast it came while it was open doesn't count as rough.
   @velocity = Vector {}

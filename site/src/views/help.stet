@@ -21,7 +21,7 @@ pub view Help(on.close) {
     <p>
       <b>"Press and hold"</b>
       " to cup your hand, even as she ducks under. Birds hop in, and the hand shows how many. "
-      "Lead them slowly to a chamber, and let go. "
+      "Lead them slowly to a chamber or its tag, and let go. "
       "The deeper she is, the slower they follow, but a calm hand keeps them all. "
       "Once you hurry, any that you leave behind fly home, and if her heart races they scatter."
     </p>
