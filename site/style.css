@@ -30,6 +30,9 @@ canvas.herding { cursor: none }
 /* The sea fills the window in a dive, so it has to take the pinch that undoes a zoom. */
 canvas.zoomed { touch-action: pinch-zoom }
 
+/* A second finger on a button is no part of such a pinch, which would open the hand. */
+main.holding button { touch-action: none }
+
 .slip, .tools { z-index: 1 }
 .slip { background: var(--paper); border-radius: 4px; box-shadow: var(--cast) }
 

@@ -55,7 +55,19 @@ try {
     await expectTheDiveBack(spot, head);
   }
 
+  // A second finger that slides off a button isn't pinching, even on an enlarged page.
   await phone.resize(390, 800);
+  await phone.press("Help");
+  await enlarge([90, 400], 1.5);
+  await phone.press("Close");
+  const [holding, [x, y]] = [await phone.middleOf(".tags .in-chest"), await phone.middleOf(".dive-again")];
+  await phone.touch("touchStart", [holding]);
+  await phone.touch("touchStart", [holding, [x, y]]);
+  for (const slid of [40, 80, 120]) await phone.touch("touchMove", [holding, [x, y + slid]]);
+  assert.equal((await phone.texts(".hand-count")).length, 1, "the first finger keeps its birds");
+  await phone.lift();
+  await expectTheDiveBack([195, 360]);
+
   await phone.press("Go up");
   await phone.waitFor("Back to the chart");
   await enlarge([195, 400], 1.9);

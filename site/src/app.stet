@@ -6,6 +6,7 @@ import ./rules/dive { Dive }
 import ./scene { Scene }
 import ./session
 import ./sound
+import ./taps
 import ./views/gauges {
   BywayButton, Captions, DiveAgainButton, Gauges, HandCount, HandfulButton, Route, Tags,
 }
@@ -22,7 +23,12 @@ claim never uses Dive.step except [Scene.step]
 claim never uses Scene.breathe_in except [session.breathe_in, Scene.set_off_if_asked]
 
 view Page() {
-  <main class="light" on.keydown={session.press_key(event)}>
+  <main
+    class="light"
+    class.holding={session.is_pointer_held()}
+    on.keydown={session.press_key(event)}
+    on.mount={taps.listen()}
+  >
     <SeaCanvas/>
     if present.now.act == :afloat {
       <Title/>

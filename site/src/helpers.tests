@@ -45,8 +45,8 @@ pub fn middle_of(tab: BrowserTab, target: Str) -> (F64, F64) {
 // The count on the hand, if it's cupped.
 pub fn in_hand(tab: BrowserTab) -> List<Text> { tab.texts(css(".hand-count")) }
 
-// Drags in steps that are calm in that window even at five frames a second, and expects her heart to
-// stay at rest.
+// Drags in steps that are calm in that window even at five frames a second, and expects her heart
+// to stay at rest.
 pub fn lead_calmly(tab: BrowserTab, from: (F64, F64), to: (F64, F64), move_to: fn((F64, F64))) {
   steps = ((to.0 - from.0).hypot(to.1 - from.1) / 26.0).ceil().to_int_clamped(1, 100)
   for step in 0..=steps {

@@ -161,7 +161,9 @@ pub fn press_pointer(event: PointerEvent) {
 }
 
 fn close_under_holder() {
-  if @holder is some(holder) and present.now.is_herding() { present.answer(:press(holder.spot, holder.tag())) }
+  if @holder is some(holder) and present.now.is_herding() {
+    present.answer(:press(holder.spot, holder.tag()))
+  }
 }
 
 // The tags are first drawn as herding begins.

@@ -1,7 +1,7 @@
 import test_tabs { BrowserTab, becomes_true, css, wait }
 import ./helpers {
-  at_work, call_nana_in_the_garden, chest, dive_in, fingers, herd, in_hand, lead, lead_calmly, legs, open_page, point,
-  readings, sea, spare, supply, swim_to_nana, type_keys,
+  at_work, call_nana_in_the_garden, chest, dive_in, fingers, herd, in_hand, lead, lead_calmly, legs,
+  open_page, point, readings, sea, spare, supply, swim_to_nana, type_keys,
 }
 
 with test_tabs

@@ -87,6 +87,7 @@ export async function openPhone(site) {
 
   return {
     zoom,
+    touch,
     waitFor,
     press: label => waitFor(label, true),
     texts: selector => ask(selector => [...document.querySelectorAll(selector)].map(it => it.textContent), selector),
@@ -116,6 +117,12 @@ export async function openPhone(site) {
     },
 
     lift: () => touch("touchEnd", []),
+
+    middleOf: selector => ask(selector => {
+      const { offsetLeft, offsetTop, scale } = visualViewport;
+      const { x, y, width, height } = document.querySelector(selector).getBoundingClientRect();
+      return [(x + width / 2 - offsetLeft) * scale, (y + height / 2 - offsetTop) * scale];
+    }, selector),
 
     // Some spots where the sea shows, from the nearest to `spot` to the farthest.
     seaAround: spot => ask(([x, y]) => {

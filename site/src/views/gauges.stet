@@ -39,14 +39,12 @@ pub view HandfulButton() {
   </button>
 }
 
-// It stays on the way up, and is greyed once it has been pressed. A browser makes no click of a tap
-// while another finger is down, so under a held pointer the press itself acts.
+// It stays on the way up, and is greyed once it has been pressed.
 pub view DiveAgainButton() {
   <button
     class="dive-again slip"
     title="Start this dive again (A)"
     disabled={not present.now.can_dive_again()}
-    on.pointerdown={if session.is_pointer_held() and event.button == 0 { session.dive_again() }}
     on.click={session.dive_again()}
   >
     <Icon name={icons.rotate_ccw}/><span>"Dive again"</span>
@@ -59,10 +57,6 @@ pub view BywayButton() {
   live lacking = @dive.offer().map(keepsake => @dive.birds_lacking_for(keepsake)) else 0
   live spot = session.layout.spot(at(-170.0, 176.0), at(-280.0, 423.0)) * session.layout.scale
 
-  // A browser makes no click of a tap while another finger is down. So under a held pointer the
-  // press itself acts, and any click that follows it doesn't.
-  var has_press_acted = false
-
   <button
     class="byway-button"
     class.beckoning={@dive.offer() is not none}
@@ -70,11 +64,7 @@ pub view BywayButton() {
     disabled={@lacking > 0}
     style.--x="{@spot.x}px"
     style.top="{@spot.y}px"
-    on.pointerdown={
-      @has_press_acted = session.is_pointer_held() and event.button == 0
-      if @has_press_acted { session.follow_or_leave() }
-    }
-    on.click={if event.click_count == 0 or not @has_press_acted { session.follow_or_leave() }}
+    on.click={session.follow_or_leave()}
   >
     if @dive.offer() is some(keepsake) {
       <span>"Follow Nana "</span>
