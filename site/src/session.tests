@@ -537,3 +537,24 @@ test "A still works in a report after a click outside it" {
   wait(6s)
   expect_a_fresh_dive(tab, "The Kitchen Garden, 6 m", 189)
 }
+
+const typed_ahead = "1 space 4 space 1 space 2 space 4 space 1 space"
+
+test "keys that were typed ahead carry on after the help or a resize" {
+  set_time_limit(5m)
+  is_by_help = each(true, false)
+  tab = open_page()
+  dive_in(tab)
+  type_keys(tab, typed_ahead)
+  wait(4s)
+  if is_by_help {
+    tab.click("Help")
+    wait(5s)
+    tab.press("escape")
+  } else {
+    tab.resize(1281, 800)
+  }
+
+  wait(16s)
+  expect at_work(tab) == ["Legs 40"] and 184 <= spare(tab) <= 186
+}
