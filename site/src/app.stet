@@ -22,6 +22,9 @@ claim never uses Dive.step except [Scene.step]
 // She sets off only from the chart, or on a request to dive again.
 claim never uses Scene.breathe_in except [session.breathe_in, Scene.set_off_if_asked]
 
+// Only a key or a press takes back what was typed.
+claim never uses session.interrupt except [session.press_key, session.press_pointer]
+
 view Page() {
   <main
     class="light"
