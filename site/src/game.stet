@@ -22,7 +22,7 @@ pub type Game {
   pub readonly hand: Hand,
   // The size that's chosen for the next time that the hand closes.
   pub readonly handful: Handful = :large,
-  orders: List<Order> = [],
+  pub readonly orders: List<Order> = [],
 }
   // The hand never holds more than the handful that was chosen when it closed.
   claim @flock.held() <= if @hand.is_cupped { @hand.handful.birds } else { 0 }
@@ -208,13 +208,21 @@ fn Game.take_next_order(edit self) {
   }
 }
 
-// A gesture that's interrupted costs nothing, since its birds go back to her chest.
-pub fn Game.drop_gesture(edit self) {
+// Opens the hand at no cost, since its birds go back to her chest.
+pub fn Game.drop_birds(edit self) {
   claim every i, was in old @flock.birds {
     identical(@flock.birds[i], Bird { ..was, is_held: false })
   }
 
   @hand.is_cupped = false
-  @orders.clear()
   @flock.release(:chest, @dive.breath, @dive.depth())
+}
+
+pub fn Game.drop_gesture(edit self) {
+  claim every i, was in old @flock.birds {
+    identical(@flock.birds[i], Bird { ..was, is_held: false })
+  }
+
+  @orders.clear()
+  @drop_birds()
 }

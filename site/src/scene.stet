@@ -38,6 +38,7 @@ pub type Gesture =
   | point(spot: Vector, tag: Chamber?)
   | press(spot: Vector, tag: Chamber?)
   | lift
+  | let_go
   | key(Order)
   | change_handful
   | follow_or_leave
@@ -198,7 +199,7 @@ pub fn Scene.set_off_if_asked(edit self) {
 
 pub fn Scene.answer(edit self, gesture: Gesture) {
   // Only letting go takes a bird from the hand, and no gesture takes one from its work.
-  claim if gesture is not (:lift | :interrupt) { identical(@game.flock, old @game.flock) }
+  claim if gesture is not (:lift | :let_go | :interrupt) { identical(@game.flock, old @game.flock) }
   claim every i, bird in old @game.flock.birds {
     if not bird.is_resting() { identical(@game.flock.birds[i], bird) }
   }
@@ -218,6 +219,9 @@ pub fn Scene.answer(edit self, gesture: Gesture) {
     identical(self, old self)
   }
 
+  // Only an interruption forgets a key.
+  claim if gesture is not (:key(_) | :interrupt) { @game.orders == old @game.orders }
+
   // No gesture costs her a find.
   claim has_the_same_finds(old @game, @game)
 
@@ -228,6 +232,7 @@ pub fn Scene.answer(edit self, gesture: Gesture) {
       @game.close_hand()
     }
     :lift => @game.open_hand()
+    :let_go => @game.drop_birds()
     :key(order) => @game.give_order(order)
     :change_handful => @game.change_handful()
     :follow_or_leave => @game.follow_or_leave()

@@ -49,7 +49,7 @@ task follow_window_size {
   loop {
     await Window.wait_for(["resize"])
     @layout = measure()
-    interrupt()
+    let_go()
   }
 }
 
@@ -65,7 +65,7 @@ task follow_zoom {
 task let_go_on_leaving {
   loop {
     await Window.wait_for(["blur"])
-    interrupt()
+    let_go()
   }
 }
 
@@ -92,7 +92,7 @@ fn tick() {
 
 pub fn show(wanted: Overlay?) {
   @overlay = wanted
-  interrupt()
+  let_go()
 }
 
 // Each find is saved at once, so that closing the page in the middle of a dive doesn't lose it.
@@ -152,7 +152,7 @@ pub fn move_pointer(event: PointerEvent) {
 pub fn press_pointer(event: PointerEvent) {
   // A second finger on an enlarged sea begins a pinch, and the browser doesn't always cancel the
   // first.
-  if @holder is not none and event.touch and @is_zoomed { return interrupt() }
+  if @holder is not none and event.touch and @is_zoomed { return let_go() }
 
   if @holder is not none or event.button != 0 { return }
   interrupt()
@@ -213,6 +213,18 @@ fn answer_key(gesture: Gesture) {
   present.answer(gesture)
 }
 
+// Lets go of a held pointer, at no cost.
+pub fn let_go() {
+  // A hand that the keyboard has cupped carries on.
+  claim if old @holder is none { present.answer never called }
+  claim before present.answer(gesture) { gesture == :let_go }
+
+  if @holder is none { return }
+  @holder = none
+  present.answer(:let_go)
+}
+
+// Takes back the waiting keys, and whatever is in the hand.
 pub fn interrupt() {
   @holder = none
   present.answer(:interrupt)

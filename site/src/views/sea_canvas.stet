@@ -15,7 +15,7 @@ pub view SeaCanvas() {
     on.pointermove={session.move_pointer(event)}
     on.pointerdown={session.press_pointer(event)}
     on.pointerup={session.lift_pointer(event)}
-    on.pointercancel={session.interrupt()}
+    on.pointercancel={session.let_go()}
     on.mount={await animate(element)}
   ></canvas>
 }
