@@ -1,6 +1,6 @@
 import json
-import test_tabs { css, wait }
-import ../helpers { fits, open_page, windows }
+import test_tabs { BrowserTab, css, wait }
+import ../helpers { dive_in, fits, open_page, supply, windows }
 import ../rules/byways { Keepsake }
 import ../rules/journal { Journal }
 import ../rules/wonders { Wonder }
@@ -92,4 +92,49 @@ test "the chart, the logbook and the help fit every window, with nothing found o
       tab.click("Close")
     }
   }
+}
+
+const warning = "The saved logbook couldn’t be read."
+
+fn open_with(saved: Str) -> BrowserTab {
+  tab = open_page()
+  tab.store(:local, "journal", saved)
+  tab.reload()
+  tab
+}
+
+test "a logbook with unknown and repeated names keeps each known one, once" {
+  tab = open_with(
+    `{"remembered":["atlantis","garden","garden"],"noticed":["crab","kraken","crab"]}`
+  )
+  expect tab.texts(css(".place:enabled .name")) == ["The Kitchen Garden", "The Kelp Chapel"]
+  expect not tab.is_visible(warning)
+  tab.click("Logbook")
+  expect tab.is_visible("1 of 5 memories, 1 of 18 wonders, and 0 of 10 keepsakes.")
+}
+
+test "the chart says that a logbook which is cut short couldn't be read, until a find is saved" {
+  set_time_limit(120s)
+  tab = open_page()
+  expect not tab.is_visible(warning)
+  tab.store(:local, "journal", `{"remembered":["garden","cha`)
+  tab.reload()
+  expect tab.texts(css(".place:enabled .name")) == ["The Kitchen Garden"]
+    and tab.is_visible(warning)
+
+  // A dive that finds nothing saves nothing.
+  for has_found in [false, true] {
+    dive_in(tab)
+    if has_found {
+      supply(tab, "2 4", () => tab.count(css(".route .in-eyes.done")) == 1)
+    }
+
+    tab.click("Go up")
+    wait(7s)
+    tab.click("Back to the chart")
+    expect tab.is_visible(warning) != has_found
+  }
+
+  tab.reload()
+  expect not tab.is_visible(warning) and tab.count(css(".mark.in-eyes.done")) == 1
 }
