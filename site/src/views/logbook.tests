@@ -1,4 +1,5 @@
 import json
+import random
 import test_tabs { BrowserTab, becomes_true, css, wait }
 import ../helpers {
   at_work, chest, dive_in, ears, eyes, fingers, fits, herd, legs, memory, open_page, readings,
@@ -158,5 +159,60 @@ test "both of a report's buttons show whole in every window" {
     expect book.x <= again.x and again.x + again.width < back.x <= book.x + book.width - back.width
     expect again.y == back.y and book.y <= back.y <= book.y + book.height - back.height
     expect not tab.overflows_horizontally(css("dialog, dialog button"))
+  }
+}
+
+// Things that a list of names shouldn't hold. The last three are names, but only in one list.
+const flaws: List<Text> = [
+  `"atlantis"`,
+  `"Garden"`,
+  `""`,
+  "7",
+  "null",
+  `["garden"]`,
+  `{"crab":true}`,
+  `"wreck"`,
+  `"eel"`,
+  `"conch"`,
+]
+
+// A JSON list of these names, each up to three times, and some flaws, in any order.
+fn flawed_list(edit rng: random.Rng, names: [Text], all_names: [Text]) -> Text {
+  var items =
+    flaws.filter(flaw => rng.below(3) == 0 and all_names.all(name => flaw != `"` + name + `"`))
+  for name in names {
+    for _ in 0..=rng.below(3) { items.push(json.quote(name)) }
+  }
+
+  rng.shuffle(edit items)
+  "[{items.join(",")}]"
+}
+
+test "the logbook shows each known find once, whatever else was saved, even at a place that's locked" {
+  set_time_limit(5m)
+  var rng = random.new(1)
+  tab = open_page()
+  tab.click("Logbook")
+  for _ in 0..30 {
+    places = Place.all.filter(_ => rng.below(4) == 0)
+    wonders = Wonder.all.filter(_ => rng.below(4) == 0)
+    keepsakes = Keepsake.all.filter(_ => rng.below(4) == 0)
+    lists = [
+      flawed_list(edit rng, places.map(it => "{it.name}"), Place.all.map(it => "{it.name}")),
+      flawed_list(edit rng, wonders.map(it => "{it.name}"), Wonder.all.map(it => "{it.name}")),
+      flawed_list(edit rng, keepsakes.map(it => "{it.name}"), Keepsake.all.map(it => "{it.name}")),
+    ]
+
+    tab.store(
+      :local,
+      "journal",
+      "\{\"remembered\":{lists[0]},\"noticed\":{lists[1]},\"keepsakes\":{lists[2]}}",
+    )
+    expect tab.texts(css(".outcome")) == [
+      "{places.size} of 5 memories, {wonders.size} of 18 wonders, and {keepsakes.size} of 10 keepsakes.",
+    ]
+    expect tab.texts(css("blockquote")) == places.map(place => story.memory_of(place).join(" "))
+    expect tab.texts(css(".finds:not(.keepsakes) b")) == wonders.map(it => "{story.name_of(it)}")
+    expect tab.texts(css(".keepsakes b")) == keepsakes.map(it => "{story.keepsake_name(it)}")
   }
 }

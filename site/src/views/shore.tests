@@ -138,3 +138,26 @@ test "the chart says that a logbook which is cut short couldn't be read, until a
   tab.reload()
   expect not tab.is_visible(warning) and tab.count(css(".mark.in-eyes.done")) == 1
 }
+
+test "wherever a logbook is cut short, nothing is guessed, and the chart says so" {
+  set_time_limit(120s)
+  whole = `{"remembered":["garden"],"noticed":["crab"]}`
+  tab = open_page()
+  for size in 0..=whole.size {
+    tab.store(:local, "journal", whole[..size])
+    expect (size, tab.is_visible(warning)) == (size, size < whole.size)
+    expect tab.count(css(".mark.done")) == if size < whole.size { 0 } else { 2 }
+  }
+}
+
+test "that warning and Breathe in show whole in every window, clear of the title" {
+  set_time_limit(120s)
+  tab = open_with(`{"remembered":["garden","cha`)
+  for (width, height) in windows {
+    tab.resize(width, height)
+    expect tab.bounding_boxes(css(".chart, .warning, button")).all(box => fits(box, width, height))
+    expect tab.texts(css(".warning")) == [warning] and not tab.overflows_horizontally(css(".chart"))
+    expect (width, tab.bounding_box(css(".chart")).overlaps(tab.bounding_box(css("hgroup"))))
+      == (width, false)
+  }
+}
