@@ -8,7 +8,7 @@ import ./keys
 import ./present
 import ./rules/breath { ticks_per_second }
 import ./rules/chambers { Chamber }
-import ./rules/journal { Journal }
+import ./rules/journal { Journal, read_journal }
 import ./rules/places { Place }
 import ./scene { Gesture }
 import ./score
@@ -31,8 +31,9 @@ pub var layout = measure()
 // Whether the page has been pinched larger.
 pub var is_zoomed = false
 
-live saved = storage.slot("journal", Journal {})
+live saved = storage.slot("journal", Journal {}, from_text: read_journal)
 pub live logbook = @saved.value
+pub live is_logbook_unreadable = @saved.is_unreadable
 
 // The pointer that's holding the hand closed, or that will once herding begins. Any other is
 // ignored until it lets go.

@@ -75,7 +75,7 @@ pub view Logbook(journal: Journal, on.close) {
       "and {journal.keepsakes.size} of {Keepsake.all.size} keepsakes."
     </p>
     for place in Place.all {
-      if not journal.is_open(place) { continue }
+      if not journal.has_page_for(place) { continue }
       <h3>{story.title_of(place)}</h3>
       <Finds place={place} is_remembered={journal.remembered.has(place)} noticed={journal.noticed}/>
       <Keepsakes place={place} freed={journal.keepsakes}/>

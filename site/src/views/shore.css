@@ -4,6 +4,7 @@ h1 em { display: block; color: var(--red) }
 hgroup p { margin-top: 0.7em; font: max(13px, min(1.45vw, 2.4vh))/1.35 var(--serif); color: var(--ink) }
 
 .chart { position: absolute; bottom: 18px; left: 50%; translate: -50%; width: min(960px, 100% - 28px); padding: 12px 14px 14px }
+.warning { margin: 0 6px 6px; color: var(--red); font-size: 14px; font-weight: bold; line-height: 1.2 }
 ol { display: grid; grid-template-columns: repeat(5, 1fr); gap: 8px }
 .place { position: relative; display: grid; gap: 2px; justify-content: start; width: 100%; height: 100%; padding: 7px 11px 9px; border: 2px dashed #dfd2b8; border-radius: 4px; text-align: start }
 .place:enabled:hover { background: white }

@@ -25,6 +25,9 @@ pub view Chart() {
   live place = @chosen else session.logbook.next_place() else :garden
 
   <section class="chart slip" aria-label="Nana’s chart">
+    if session.is_logbook_unreadable {
+      <p class="warning" role="alert">"The saved logbook couldn’t be read."</p>
+    }
     <ol>
       for each_place in Place.all {
         <li>

@@ -23,7 +23,7 @@ test "the chart offers the next place, and she can still go back to an earlier o
   expect tab.texts(css(".route p")) == ["The Kelp Chapel, 14 m"]
 }
 
-test "a logbook that can't be read starts her at the garden" {
+test "a logbook with no known name starts her at the garden" {
   tab = open_page()
   tab.store(:local, "journal", `{"remembered":["atlantis"]}`)
   tab.reload()
