@@ -1,5 +1,6 @@
 import ./rules/chambers { Chamber }
 import ./rules/places { Place }
+import ./rules/wonders { Wonder }
 import ./scene {
   Gesture, drag_to, entering, freeing, have_working, pass, reaching, send_handful, skip_to, toss_to,
   under_way,
@@ -169,4 +170,88 @@ test "the caption says that she'll dive again, except over the last line of a me
   scene.answer(:dive_again)
   expect caption_for(scene).line
     == if has_remembered { story.memory_of(:garden)[2] } else { "She’ll dive again." }
+}
+
+// The caption after a tick with just these birds at work.
+fn caption_with(take scene: Scene, work: Work) -> Caption {
+  have_working(edit scene, work)
+  caption_for(scene)
+}
+
+fn after_a_swim_of(birds: Int, place: Place = :garden) -> Scene {
+  var scene = under_way(place)
+  skip_to(edit scene, birds)
+  scene
+}
+
+test "on an empty stretch it says whether she's kicking, and a byway comes before that" {
+  expect caption_with(after_a_swim_of(2), Work { legs: 1 })
+    == say("She swims on.", "Working birds fade. Those in her chest rest, and keep.")
+  expect caption_with(after_a_swim_of(2), Work {})
+    == say("She has stopped kicking.", "Lead more birds to her legs.")
+  expect caption_with(after_a_swim_of(5), Work {}) == say(
+    "Nana knew a byway near here.",
+    "Lead birds to her memory to find it, or to her legs to swim on.",
+  )
+}
+
+test "a wonder whose sense is empty comes before a byway, which is then only hinted at" {
+  expect caption_with(after_a_swim_of(10), Work {}) == say(
+    "Something folded is drifting near.",
+    "Lead birds to her eyes to see it, or to her legs to swim on. Her memory knows a byway here.",
+  )
+  expect caption_with(after_a_swim_of(10), Work { legs: 1, memory: 1 }) == say(
+    "Something folded is drifting near.",
+    "Lead birds to her eyes to see it. Nana is beckoning, too.",
+  )
+  expect caption_with(after_a_swim_of(34), Work { eyes: 1 }) == say(
+    "The water is trembling with a song.",
+    "Lead birds to her ears to hear it, or to her legs to swim on.",
+  )
+}
+
+test "having nothing to spare comes before a wonder and a byway" {
+  var scene = after_a_swim_of(10)
+  while scene.game.dive.spare_birds() > 0 { have_working(edit scene, Work { fingers: 28 }) }
+  expect Wonder.seahorse.is_in_range(scene.game.dive) and scene.game.dive.byway_near() is not none
+  expect caption_with(scene, each(Work {}, Work { memory: 1 })) == say(
+    "There’s nothing left to spare.",
+    "Keep to her legs. At 30 birds, Button will carry her up.",
+  )
+}
+
+test "at a net and at the place, it says that any birds in her legs could be resting" {
+  snagged = after_a_swim_of(42, place: :chapel)
+  expect caption_with(snagged, Work { legs: 1 }) == say(
+    "A lost net has snagged her.",
+    "Lead birds to her fingers to loosen it. Those in her legs could be resting in her chest.",
+  )
+  expect caption_with(snagged, Work {})
+    == say("A lost net has snagged her.", "Lead birds to her fingers to loosen it.")
+  expect caption_with(after_a_swim_of(100, place: :chapel), Work { legs: 1 }) == say(
+    "The Kelp Chapel. She’s here.",
+    "Let a few birds stray into her memory. Those in her legs could be resting in her chest.",
+  )
+}
+
+test "in a byway it says which way she's going, and which birds can rest" {
+  var scene = entering(:goggles)
+  expect caption_with(scene, Work { memory: 1 }) == say(
+    "The Potting Shed.",
+    "Lead birds to her legs to swim to the keepsake. Those in her memory can rest.",
+  )
+
+  for _ in 0..200 { have_working(edit scene, Work { legs: 30 }) }
+  expect caption_for(scene)
+    == say("The Potting Shed.", "Its keepsake will need her fingers and eyes.")
+
+  scene.answer(:follow_or_leave)
+  expect caption_with(scene, Work { legs: 1, eyes: 1 }) == say(
+    "She turns back for her route.",
+    "She’ll rejoin it where she left it. Her fingers and eyes can rest.",
+  )
+  expect caption_with(scene, Work { legs: 1, eyes: 1, memory: 1 }) == say(
+    "She turns back for her route.",
+    "She’ll rejoin it where she left it. Those in her memory can rest.",
+  )
 }

@@ -643,3 +643,51 @@ test "after a pause, Escape and a press on the sea still take keys back, and non
   expect_a_fresh_dive(tab, "The Kitchen Garden, 6 m", 189)
   expect in_hand(tab) == []
 }
+
+test "a digit and Space do nothing while a pointer holds the hand, then or later" {
+  set_time_limit(120s)
+  tab = open_page()
+  dive_in(tab)
+  point(tab, chest)
+  tab.pointer_down()
+  expect becomes_true(2s, () => in_hand(tab) == ["40"])
+  type_keys(tab, "2 space")
+  wait(4s)
+  expect in_hand(tab) == ["40"] and at_work(tab) == []
+  tab.pointer_up()
+  wait(4s)
+  expect in_hand(tab) == [] and at_work(tab) == [] and readings(tab) == ["300", "189", "0 m", "56"]
+}
+
+test "neither a moving mouse nor its right button takes a cupped hand from the keyboard" {
+  set_time_limit(120s)
+  tab = open_page()
+  dive_in(tab)
+  type_keys(tab, "1 space 4")
+  wait(5s)
+  for spot in [legs, (1100.0, 600.0)] {
+    point(tab, spot)
+    wait(400ms)
+  }
+
+  tab.right_click(css(sea))
+  tab.press("space")
+  always(() => readings(tab)[3] == "56", () => wait(3s))
+  expect at_work(tab) == ["Eyes 26"]
+}
+
+test "a reload under water abandons the dive, and keeps what she had noticed" {
+  set_time_limit(120s)
+  tab = open_page()
+  dive_in(tab)
+  type_keys(tab, "1 space 2 space 1 space 4 space")
+  expect becomes_true(20s, () => tab.is_visible("A seahorse."))
+  expect tab.count(css(".route .done")) == 1
+  tab.reload()
+  expect tab.count(css(".chart")) == 1 and tab.count(css("dialog")) == 0
+  tab.click("Logbook")
+  expect tab.is_visible("0 of 5 memories, 1 of 18 wonders, and 0 of 10 keepsakes.")
+  tab.click("Close")
+  dive_in(tab)
+  expect readings(tab)[..2] == ["300", "189"] and tab.count(css(".route .done")) == 0
+}

@@ -218,6 +218,20 @@ test "with just its price to spare, she has a keepsake and the memory" {
   expect dive.keepsakes == [:mouth_organ] and dive.ending == Ending.remembered
 }
 
+test "waste that took Spare below nothing in a byway is made up first when she leaves it" {
+  var dive = Dive(:wreck)
+  swim_to(edit dive, 110)
+  work_for(edit dive, Work { eyes: 15 }, 4340)
+  call_nana(edit dive)
+  expect dive.surplus() == 70 * mean_life
+  dive.follow_or_leave()
+  expect dive.quest() == Keepsake.mouth_organ and dive.spare_birds() == 0
+  work_for(edit dive, Work { eyes: 10 }, 20 * 60)
+  expect dive.spare_birds() == 0
+  dive.follow_or_leave()
+  expect dive.detour is none and dive.spare_birds() == 60
+}
+
 test "Button carries her up out of a byway, with the keepsake that she has freed" {
   var dive = Dive(:doorstep)
   enter(edit dive, :conch)
