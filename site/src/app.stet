@@ -23,7 +23,7 @@ claim never uses Dive.step except [Scene.step]
 claim never uses Scene.breathe_in except [session.breathe_in, Scene.set_off_if_asked]
 
 // Only a key or a press takes back what was typed.
-claim never uses session.interrupt except [session.press_key, session.press_pointer]
+claim never uses session.take_back except [session.press_key, session.press_pointer]
 
 view Page() {
   <main

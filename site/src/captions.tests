@@ -35,7 +35,7 @@ test "a drag of a third of a second leaves most birds behind, and for three seco
   drag_to(edit scene, :legs, 20)
   expect scene.game.heart.beats_a_minute() > 56 and not scene.game.heart.is_racing()
   expect scene.game.flock.held() < 20 and caption_for(scene) == left_behind
-  scene.answer(:lift)
+  scene.answer(:let_go)
 
   // The last of them fell behind in the drag's last few ticks.
   pass(edit scene, 172)
@@ -47,7 +47,7 @@ test "a drag of a third of a second leaves most birds behind, and for three seco
 test "birds that trail a calm drag, or find no room, aren't said to be left behind" {
   var scene = under_way(:garden)
   drag_to(edit scene, :memory, 45)
-  scene.answer(each(Gesture.lift, Gesture.interrupt))
+  scene.answer(each(Gesture.let_go, Gesture.take_back))
   pass(edit scene, 30)
   expect caption_for(scene) != left_behind
 }
@@ -66,7 +66,7 @@ test "a memory comes before birds that were left behind, and a wonder comes afte
   for chamber in [Chamber.legs, :eyes] { send_handful(edit scene, chamber) }
   while scene.just_noticed() is none { scene.step() }
   drag_to(edit scene, :legs, 20)
-  scene.answer(:lift)
+  scene.answer(:let_go)
   expect scene.just_noticed() is not none and caption_for(scene) == left_behind
 
   while not scene.game.dive.has_arrived() { send_handful(edit scene, :legs) }
@@ -83,11 +83,11 @@ test "the first caption says to press and hold only until there's a bird to lead
   scene.step()
   expect caption_for(scene)
     == say("The birds will go where you lead.", "Lead them slowly to her legs, and let go.")
-  scene.answer(:interrupt)
+  scene.answer(:take_back)
   expect caption_for(scene).line.starts_with("Press and hold")
 
   drag_to(edit scene, :legs, 48)
-  scene.answer(:lift)
+  scene.answer(:let_go)
   for _ in 0..60 {
     expect not caption_for(scene).line.starts_with("Press and hold")
     scene.step()

@@ -12,7 +12,7 @@ import ./rules/wonders { Attention, has_paid_a_tick }
 import ./vector { Vector }
 
 // What a key tells the hand to do.
-pub type Order = reach_for(Chamber) | cup_or_open | change_handful
+pub type Order = reach_for(Chamber) | cup_or_let_go | change_handful
 
 pub type Game {
   pub readonly dive: Dive,
@@ -38,8 +38,8 @@ pub type Game {
   // changes her attention.
   claim every method except [step, turn_back, follow_or_leave] { identical(@dive, old @dive) }
   claim every method except [step] { identical(@attention, old @attention) }
-  // Only an interruption forgets a key.
-  claim every pub method except [step, give_order, drop_gesture] { @orders == old @orders }
+  // Only taking back forgets a key.
+  claim every pub method except [step, give_order, take_back] { @orders == old @orders }
 
 pub fn Game.new(place: Place) -> Game {
   Game { dive: Dive(place), flock: Flock(), heart: Heart(), attention: Attention(), hand: Hand {} }
@@ -166,8 +166,9 @@ pub fn Game.close_hand(edit self) {
 
 pub fn Game.change_handful(edit self) { @handful = @handful.next }
 
-// The birds settle in the chamber under the hand, or go back to her chest if there's none.
-pub fn Game.open_hand(edit self) {
+// Opens the hand, and puts its birds to work in the chamber under it. If there's none, they go back
+// to her chest.
+pub fn Game.let_go(edit self) {
   claim has_kept_all_that_fit(old @flock.birds, @flock.birds, @dive.breath, @dive.depth())
 
   depth = @dive.depth()
@@ -203,13 +204,13 @@ fn Game.take_next_order(edit self) {
 
   match @orders.remove(0) {
     :reach_for(chamber) => @hand.glide_to(chamber)
-    :cup_or_open => if @hand.is_cupped { @open_hand() } else { @close_hand() }
+    :cup_or_let_go => if @hand.is_cupped { @let_go() } else { @close_hand() }
     :change_handful => @change_handful()
   }
 }
 
-// Opens the hand at no cost, since its birds go back to her chest.
-pub fn Game.drop_birds(edit self) {
+// Opens the hand at no cost, since its birds go back to her chest wherever it is.
+pub fn Game.send_home(edit self) {
   claim every i, was in old @flock.birds {
     identical(@flock.birds[i], Bird { ..was, is_held: false })
   }
@@ -218,11 +219,12 @@ pub fn Game.drop_birds(edit self) {
   @flock.release(:chest, @dive.breath, @dive.depth())
 }
 
-pub fn Game.drop_gesture(edit self) {
+// Forgets the waiting keys, and sends the birds in the hand home.
+pub fn Game.take_back(edit self) {
   claim every i, was in old @flock.birds {
     identical(@flock.birds[i], Bird { ..was, is_held: false })
   }
 
   @orders.clear()
-  @drop_birds()
+  @send_home()
 }

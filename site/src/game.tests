@@ -25,7 +25,7 @@ pub fn herd(edit game: Game, from: Chamber, to: Chamber) {
   game.close_hand()
   pass(edit game, 45)
   glide(edit game, to)
-  game.open_hand()
+  game.let_go()
   pass(edit game, 60)
 }
 
@@ -53,7 +53,7 @@ fn herd_by(control: Control, edit game: Game, from: Chamber, to: Chamber) {
     :keyboard => herd(edit game, from, to)
     :pointer(ticks_a_frame) => {
       drag(edit game, from, to, 120, ticks_a_frame: ticks_a_frame)
-      game.open_hand()
+      game.let_go()
       pass(edit game, 60)
     }
   }
@@ -150,7 +150,7 @@ test "birds that are let go between chambers fly back to her chest" {
   game.hand.glide_to(:fingers)
   pass(edit game, 65)
   expect game.flock.birds.count(bird => bird.hollow != :chest) > 20
-  game.open_hand()
+  game.let_go()
   pass(edit game, 240)
   expect game.flock.birds.all(bird => bird.hollow == :chest) and game.dive.spent == Work {}
 }
@@ -161,7 +161,7 @@ test "rough herding makes her heart race, which scatters working and resting bir
   glide(edit game, :chest)
   shake(edit game, 120)
   expect game.heart.is_racing()
-  game.open_hand()
+  game.let_go()
   pass(edit game, 480)
   working = game.dive.working
   expect not game.heart.is_racing()
@@ -205,7 +205,7 @@ test "the keyboard brings every bird that it has cupped, from any chamber to any
     }
 
     held = game.flock.held()
-    game.open_hand()
+    game.let_go()
     expected = if to == :chest {
       game.dive.breath.birds
     } else {
@@ -218,7 +218,7 @@ test "the keyboard brings every bird that it has cupped, from any chamber to any
 
 // The four keys that take birds from one chamber to another.
 fn trip(from: Chamber, to: Chamber) -> List<Order> {
-  [:reach_for(from), :cup_or_open, :reach_for(to), :cup_or_open]
+  [:reach_for(from), :cup_or_let_go, :reach_for(to), :cup_or_let_go]
 }
 
 // Types some keys, and waits until the hand has come to the last of them.
@@ -299,7 +299,7 @@ test "a small handful takes five from any chamber, even if the size is changed a
   herd(edit game, :chest, from)
   pass(edit game, 120)
   there = game.birds_in(from)
-  type_keys(edit game, [:change_handful, :change_handful, :cup_or_open])
+  type_keys(edit game, [:change_handful, :change_handful, :cup_or_let_go])
   game.give_order(:change_handful)
   expect game.handful.birds == 40
   pass(edit game, 60)
@@ -317,20 +317,20 @@ fn expect_calm_keys(orders: [Order]) {
 }
 
 test "going back to her chest for a second handful doesn't quicken her heart" {
-  expect_calm_keys([:reach_for(:legs), :reach_for(:chest), :cup_or_open])
+  expect_calm_keys([:reach_for(:legs), :reach_for(:chest), :cup_or_let_go])
 }
 
 test "no trip by the keyboard is rough, even for a tick" {
   expect_calm_keys([Order.reach_for(each(Chamber.all))] + trip(each(Chamber.all), :eyes))
 }
 
-test "an interruption forgets the keys that were typed ahead" {
-  is_interrupted = each(false, true)
+test "taking back forgets the keys that were typed ahead" {
+  is_taken_back = each(false, true)
   var game = Game(:garden)
   for order in trip(:chest, :legs) { game.give_order(order) }
-  if is_interrupted { game.drop_gesture() }
+  if is_taken_back { game.take_back() }
   pass(edit game, 300)
-  expect (game.dive.spent == Work {}) == is_interrupted
+  expect (game.dive.spent == Work {}) == is_taken_back
 }
 
 test "the same herding takes longer in the deep" {
@@ -345,7 +345,7 @@ fn ticks_to_reach_eyes(take game: Game) -> Int {
   game.close_hand()
   pass(edit game, 45)
   game.hand.jump_to(hollow_of(:eyes).middle())
-  game.open_hand()
+  game.let_go()
   var ticks = 0
   while game.dive.working.eyes < 14 {
     game.step()
@@ -362,7 +362,7 @@ test "at forty metres, a drag of two seconds fills any chamber" {
   for (chamber, room) in rooms {
     var game = copy deep
     drag(edit game, :chest, chamber, 120)
-    game.open_hand()
+    game.let_go()
     game.step()
     expect living(game).count(bird => bird.home == chamber) == room
 
@@ -378,7 +378,7 @@ test "a finger that lifts just short of her memory still fills it, at forty metr
   var game = played_to(4000)
   drag(edit game, :chest, :memory, 120)
   game.hand.follow(Hollow.memory.middle() + at(0.0, 30.0))
-  game.open_hand()
+  game.let_go()
   pass(edit game, 300)
   expect game.dive.working.memory == 6
 }
@@ -420,7 +420,7 @@ fn step_calmly(edit game: Game) {
 test "a calm drag of 0.75 s fills her memory" {
   var game = Game(:garden)
   ease_to(edit game, :memory, 45, step_calmly)
-  game.open_hand()
+  game.let_go()
   pass(edit game, 240)
   expect game.birds_in(:memory) == 10
 }
@@ -429,7 +429,7 @@ test "a calm drag of 1.5 s fills her fingers at forty metres" {
   set_time_limit(120s)
   var game = played_to(4000)
   ease_to(edit game, :fingers, 90, step_calmly)
-  game.open_hand()
+  game.let_go()
 
   // The last of them is three seconds behind, and one that has worked before fades after five.
   pass(edit game, 240)
@@ -441,7 +441,7 @@ test "the quickest calm drag keeps every bird, to any chamber, even after a roug
   var calmed = hurried_down(each(stages))
   ease_to(edit calmed, :legs, 20, (edit it) => it.step())
   expect calmed.heart.beats_a_minute() > 56
-  calmed.drop_gesture()
+  calmed.take_back()
   pass(edit calmed, 300)
   for chamber in Chamber.all[1..] {
     // Easing peaks at one and a half times the mean speed, and over 10 units a tick is rough.
@@ -474,7 +474,7 @@ fn hurry_to_fingers(edit game: Game) {
     game.step()
   }
 
-  game.open_hand()
+  game.let_go()
   pass(edit game, 240)
 }
 
@@ -568,7 +568,7 @@ test "her heart scatters the flock in a byway too" {
   herd(edit game, :chest, :legs)
   glide(edit game, :chest)
   shake(edit game, 120)
-  game.open_hand()
+  game.let_go()
   pass(edit game, 480)
   expect game.dive.quest() == Keepsake.whistle and game.dive.working.legs < 20
 }
@@ -607,8 +607,8 @@ type Move =
   | point(x: i8, y: i8)
   | land(x: i8, y: i8)
   | close
-  | open
-  | interrupt
+  | let_go
+  | take_back
   | press(Order)
   | fill(Chamber)
   | shake
@@ -646,9 +646,9 @@ fn step_and_check(edit game: Game) {
 }
 
 // Letting go turns no bird out, and overfills no chamber, even until the next tick.
-fn open_and_check(edit game: Game) {
+fn let_go_and_check(edit game: Game) {
   before = copy game
-  game.open_hand()
+  game.let_go()
   for chamber in Chamber.all[1..] {
     was = before.birds_in(chamber)
     expect was <= game.birds_in(chamber) <= max(was, chamber.room(game.dive.depth()))
@@ -660,8 +660,8 @@ fn make_move(edit game: Game, move: Move) {
     :point(x, y) => game.hand.follow(at(F64(x) * 4.0, F64(y) * 2.0))
     :land(x, y) => game.hand.jump_to(at(F64(x) * 4.0, F64(y) * 2.0))
     :close => game.close_hand()
-    :open => open_and_check(edit game)
-    :interrupt => game.drop_gesture()
+    :let_go => let_go_and_check(edit game)
+    :take_back => game.take_back()
     :press(order) => game.give_order(order)
     // Moves at random seldom add up to a whole handful in one chamber, or to a racing heart.
     :fill(chamber) => {
@@ -669,7 +669,7 @@ fn make_move(edit game: Game, move: Move) {
       game.close_hand()
       for _ in 0..45 { step_and_check(edit game) }
       game.hand.jump_to(hollow_of(chamber).middle())
-      open_and_check(edit game)
+      let_go_and_check(edit game)
     }
     :shake => {
       game.close_hand()
@@ -726,10 +726,10 @@ fn random_move(edit rng: random.Rng, needed: Chamber) -> Move {
     0 | 1 => :point(x, y)
     2 => :land(x, y)
     3 => :close
-    4 => :open
-    5 => :interrupt
+    4 => :let_go
+    5 => :take_back
     6 => :press(:reach_for(chamber))
-    7 => :press(:cup_or_open)
+    7 => :press(:cup_or_let_go)
     8 => :fill(chamber)
     9 => :press(:change_handful)
     else => :fill(needed)
@@ -764,8 +764,8 @@ test "at any depth, a tag in open water takes and gives as many birds as its cha
 
   direct.point_at(middle, none)
   tagged.point_at(open_water, chamber)
-  direct.open_hand()
-  tagged.open_hand()
+  direct.let_go()
+  tagged.let_go()
 
   // They're counted as they set off, since the two hands hold birds that fade at different times.
   sent = [direct, tagged].map(game => game.flock.birds.count(bird => bird.home == chamber))

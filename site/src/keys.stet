@@ -6,7 +6,7 @@ import ./rules/chambers { Chamber }
 pub type Key = give(Order) | follow_or_leave | take_back | dive_again
 
 pub const commands: List<Command<Key>> = Chamber.all.map(reach_for) + [
-  Command { id: Key.give(:cup_or_open), label: "Cup the hand, or let go", keys: "space" },
+  Command { id: Key.give(:cup_or_let_go), label: "Cup the hand, or let go", keys: "space" },
   Command { id: Key.give(:change_handful), label: "Change the size of a handful", keys: "h" },
   Command { id: Key.follow_or_leave, label: "Follow Nana, or leave it", keys: "f" },
   Command { id: Key.take_back, label: "Take back a gesture", keys: "escape" },

@@ -37,12 +37,15 @@ pub type Act = afloat | inhaling(ticks: Int) | diving
 pub type Gesture =
   | point(spot: Vector, tag: Chamber?)
   | press(spot: Vector, tag: Chamber?)
-  | lift
+  // The hand opens in three ways, and each has one name from the page down to the game. Letting go
+  // puts its birds to work, and sending them home doesn't. Taking back also forgets the waiting
+  // keys.
   | let_go
+  | send_home
+  | take_back
   | key(Order)
   | change_handful
   | follow_or_leave
-  | interrupt
   | turn_back
   | dive_again
 
@@ -198,8 +201,11 @@ pub fn Scene.set_off_if_asked(edit self) {
 }
 
 pub fn Scene.answer(edit self, gesture: Gesture) {
-  // Only letting go takes a bird from the hand, and no gesture takes one from its work.
-  claim if gesture is not (:lift | :let_go | :interrupt) { identical(@game.flock, old @game.flock) }
+  // Only opening the hand takes a bird from it, and no gesture takes one from its work.
+  claim if gesture is not (:let_go | :send_home | :take_back) {
+    identical(@game.flock, old @game.flock)
+  }
+
   claim every i, bird in old @game.flock.birds {
     if not bird.is_resting() { identical(@game.flock.birds[i], bird) }
   }
@@ -219,8 +225,8 @@ pub fn Scene.answer(edit self, gesture: Gesture) {
     identical(self, old self)
   }
 
-  // Only an interruption forgets a key.
-  claim if gesture is not (:key(_) | :interrupt) { @game.orders == old @game.orders }
+  // Only taking back forgets a key.
+  claim if gesture is not (:key(_) | :take_back) { @game.orders == old @game.orders }
 
   // No gesture costs her a find.
   claim has_the_same_finds(old @game, @game)
@@ -231,12 +237,12 @@ pub fn Scene.answer(edit self, gesture: Gesture) {
       @game.land_at(spot, tag)
       @game.close_hand()
     }
-    :lift => @game.open_hand()
-    :let_go => @game.drop_birds()
+    :let_go => @game.let_go()
+    :send_home => @game.send_home()
     :key(order) => @game.give_order(order)
     :change_handful => @game.change_handful()
     :follow_or_leave => @game.follow_or_leave()
-    :interrupt => @game.drop_gesture()
+    :take_back => @game.take_back()
     :turn_back => @game.turn_back()
     :dive_again => if @can_dive_again() {
       // No new bird appears until she surfaces, so she has to go up first.
@@ -324,7 +330,7 @@ pub fn Scene.step(edit self) {
       if @game.dive.keepsakes.size > freed { @latest_freeing = @ticks }
       if @game.attention.noticed.size > noticed { @latest_notice = @ticks }
       if @game.flock.has_stragglers { @latest_straggler = @ticks }
-      if not @is_herding() { @game.drop_gesture() }
+      if not @is_herding() { @game.take_back() }
       if @game.dive.has_surfaced() { @act = :afloat }
     }
   }
@@ -418,7 +424,7 @@ test "a rescue opens the hand" {
   scene.breathe_in(:garden)
   while not scene.is_herding() { scene.step() }
   scene.game.give_order(:reach_for(:chest))
-  scene.game.give_order(:cup_or_open)
+  scene.game.give_order(:cup_or_let_go)
   for _ in 0..90 { scene.step() }
   expect scene.game.flock.held() == 40
   scene.game.turn_back()

@@ -32,7 +32,7 @@ pub fn toss_to(edit scene: Scene, chamber: Chamber) {
   scene.answer(:press(hollow_of(:chest).middle(), none))
   pass(edit scene, 45)
   scene.answer(:point(hollow_of(chamber).middle(), none))
-  scene.answer(:lift)
+  scene.answer(:let_go)
 }
 
 pub fn skip_to(edit scene: Scene, birds: Int) {

@@ -36,7 +36,7 @@ pub live logbook = @saved.value
 pub live is_logbook_unreadable = @saved.is_unreadable
 
 // The pointer that's holding the hand closed, or that will once herding begins. Any other is
-// ignored until it lets go.
+// ignored until it lifts.
 var holder: Pointer? = none
 var ticks_owed = 0.0
 var listener = shortcuts.Listener()
@@ -50,7 +50,7 @@ task follow_window_size {
   loop {
     await Window.wait_for(["resize"])
     @layout = measure()
-    let_go()
+    send_home()
   }
 }
 
@@ -62,11 +62,11 @@ task follow_zoom {
   }
 }
 
-// A button that's let go in another window is never reported.
-task let_go_on_leaving {
+// The page never hears of a mouse button that comes up in another window.
+task send_home_on_leaving {
   loop {
     await Window.wait_for(["blur"])
-    let_go()
+    send_home()
   }
 }
 
@@ -93,7 +93,7 @@ fn tick() {
 
 pub fn show(wanted: Overlay?) {
   @overlay = wanted
-  let_go()
+  send_home()
 }
 
 // Each find is saved at once, so that closing the page in the middle of a dive doesn't lose it.
@@ -145,7 +145,8 @@ pub fn move_pointer(event: PointerEvent) {
   is_holder = @holder?.id == event.id
   if is_holder { @holder = pointer }
 
-  // A nudge of the mouse mustn't snatch the hand from the keyboard.
+  // The keyboard keeps the hand only while it's cupped or a key is waiting. At any other time, as
+  // between a digit and Space, a nudge of the mouse takes it.
   is_free = @holder is none and not present.now.game.is_hand_busy()
   if is_free or is_holder { present.answer(:point(pointer.spot, pointer.tag())) }
 }
@@ -153,10 +154,10 @@ pub fn move_pointer(event: PointerEvent) {
 pub fn press_pointer(event: PointerEvent) {
   // A second finger on an enlarged sea begins a pinch, and the browser doesn't always cancel the
   // first.
-  if @holder is not none and event.touch and @is_zoomed { return let_go() }
+  if @holder is not none and event.touch and @is_zoomed { return send_home() }
 
   if @holder is not none or event.button != 0 { return }
-  interrupt()
+  take_back()
   @holder = pointer_of(event)
   close_under_holder()
 }
@@ -175,14 +176,14 @@ action close_under_early_holder() {
   close_under_holder()
 }
 
-pub fn lift_pointer(event: PointerEvent) {
+pub fn let_go(event: PointerEvent) {
   if @holder?.id != event.id { return }
   @holder = none
 
   // A tag grows as birds arrive, and may have come under a pointer that was keeping still.
   pointer = pointer_of(event)
   if pointer.tag() is some(tag) { present.answer(:point(pointer.spot, tag)) }
-  present.answer(:lift)
+  present.answer(:let_go)
 }
 
 pub fn press_key(event: KeyEvent) {
@@ -192,7 +193,7 @@ pub fn press_key(event: KeyEvent) {
   match key {
     :give(order) => give(order)
     :follow_or_leave => answer_key(:follow_or_leave)
-    :take_back => interrupt()
+    :take_back => take_back()
     :dive_again => dive_again()
   }
 }
@@ -214,19 +215,19 @@ fn answer_key(gesture: Gesture) {
   present.answer(gesture)
 }
 
-// Lets go of a held pointer, at no cost.
-pub fn let_go() {
+// Forgets a held pointer, and sends its birds home at no cost.
+pub fn send_home() {
   // A hand that the keyboard has cupped carries on.
   claim if old @holder is none { present.answer never called }
-  claim before present.answer(gesture) { gesture == :let_go }
+  claim before present.answer(gesture) { gesture == :send_home }
 
   if @holder is none { return }
   @holder = none
-  present.answer(:let_go)
+  present.answer(:send_home)
 }
 
-// Takes back the waiting keys, and whatever is in the hand.
-pub fn interrupt() {
+// Forgets a held pointer and the waiting keys, and sends the birds in the hand home.
+pub fn take_back() {
   @holder = none
-  present.answer(:interrupt)
+  present.answer(:take_back)
 }

@@ -593,7 +593,7 @@ test "a dive that's paused at every turn does with its keys just what one that's
   expect at_work(paused) == ["Legs 40"] and in_hand(paused) == ["15"]
 }
 
-test "any pause lets go of a held pointer at no cost" {
+test "any pause sends a held pointer's birds home at no cost" {
   set_time_limit(5m)
   tab = open_page()
   dive_in(tab)

@@ -212,7 +212,7 @@ fn Flock.send(edit self, i: Int, chamber: Chamber, breath: Breath, depth: Depth)
   proof workers_are_lodgers(@birds, breath, chamber)
 }
 
-// Lets go of the birds in the hand. As many as fit fly to `home`, and the rest to her chest.
+// Empties the hand. As many as fit fly to `home`, and the rest to her chest.
 pub fn Flock.release(edit self, home: Chamber, breath: Breath, depth: Depth) {
   claim @held() == 0
   claim every i, was in old @birds {

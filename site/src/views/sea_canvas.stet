@@ -14,8 +14,8 @@ pub view SeaCanvas() {
     class.zoomed={session.is_zoomed}
     on.pointermove={session.move_pointer(event)}
     on.pointerdown={session.press_pointer(event)}
-    on.pointerup={session.lift_pointer(event)}
-    on.pointercancel={session.let_go()}
+    on.pointerup={session.let_go(event)}
+    on.pointercancel={session.send_home()}
     on.mount={await animate(element)}
   ></canvas>
 }
