@@ -5,8 +5,11 @@ import ./rules/breath { Breath }
 import ./rules/dive { Dive }
 import ./scene { Scene }
 import ./session
+import ./session/keyboard
+import ./session/pointer
+import ./session/saving
+import ./session/taps
 import ./sound
-import ./taps
 import ./views/gauges {
   BywayButton, Captions, DiveAgainButton, Gauges, HandCount, HandfulButton, Route, Tags,
 }
@@ -23,13 +26,13 @@ claim never uses Dive.step except [Scene.step]
 claim never uses Scene.breathe_in except [session.breathe_in, Scene.set_off_if_asked]
 
 // Only a key or a press takes back what was typed.
-claim never uses session.take_back except [session.press_key, session.press_pointer]
+claim never uses pointer.take_back except [keyboard.press, pointer.press]
 
 view Page() {
   <main
     class="light"
-    class.holding={session.is_pointer_held()}
-    on.keydown={session.press_key(event)}
+    class.holding={pointer.is_held()}
+    on.keydown={keyboard.press(event)}
     on.mount={taps.listen()}
   >
     <SeaCanvas/>
@@ -55,9 +58,9 @@ view Page() {
           game={present.now.game}
           on.close={session.show(none)}
           on.dive_again={session.dive_again()}
-          on.keydown={session.press_key(event)}
+          on.keydown={keyboard.press(event)}
         />
-        :logbook => <Logbook journal={session.logbook} on.close={session.show(none)}/>
+        :logbook => <Logbook journal={saving.logbook} on.close={session.show(none)}/>
         :help => <Help on.close={session.show(none)}/>
       }
     }

@@ -8,6 +8,7 @@ import ../rules/byways { Detour, Keepsake, keepsakes_of, knot_work }
 import ../rules/chambers { Chamber }
 import ../rules/wonders { wonders_of }
 import ../session
+import ../session/viewport
 import ../story
 import ../vector { Vector, at }
 import ./mark { Mark }
@@ -55,7 +56,7 @@ pub view DiveAgainButton() {
 pub view BywayButton() {
   live dive = present.now.game.dive
   live lacking = @dive.offer().map(keepsake => @dive.birds_lacking_for(keepsake)) else 0
-  live spot = session.layout.spot(at(-170.0, 176.0), at(-280.0, 423.0)) * session.layout.scale
+  live spot = viewport.layout.spot(at(-170.0, 176.0), at(-280.0, 423.0)) * viewport.layout.scale
 
   <button
     class="byway-button"
@@ -174,9 +175,9 @@ table tag_anchor(chamber: Chamber, is_tall: Bool, is_small: Bool) -> (Vector, In
 pub view Tags() {
   <ul class="tags" aria-label="Where the birds are">
     for chamber in Chamber.all {
-      middle = session.layout.swimming_pose().to_stage(hollow_of(chamber).middle())
-      (offset, percent) = tag_anchor(chamber, session.layout.is_tall, session.layout.scale < 0.66)
-      spot = (middle + offset) * session.layout.scale
+      middle = viewport.layout.swimming_pose().to_stage(hollow_of(chamber).middle())
+      (offset, percent) = tag_anchor(chamber, viewport.layout.is_tall, viewport.layout.scale < 0.66)
+      spot = (middle + offset) * viewport.layout.scale
       count = present.now.game.birds_in(chamber)
       <li
         class="in-{chamber.name}"
@@ -196,7 +197,7 @@ pub view Tags() {
 // How many birds a cupped hand holds.
 pub view HandCount() {
   live game = present.now.game
-  live spot = session.layout.swimming_pose().to_stage(@game.hand.position) * session.layout.scale
+  live spot = viewport.layout.swimming_pose().to_stage(@game.hand.position) * viewport.layout.scale
 
   <p class="hand-count" style.--x="{@spot.x}px" style.--y="{@spot.y}px">"{@game.flock.held()}"</p>
 }

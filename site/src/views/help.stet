@@ -1,7 +1,7 @@
 // How to play.
 import widgets/dialog
 import widgets/shortcuts
-import ../keys
+import ../session/keyboard
 import ../rules/breath { reserve }
 import ../rules/byways { enough_pairs }
 import ../rules/chambers { Chamber }
@@ -63,7 +63,7 @@ pub view Help(on.close) {
     </p>
     <details>
       <summary>"With a keyboard"</summary>
-      <shortcuts.Sheet commands={keys.commands}/>
+      <shortcuts.Sheet commands={keyboard.commands}/>
       <p>
         "You can type ahead of the hand, and Escape forgets the keys that are waiting. "
         "Space presses a button that has the focus, and a digit, H or F goes back to herding."

@@ -2,7 +2,9 @@
 import browser
 import ../art/picture
 import ../present
-import ../session
+import ../session/clock
+import ../session/pointer
+import ../session/viewport
 
 pub view SeaCanvas() {
   <canvas
@@ -11,11 +13,11 @@ pub view SeaCanvas() {
     role="img"
     aria-label="A paper diver in a paper sea, with her breath as a flock of birds"
     class.herding={present.now.is_herding()}
-    class.zoomed={session.is_zoomed}
-    on.pointermove={session.move_pointer(event)}
-    on.pointerdown={session.press_pointer(event)}
-    on.pointerup={session.let_go(event)}
-    on.pointercancel={session.send_home()}
+    class.zoomed={viewport.is_zoomed}
+    on.pointermove={pointer.move(event)}
+    on.pointerdown={pointer.press(event)}
+    on.pointerup={pointer.let_go(event)}
+    on.pointercancel={pointer.send_home()}
     on.mount={await animate(element)}
   ></canvas>
 }
@@ -25,9 +27,9 @@ fn animate(canvas: HTMLCanvasElement) {
   var last_frame = await Window.next_frame()
   loop {
     sharpness = fit(canvas)
-    picture.draw(pen, present.now, session.layout, sharpness)
+    picture.draw(pen, present.now, viewport.layout, sharpness)
     frame = await Window.next_frame()
-    session.advance(frame - last_frame)
+    clock.advance(frame - last_frame)
     last_frame = frame
   }
 }
@@ -35,7 +37,7 @@ fn animate(canvas: HTMLCanvasElement) {
 // Gives the canvas as many pixels as the screen has, up to two across each of the page's.
 fn fit(canvas: HTMLCanvasElement) -> F64 {
   sharpness = min(window.device_pixel_ratio, 2.0)
-  stage = session.layout
+  stage = viewport.layout
   width = (stage.width * stage.scale * sharpness).round().to_int_clamped()
   height = (stage.height * stage.scale * sharpness).round().to_int_clamped()
   if canvas.width != width { canvas.width = width }

@@ -4,6 +4,7 @@ import ../rules/byways { keepsakes_of }
 import ../rules/places { Place }
 import ../rules/wonders { wonders_of }
 import ../session
+import ../session/saving
 import ../story
 import ./mark { KeepsakeMark, Mark }
 
@@ -11,7 +12,7 @@ pub view Title() {
   <hgroup>
     <h1>"A Flock of " <em>"One Breath"</em></h1>
     <p>
-      if session.logbook.next_place() is none {
+      if saving.logbook.next_place() is none {
         "She has been everywhere that Nana loved. She can always go back."
       } else {
         "Her breath is three hundred paper birds. Herd them to where she swims, sees, hears and remembers."
@@ -22,10 +23,10 @@ pub view Title() {
 
 pub view Chart() {
   var chosen: Place? = none
-  live place = @chosen else session.logbook.next_place() else :garden
+  live place = @chosen else saving.logbook.next_place() else :garden
 
   <section class="chart slip" aria-label="Nana’s chart">
-    if session.is_logbook_unreadable {
+    if saving.is_logbook_unreadable {
       <p class="warning" role="alert">"The saved logbook couldn’t be read."</p>
     }
     <ol>
@@ -49,7 +50,7 @@ pub view Chart() {
 }
 
 view PlaceButton(place: Place, is_chosen: Bool, on.choose) {
-  live is_open = session.logbook.is_open(place)
+  live is_open = saving.logbook.is_open(place)
 
   <button
     class="plain place"
@@ -63,12 +64,12 @@ view PlaceButton(place: Place, is_chosen: Bool, on.choose) {
     <span class="marks">
       if @is_open {
         for wonder in wonders_of(place) {
-          <Mark chamber={wonder.sense} is_done={session.logbook.noticed.has(wonder)}/>
+          <Mark chamber={wonder.sense} is_done={saving.logbook.noticed.has(wonder)}/>
         }
-        <Mark chamber={:memory} is_done={session.logbook.remembered.has(place)}/>
+        <Mark chamber={:memory} is_done={saving.logbook.remembered.has(place)}/>
         <span class="parcels">
           for keepsake in keepsakes_of(place) {
-            <KeepsakeMark keepsake={keepsake} is_done={session.logbook.keepsakes.has(keepsake)}/>
+            <KeepsakeMark keepsake={keepsake} is_done={saving.logbook.keepsakes.has(keepsake)}/>
           }
         </span>
       } else {

@@ -1,5 +1,5 @@
 import test_tabs { BrowserTab, css, wait }
-import ./helpers { call_nana_in_the_garden, dive_in, in_hand, open_page, sea }
+import ../helpers { call_nana_in_the_garden, dive_in, in_hand, open_page, sea }
 
 with test_tabs
 
