@@ -1,14 +1,14 @@
 import test_tabs { css, wait }
-import ./helpers {
-  at_work, chest, dive_in, ears, eyes, herd, is_grey, lead, legs, memory, open_page, readings,
-}
+import ./helpers/pages { at_work, dive_in, open_page, open_phone, readings, sea, type_keys }
+import ./helpers/pixels { is_grey }
+import ./helpers/pointers { chest, chest_on_phone, ears, eyes, herd, legs, memory }
 
 with test_tabs
 
 test "the diver is drawn in her red suit" {
   tab = open_page()
   dive_in(tab)
-  colour = tab.color_at(css("canvas"), 380.0, 292.0)
+  colour = tab.color_at(css(sea), 380.0, 292.0)
   expect (colour.r, colour.g, colour.b) == (0xe8, 0x57, 0x3f)
 }
 
@@ -48,9 +48,9 @@ test "the keyboard herds as well as the pointer, even just after a button was us
   tab.click("Close")
 
   // The keys are typed well ahead of the hand, and the mouse is nudged on the way.
-  for key in ["1", "space", "3", "space", "1", "space", "5", "space"] { tab.press(key) }
+  type_keys(tab, "1 space 3 space 1 space 5 space")
   wait(1s)
-  tab.point_at(css("canvas"), 100.0, 700.0)
+  tab.point_at(css(sea), 100.0, 700.0)
   wait(6s)
   expect at_work(tab) == ["Fingers 28", "Ears 18"] and readings(tab)[3] == "56"
 }
@@ -73,13 +73,12 @@ test "no bird fades while the help is open or the tab is hidden" {
 
 test "on a phone she dives head first, and a finger finds her chambers there" {
   set_time_limit(120s)
-  tab = open_page()
-  tab.resize(390, 800)
+  tab = open_phone()
   dive_in(tab)
-  tab.finger_down(css("canvas"), 168.0, 358.0)
+  tab.finger_down(css(sea), chest_on_phone.0, chest_on_phone.1)
   for y in [300.0, 250.0, 210.0] {
     wait(800ms)
-    tab.finger_move(css("canvas"), 168.0 - (358.0 - y) * 0.42, y)
+    tab.finger_move(css(sea), 168.0 - (358.0 - y) * 0.42, y)
   }
 
   tab.finger_up()

@@ -20,7 +20,7 @@ fn glide(edit game: Game, chamber: Chamber) {
 }
 
 // Herds a handful from one chamber to another, with only the moves that a player has.
-pub fn herd(edit game: Game, from: Chamber, to: Chamber) {
+pub fn glide_handful(edit game: Game, from: Chamber, to: Chamber) {
   glide(edit game, from)
   game.close_hand()
   pass(edit game, 45)
@@ -50,7 +50,7 @@ const controls = [Control.keyboard, :pointer(1), :pointer(6)]
 
 fn herd_by(control: Control, edit game: Game, from: Chamber, to: Chamber) {
   match control {
-    :keyboard => herd(edit game, from, to)
+    :keyboard => glide_handful(edit game, from, to)
     :pointer(ticks_a_frame) => {
       drag(edit game, from, to, 120, ticks_a_frame: ticks_a_frame)
       game.let_go()
@@ -106,7 +106,7 @@ test "a handful fills a chamber as far as it has room, and the rest fly home" {
     (Chamber.memory, 10),
   )
   var game = Game(:garden)
-  herd(edit game, :chest, chamber)
+  glide_handful(edit game, :chest, chamber)
   pass(edit game, 240)
   for other in Chamber.all {
     expect game.dive.working.at(other) == if other == chamber { expected } else { 0 }
@@ -127,15 +127,15 @@ test "a quick touch takes only a few" {
 test "birds that are led back to her chest stop fading" {
   var game = Game(:garden)
   chamber = each(Chamber.all[1..])
-  herd(edit game, :chest, chamber)
+  glide_handful(edit game, :chest, chamber)
   pass(edit game, 300)
-  herd(edit game, chamber, :chest)
+  glide_handful(edit game, chamber, :chest)
   expect game.dive.spent.at(chamber) > 0 and game.dive.working == Work {}
 }
 
 test "a hand that passes over a chamber leaves its birds at work" {
   var game = Game(:garden)
-  herd(edit game, :chest, :ears)
+  glide_handful(edit game, :chest, :ears)
   glide(edit game, :eyes)
   game.close_hand()
   glide(edit game, :ears)
@@ -157,7 +157,7 @@ test "birds that are let go between chambers fly back to her chest" {
 
 test "rough herding makes her heart race, which scatters working and resting birds alike" {
   var game = Game(:garden)
-  herd(edit game, :chest, :legs)
+  glide_handful(edit game, :chest, :legs)
   glide(edit game, :chest)
   shake(edit game, 120)
   expect game.heart.is_racing()
@@ -183,8 +183,8 @@ test "a beat of a racing heart flings the birds from the hand, and they shy from
 
 test "the keyboard leads birds from her fingers to her eyes" {
   var game = Game(:garden)
-  herd(edit game, :chest, :fingers)
-  herd(edit game, :fingers, :eyes)
+  glide_handful(edit game, :chest, :fingers)
+  glide_handful(edit game, :fingers, :eyes)
   pass(edit game, 360)
   expect game.dive.working.eyes == 26
 }
@@ -193,7 +193,7 @@ test "the keyboard brings every bird that it has cupped, from any chamber to any
   set_time_limit(5m)
   from = each(Chamber.all)
   var cupped = hurried_down(each(stages))
-  herd(edit cupped, :chest, from)
+  glide_handful(edit cupped, :chest, from)
   cupped.close_hand()
   pass(edit cupped, 45)
   expect cupped.flock.held() > 0
@@ -222,7 +222,7 @@ fn trip(from: Chamber, to: Chamber) -> List<Order> {
 }
 
 // Types some keys, and waits until the hand has come to the last of them.
-fn type_keys(edit game: Game, orders: [Order], ticks_apart: Int = 0) {
+fn give_orders(edit game: Game, orders: [Order], ticks_apart: Int = 0) {
   for order in orders {
     game.give_order(order)
     pass(edit game, ticks_apart)
@@ -233,8 +233,8 @@ fn type_keys(edit game: Game, orders: [Order], ticks_apart: Int = 0) {
 
 test "keys that are typed ahead bring a whole handful home from her legs" {
   var game = Game(:garden)
-  herd(edit game, :chest, :legs)
-  type_keys(edit game, trip(:legs, :chest))
+  glide_handful(edit game, :chest, :legs)
+  give_orders(edit game, trip(:legs, :chest))
   pass(edit game, 120)
   expect game.dive.working.legs == 0
 }
@@ -243,12 +243,12 @@ test "four keys empty any chamber into any other, however quickly they're typed"
   set_time_limit(5m)
   from = each(Chamber.all[1..])
   var filled = hurried_down(each(stages))
-  herd(edit filled, :chest, from)
+  glide_handful(edit filled, :chest, from)
   expect filled.dive.working.at(from) > 0
   for to in Chamber.all.filter(chamber => chamber != from) {
     for ticks_apart in [0, 6, 45] {
       var game = copy filled
-      type_keys(edit game, trip(from, to), ticks_apart: ticks_apart)
+      give_orders(edit game, trip(from, to), ticks_apart: ticks_apart)
       expect living(game).count(bird => bird.home == from) == 0
     }
   }
@@ -256,7 +256,7 @@ test "four keys empty any chamber into any other, however quickly they're typed"
 
 test "three trips that are typed at once fill three chambers" {
   var game = Game(:garden)
-  type_keys(edit game, trip(:chest, :fingers) + trip(:chest, :eyes) + trip(:chest, :ears))
+  give_orders(edit game, trip(:chest, :fingers) + trip(:chest, :eyes) + trip(:chest, :ears))
   pass(edit game, 120)
   working = game.dive.working
   expect (working.fingers, working.eyes, working.ears) == (28, 26, 18)
@@ -264,7 +264,7 @@ test "three trips that are typed at once fill three chambers" {
 
 test "a second handful leaves her eyes full until the first bird there has faded" {
   var game = Game(:garden)
-  type_keys(edit game, trip(:chest, :eyes))
+  give_orders(edit game, trip(:chest, :eyes))
   while game.birds_in(:eyes) < 26 { game.step() }
   for order in trip(:chest, :eyes) { game.give_order(order) }
   while game.dive.breath.birds == 300 {
@@ -277,7 +277,7 @@ test "a second handful leaves her eyes full until the first bird there has faded
 
 test "newcomers take the room that's left, and the rest go back to her chest" {
   var game = Game(:garden)
-  type_keys(edit game, [Order.change_handful] + trip(:chest, :eyes) + trip(:chest, :eyes))
+  give_orders(edit game, [Order.change_handful] + trip(:chest, :eyes) + trip(:chest, :eyes))
   pass(edit game, 300)
   expect game.birds_in(:eyes) == 26 and living(game).count(bird => bird.hollow == :chest) == 274
 }
@@ -288,7 +288,7 @@ test "a change of size takes its turn among the keys, and comes back round to fo
     for order in trip(:chest, chamber) + [:change_handful] { game.give_order(order) }
   }
 
-  type_keys(edit game, trip(:chest, :legs))
+  give_orders(edit game, trip(:chest, :legs))
   pass(edit game, 60)
   expect game.dive.working == Work { fingers: 28, eyes: 15, memory: 5, legs: 40 }
 }
@@ -296,10 +296,10 @@ test "a change of size takes its turn among the keys, and comes back round to fo
 test "a small handful takes five from any chamber, even if the size is changed as they hop in" {
   from = each(Chamber.all)
   var game = Game(:garden)
-  herd(edit game, :chest, from)
+  glide_handful(edit game, :chest, from)
   pass(edit game, 120)
   there = game.birds_in(from)
-  type_keys(edit game, [:change_handful, :change_handful, :cup_or_let_go])
+  give_orders(edit game, [:change_handful, :change_handful, :cup_or_let_go])
   game.give_order(:change_handful)
   expect game.handful.birds == 40
   pass(edit game, 60)
@@ -336,7 +336,7 @@ test "taking back forgets the keys that were typed ahead" {
 test "the same herding takes longer in the deep" {
   var game = Game(:doorstep)
   shallow = ticks_to_reach_eyes(game)
-  while game.dive.depth() < 2500 { herd(edit game, :chest, :legs) }
+  while game.dive.depth() < 2500 { glide_handful(edit game, :chest, :legs) }
   expect ticks_to_reach_eyes(game) > shallow * 5 / 4
 }
 
@@ -454,7 +454,11 @@ test "the quickest calm drag keeps every bird, to any chamber, even after a roug
 test "after one jerk, a drag that suits the surface loses its birds at forty metres, at no cost" {
   set_time_limit(120s)
   var shallow = Game(:doorstep), deep = played_to(4000)
-  play_until(edit deep, dive => dive.working.legs == 0, (edit it) => herd(edit it, :legs, :chest))
+  play_until(
+    edit deep,
+    dive => dive.working.legs == 0,
+    (edit it) => glide_handful(edit it, :legs, :chest),
+  )
   strength = deep.dive.breath.strength()
   hurry_to_fingers(edit shallow)
   hurry_to_fingers(edit deep)
@@ -552,7 +556,7 @@ test "a careful herder has any keepsake, with every wonder and the memory of its
 test "a choice about a byway is made at once, and leaves the hand and the waiting keys alone" {
   var game = Game(:garden)
   keep_working(edit game.dive, :legs, 20, 18)
-  herd(edit game, :chest, :memory)
+  glide_handful(edit game, :chest, :memory)
   for order in trip(:chest, :legs) { game.give_order(order) }
   while game.flock.held() == 0 { game.step() }
   before = copy game
@@ -565,7 +569,7 @@ test "a choice about a byway is made at once, and leaves the hand and the waitin
 test "her heart scatters the flock in a byway too" {
   var game = Game(:garden)
   enter(edit game.dive, :whistle)
-  herd(edit game, :chest, :legs)
+  glide_handful(edit game, :chest, :legs)
   glide(edit game, :chest)
   shake(edit game, 120)
   game.let_go()
@@ -578,9 +582,9 @@ fn scrimp(edit game: Game) {
   (needed, working) = (game.dive.needs(), game.dive.working)
   idle = Chamber.all.first_where(chamber => chamber != needed and working.at(chamber) > 0)
   if idle is some(chamber) {
-    herd(edit game, chamber, :chest)
+    glide_handful(edit game, chamber, :chest)
   } else if working.at(needed) == 0 {
-    herd(edit game, :chest, needed)
+    glide_handful(edit game, :chest, needed)
   }
 
   pass(edit game, 30)
@@ -597,7 +601,7 @@ test "a thrifty herder has the memory even after spending all but one of the spa
 test "keeping every sense full all the way runs the deepest dive out of breath" {
   var game = Game(:doorstep)
   while not game.dive.has_surfaced() {
-    for chamber in [game.dive.needs(), :eyes, :ears] { herd(edit game, :chest, chamber) }
+    for chamber in [game.dive.needs(), :eyes, :ears] { glide_handful(edit game, :chest, chamber) }
   }
 
   expect game.dive.ending == Ending.ran_low and game.dive.breath.birds == 30

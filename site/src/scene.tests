@@ -1,4 +1,4 @@
-import ./game { herd, skip }
+import ./game { glide_handful, skip }
 import ./herding/body { hollow_of }
 import ./rules/byways { enter, swim_to, work_a_tick, work_exactly }
 import ./rules/chambers { Work }
@@ -10,7 +10,9 @@ pub fn under_way(place: Place) -> Scene {
   scene
 }
 
-pub fn send_handful(edit scene: Scene, chamber: Chamber) { herd(edit scene.game, :chest, chamber) }
+pub fn send_handful(edit scene: Scene, chamber: Chamber) {
+  glide_handful(edit scene.game, :chest, chamber)
+}
 
 pub fn pass(edit scene: Scene, ticks: Int) {
   for _ in 0..ticks { scene.step() }

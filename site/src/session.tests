@@ -1,8 +1,9 @@
 import test_tabs { BrowserTab, becomes_true, css, wait }
-import ./helpers {
-  at_work, call_nana_in_the_garden, chest, dive_in, fingers, herd, in_hand, lead, lead_calmly, legs,
-  open_page, point, readings, sea, spare, supply, swim_to_nana, type_keys,
+import ./helpers/pages {
+  at_work, call_nana_in_the_garden, dive_in, go_up, in_hand, open_page, open_with, readings, sea,
+  spare, supply, swim_to_nana, type_keys,
 }
+import ./helpers/pointers { chest, fingers, herd, lead, lead_calmly, legs, point }
 
 with test_tabs
 
@@ -240,8 +241,7 @@ test "the button acts once for a tap or a click, even while a finger holds the h
 
 test "when Spare doesn't cover a byway, the button says how many are lacking, and F does nothing" {
   set_time_limit(5m)
-  tab = open_page()
-  tab.store(:local, "journal", `{"remembered":["garden","chapel","wreck"]}`)
+  tab = open_with(`{"remembered":["garden","chapel","wreck"]}`)
   dive_in(tab)
 
   // Her fingers, eyes and ears waste about seventy of the ninety-eight spare birds.
@@ -285,12 +285,6 @@ test "the help explains the byways and diving again, and lists Space, H, F, Esca
 }
 
 const all_memories = `{"remembered":["garden","chapel","wreck","lanterns","doorstep"]}`
-
-fn go_up(tab: BrowserTab) {
-  tab.click("Go up")
-  wait(7s)
-  expect tab.is_visible("Back to the chart")
-}
 
 fn expect_a_fresh_dive(tab: BrowserTab, title: Str, spare_birds: Int) {
   expect tab.is_visible("Go up") and tab.count(css("dialog")) == 0
@@ -344,8 +338,7 @@ test "A repeats a dive that has just opened the next place, whose memory is kept
 test "Shift and A repeat the last dive after she has run low, with its net tied again" {
   set_time_limit(10m)
   snagged = "A lost net has snagged her."
-  tab = open_page()
-  tab.store(:local, "journal", all_memories)
+  tab = open_with(all_memories)
   tab.set_frame_rate(4)
   tab.click("The Whales’ Doorstep")
   dive_in(tab)

@@ -1,5 +1,6 @@
 import test_tabs { BoundingBox, css, wait }
-import ../helpers { call_nana_in_the_garden, covers_on, fits, open_page, sea, type_keys, windows }
+import ../helpers/layouts { covers_on, fits, windows }
+import ../helpers/pages { call_nana_in_the_garden, open_page, sea, type_keys }
 import ../herding/body { Hollow }
 import ../rules/places { Place }
 import ../scene { entering, pass, skip_to, under_way }

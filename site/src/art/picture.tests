@@ -1,8 +1,7 @@
 // These read the canvas back, to check that it shows what the rules say is happening.
 import test_tabs { BrowserTab, becomes_true, css, wait }
-import ../helpers {
-  chest, dive_in, ears, eyes, fingers, herd, legs, open_page, point, readings, sea,
-}
+import ../helpers/pages { dive_in, open_page, open_with, readings, sea, type_keys }
+import ../helpers/pointers { chest, eyes, fingers, herd, legs }
 
 with test_tabs
 
@@ -22,8 +21,7 @@ fn shows(tab: BrowserTab, hex: Int, spot: (F64, F64)) -> Bool {
 test "a net hangs in her way until her fingers loosen it" {
   set_time_limit(5m)
   float = (982.0, 239.0)
-  tab = open_page()
-  tab.store(:local, "journal", `{"remembered":["garden"]}`)
+  tab = open_with(`{"remembered":["garden"]}`)
   dive_in(tab)
   herd(tab, chest, legs)
   herd(tab, chest, legs)
@@ -45,7 +43,7 @@ test "when the flock is squandered, Button comes under her and carries her up" {
   expect not shows(tab, 0x8ca7bf, under_her)
   for _ in 0..5 {
     for chamber in ["2", "3", "4", "5"] {
-      for key in ["1", "space", chamber, "space"] { tab.press(key) }
+      type_keys(tab, "1 space {chamber} space")
       if becomes_true(3s, () => readings(tab)[0] == "30") { break }
     }
   }

@@ -1,5 +1,6 @@
 import test_tabs { BoundingBox, BrowserTab, becomes_true, css, wait }
-import ../helpers { dive_in, fits, open_page, sea, type_keys, windows }
+import ../helpers/layouts { fits, windows }
+import ../helpers/pages { dive_in, open_page, sea, type_keys }
 import ../herding/body { Hollow }
 import ../rules/breath { mean_life }
 import ../scene { pass, toss_to, under_way }

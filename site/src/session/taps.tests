@@ -1,19 +1,11 @@
 import test_tabs { BrowserTab, css, wait }
-import ../helpers { call_nana_in_the_garden, dive_in, in_hand, open_page, sea }
+import ../helpers/pages { call_nana_in_the_garden, dive_in, in_hand, open_phone, sea }
+import ../helpers/pointers { chest_on_phone }
 
 with test_tabs
 
-// Where her chest is at 390 by 800.
-const chest = (168.0, 358.0)
-
-fn open_phone() -> BrowserTab {
-  tab = open_page()
-  tab.resize(390, 800)
-  tab
-}
-
 fn hold_her_chest(tab: BrowserTab) {
-  tab.finger_down(css(sea), chest.0, chest.1)
+  tab.finger_down(css(sea), chest_on_phone.0, chest_on_phone.1)
   wait(1s)
 }
 
@@ -60,9 +52,15 @@ type Other = never_down | down_throughout | lifts_first | lands_second
 // Taps a button, and expects nothing to happen until the finger lifts.
 fn tap_beside(other: Other, tab: BrowserTab, button: Str) {
   before = buttons_on(tab)
-  if other is :down_throughout | :lifts_first { tab.finger_down(css(sea), chest.0, chest.1) }
+  if other is :down_throughout | :lifts_first {
+    tab.finger_down(css(sea), chest_on_phone.0, chest_on_phone.1)
+  }
+
   tab.finger_down(button, 15.0, 20.0, finger: 2)
-  if other == :lands_second { tab.finger_down(css(sea), chest.0, chest.1) }
+  if other == :lands_second {
+    tab.finger_down(css(sea), chest_on_phone.0, chest_on_phone.1)
+  }
+
   if other == :lifts_first { tab.finger_up() }
   expect (button, buttons_on(tab)) == (button, before)
   tab.finger_up(finger: 2)

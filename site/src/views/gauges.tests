@@ -1,8 +1,11 @@
 import test_tabs { BoundingBox, BrowserTab, becomes_true, css, role, wait }
-import ../helpers {
-  at_work, call_nana_in_the_garden, chest, covers_on, dive_in, ears, eyes, fingers, fits, herd,
-  in_hand, lead, lead_calmly, legs, memory, middle_of, open_page, point, readings, sea, type_keys,
-  windows,
+import ../helpers/layouts { covers_on, fits, windows }
+import ../helpers/pages {
+  at_work, call_nana_in_the_garden, dive_in, in_hand, open_page, open_phone, readings, sea,
+  type_keys,
+}
+import ../helpers/pointers {
+  chest, ears, eyes, fingers, herd, lead_calmly, legs, memory, middle_of, point,
 }
 import ../stage { Stage }
 
@@ -148,8 +151,7 @@ fn is_beside(box: BoundingBox, chamber: Chamber, stage: Stage) -> Bool {
 
 test "on a phone, the tags of her ears and her chest are beside them" {
   set_time_limit(120s)
-  tab = open_page()
-  tab.resize(390, 800)
+  tab = open_phone()
   dive_in(tab)
   astray = [Chamber.chest, :ears].filter(chamber => {
     not is_beside(tab.bounding_box(css(".tags .in-{chamber.name}")), chamber, Stage(390, 800))
@@ -283,8 +285,7 @@ test "every tag takes birds for its chamber and gives them back, in every window
 
 test "on a phone, a tag gets as many birds as its chamber has room for, and a press takes them all" {
   set_time_limit(120s)
-  tab = open_page()
-  tab.resize(390, 800)
+  tab = open_phone()
   dive_in(tab)
   for chamber in Chamber.all[2..] { toss(tab, :chest, chamber, (0.5, 0.5), 800ms) }
   wait(4s)

@@ -1,10 +1,11 @@
 import json
 import random
 import test_tabs { BrowserTab, becomes_true, css, wait }
-import ../helpers {
-  at_work, chest, dive_in, ears, eyes, fingers, fits, herd, legs, memory, open_page, readings,
-  supply, type_keys, windows,
+import ../helpers/layouts { fits, windows }
+import ../helpers/pages {
+  at_work, dive_in, go_up, open_page, open_with, readings, supply, type_keys,
 }
+import ../helpers/pointers { chest, ears, eyes, fingers, herd, legs, memory }
 
 with test_tabs
 
@@ -53,8 +54,7 @@ fn swim_until(tab: BrowserTab, caption: Str) {
 
 test "the deepest dive can be finished with a mouse" {
   set_time_limit(10m)
-  tab = open_page()
-  tab.store(:local, "journal", `{"remembered":["garden","chapel","wreck","lanterns"]}`)
+  tab = open_with(`{"remembered":["garden","chapel","wreck","lanterns"]}`)
   dive_in(tab)
   swim_until(tab, "A lost net has snagged her.")
   expect readings(tab)[2] == "28 m"
@@ -88,13 +88,9 @@ test "going up early gives no memory, and the next breath is a whole one" {
 }
 
 test "a logbook from before the byways opens with all that it had, and no keepsakes" {
-  tab = open_page()
-  tab.store(
-    :local,
-    "journal",
-    `{"remembered":["garden","chapel","wreck","lanterns","doorstep"],"noticed":["crab","eel","manta"]}`,
+  tab = open_with(
+    `{"remembered":["garden","chapel","wreck","lanterns","doorstep"],"noticed":["crab","eel","manta"]}`
   )
-  tab.reload()
   tab.click("Logbook")
   expect tab.is_visible("5 of 5 memories, 3 of 18 wonders, and 0 of 10 keepsakes.")
   expect tab.texts(css(".finds b")) == ["A red crab", "A ribbon eel", "A manta ray"]
@@ -104,8 +100,7 @@ test "a logbook from before the byways opens with all that it had, and no keepsa
 test "the chart and the logbook show each keepsake that's found, and the letter takes all ten" {
   count = each(9, 10)
   keepsakes = List.filled_by(count, i => Keepsake.all[9 - i])
-  tab = open_page()
-  tab.store(:local, "journal", json.encode(Journal { remembered: Place.all, keepsakes }))
+  tab = open_with(json.encode(Journal { remembered: Place.all, keepsakes }))
   expect tab.count(css(".chart .parcel.done")) == count
   expect tab.count(css("li:first-child .parcel.in-eyes.done")) == count - 9
   tab.click("Logbook")
@@ -119,8 +114,7 @@ test "the chart and the logbook show each keepsake that's found, and the letter 
 
 test "a keepsake is saved as it comes free, and is kept when the flock runs low" {
   set_time_limit(10m)
-  tab = open_page()
-  tab.store(:local, "journal", `{"remembered":["garden","chapel","wreck","lanterns"]}`)
+  tab = open_with(`{"remembered":["garden","chapel","wreck","lanterns"]}`)
   tab.set_frame_rate(4)
   dive_in(tab)
   supply(tab, "2", () => tab.is_visible("A lost net has snagged her."))
@@ -149,8 +143,7 @@ test "both of a report's buttons show whole in every window" {
   set_time_limit(120s)
   tab = open_page()
   dive_in(tab)
-  tab.click("Go up")
-  wait(7s)
+  go_up(tab)
   for (width, height) in windows {
     tab.resize(width, height)
     (again, back) = (tab.bounding_box("Dive again"), tab.bounding_box("Back to the chart"))

@@ -1,6 +1,7 @@
 import json
-import test_tabs { BrowserTab, css, wait }
-import ../helpers { dive_in, fits, open_page, supply, windows }
+import test_tabs { css }
+import ../helpers/layouts { fits, windows }
+import ../helpers/pages { dive_in, go_up, open_page, open_with, supply }
 import ../rules/byways { Keepsake }
 import ../rules/journal { Journal }
 import ../rules/wonders { Wonder }
@@ -15,6 +16,8 @@ test "at first only the garden is open" {
 
 test "the chart offers the next place, and she can still go back to an earlier one" {
   tab = open_page()
+
+  // The page hears this as another tab's save, with no reload.
   tab.store(:local, "journal", `{"remembered":["garden","chapel"],"noticed":["crab"]}`)
   expect tab.texts(css("[aria-pressed=true] .name")) == ["The Marigold"]
   expect tab.is_disabled("The Lantern Room") and tab.count(css(".mark.done")) == 3
@@ -24,15 +27,12 @@ test "the chart offers the next place, and she can still go back to an earlier o
 }
 
 test "a logbook with no known name starts her at the garden" {
-  tab = open_page()
-  tab.store(:local, "journal", `{"remembered":["atlantis"]}`)
-  tab.reload()
+  tab = open_with(`{"remembered":["atlantis"]}`)
   expect tab.texts(css("[aria-pressed=true] .name")) == ["The Kitchen Garden"]
 }
 
 test "the route marks each wonder, the net and the memory where she'll meet them" {
-  tab = open_page()
-  tab.store(:local, "journal", `{"remembered":["garden","chapel"]}`)
+  tab = open_with(`{"remembered":["garden","chapel"]}`)
   tab.click("Breathe in")
   way = tab.bounding_box(css(".way"))
   percents = tab.bounding_boxes(css(".stop")).map(stop => {
@@ -45,8 +45,7 @@ test "the route marks each wonder, the net and the memory where she'll meet them
 
 test "the route shows each byway's price where she'll meet it, clear of the marks, in every window" {
   set_time_limit(120s)
-  tab = open_page()
-  tab.store(:local, "journal", `{"remembered":["garden","chapel"]}`)
+  tab = open_with(`{"remembered":["garden","chapel"]}`)
   tab.click("Breathe in")
   tab.click("Help")
   expect tab.texts(css(".byways li")) == ["60", "70"]
@@ -64,8 +63,7 @@ test "the route shows each byway's price where she'll meet it, clear of the mark
 }
 
 test "the last place stays on a small phone that's held sideways" {
-  tab = open_page()
-  tab.store(:local, "journal", `{"remembered":["garden","chapel","wreck","lanterns"]}`)
+  tab = open_with(`{"remembered":["garden","chapel","wreck","lanterns"]}`)
   tab.resize(568, 320)
   last = tab.bounding_box("The Whales’ Doorstep")
   expect last.x + last.width <= 568.0
@@ -77,8 +75,7 @@ test "the chart, the logbook and the help fit every window, with nothing found o
     Journal {},
     Journal { remembered: Place.all, noticed: Wonder.all, keepsakes: Keepsake.all },
   )
-  tab = open_page()
-  tab.store(:local, "journal", json.encode(journal))
+  tab = open_with(json.encode(journal))
   for (width, height) in windows {
     tab.resize(width, height)
     expect tab.bounding_boxes(css("hgroup, .chart, button, .mark"))
@@ -95,13 +92,6 @@ test "the chart, the logbook and the help fit every window, with nothing found o
 }
 
 const warning = "The saved logbook couldn’t be read."
-
-fn open_with(saved: Str) -> BrowserTab {
-  tab = open_page()
-  tab.store(:local, "journal", saved)
-  tab.reload()
-  tab
-}
 
 test "a logbook with unknown and repeated names keeps each known one, once" {
   tab = open_with(
@@ -129,8 +119,7 @@ test "the chart says that a logbook which is cut short couldn't be read, until a
       supply(tab, "2 4", () => tab.count(css(".route .in-eyes.done")) == 1)
     }
 
-    tab.click("Go up")
-    wait(7s)
+    go_up(tab)
     tab.click("Back to the chart")
     expect tab.is_visible(warning) != has_found
   }

@@ -1,0 +1,30 @@
+// The windows that the page has to fit, and what covers the sea in each.
+import test_tabs { BoundingBox, BrowserTab, css }
+
+// Some phones and tablets, held either way.
+pub const windows = screens + screens.map(((short, long)) => (long, short))
+
+const screens = [
+  (320, 568), (360, 640), (375, 667), (360, 800), (390, 800), (768, 1024), (800, 1280),
+]
+
+pub fn fits(box: BoundingBox, width: Int, height: Int) -> Bool {
+  0.0 <= box.x <= F64(width) - box.width and 0.0 <= box.y <= F64(height) - box.height
+}
+
+// All that's laid over the sea. The caption is taken to be as wide as the window, and as tall as
+// the longest one, which has three lines of advice on an upright phone and at most two elsewhere.
+pub fn covers_on(tab: BrowserTab, width: Int, height: Int) -> List<BoundingBox> {
+  tallest = if width < 400 { 91.0 } else if width <= 940 or height <= 520 { 71.0 } else { 92.0 }
+  caption = tab.bounding_box(css(".caption"))
+  expect caption.height <= tallest
+  room = BoundingBox {
+    x: 0.0,
+    y: caption.y + caption.height - tallest,
+    width: F64(width),
+    height: tallest,
+  }
+
+  tab.bounding_boxes(css(".tags li, .gauges, .route, .handful, .tools, .byway-button, .dive-again"))
+    + [room]
+}
