@@ -1,6 +1,7 @@
-import test_tabs { BoundingBox, BrowserTab, becomes_true, css, wait }
-import ../helpers/layouts { covers_on, fits, windows }
-import ../helpers/pages { call_nana_in_the_garden, open_page, sea, type_keys }
+import test_tabs { BoundingBox, BrowserTab, becomes_true, wait }
+import ../helpers/layouts { covers_on, fits, in_each_window, windows }
+import ../helpers/pages { call_nana_in_the_garden, open_page, type_keys }
+import ../helpers/pixels { has_colour }
 import ../herding/body { Hollow }
 import ../scene { Gesture, entering, pass }
 
@@ -43,14 +44,6 @@ fn count_in_nook(tab: BrowserTab, stage: Stage, hex: Int) -> Int {
   spots.count(spot => has_colour(tab, spot * stage.scale, hex))
 }
 
-fn has_colour(tab: BrowserTab, spot: Vector, hex: Int) -> Bool {
-  pixel = tab.color_at(css(sea), spot.x, spot.y)
-  (pixel.r - hex / 0x10000).abs()
-      + (pixel.g - hex / 0x100 % 0x100).abs()
-      + (pixel.b - hex % 0x100).abs()
-    < 15
-}
-
 test "a byway is somewhere else, and nothing covers its keepsake, tied or free" with test_tabs {
   set_time_limit(10m)
   (floor, sand, soil, lens) = (at(20.0, 795.0), 0xf2d492, 0xa9713f, 0xbdf3f0)
@@ -72,14 +65,12 @@ test "a byway is somewhere else, and nothing covers its keepsake, tied or free" 
     wait(7s)
     expect becomes_true(20s, () => tab.is_visible(line))
     tab.click("Help")
-    for (width, height) in windows {
-      tab.resize(width, height)
-      wait(400ms)
+    in_each_window(tab, after: 400ms, (width, height) => {
       stage = Stage(width, height)
       covers = covers_on(tab, width, height).filter(cover => cover.overlaps(nook_box(stage)))
       expect (width, height, covers) == (width, height, [])
       expect count_in_nook(tab, stage, lens) >= 3
-    }
+    })
 
     tab.click("Close")
   }

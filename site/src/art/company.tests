@@ -1,6 +1,7 @@
 import test_tabs { BoundingBox, css, wait }
-import ../helpers/layouts { covers_on, fits, windows }
-import ../helpers/pages { call_nana_in_the_garden, open_page, sea, type_keys }
+import ../helpers/layouts { covers_on, fits, in_each_window, windows }
+import ../helpers/pages { call_nana_in_the_garden, open_page, type_keys }
+import ../helpers/pixels { has_colour }
 import ../herding/body { Hollow }
 import ../rules/places { Place }
 import ../scene { entering, pass, skip_to, under_way }
@@ -76,14 +77,12 @@ test "no panel, tag or button covers Nana's face, alongside or ahead, in any win
     }
   }
 
-  for (width, height) in windows {
-    tab.resize(width, height)
-    wait(200ms)
+  in_each_window(tab, after: 200ms, (width, height) => {
     stage = Stage(width, height)
     face = moments.flat_map(scene => face_of(scene, stage).map(spot => pixel_at(spot, stage)))
     covers = covers_on(tab, width, height).filter(cover => face.any(it => cover.overlaps(it)))
     expect (width, height, covers) == (width, height, [])
-  }
+  })
 }
 
 test "her face is drawn where those tests take it to be, as she beckons" with test_tabs {
@@ -93,15 +92,9 @@ test "her face is drawn where those tests take it to be, as she beckons" with te
   tab = open_page()
   call_nana_in_the_garden(tab)
   tab.click("Help")
-  for (width, height) in windows {
-    tab.resize(width, height)
-    wait(400ms)
+  in_each_window(tab, after: 400ms, (width, height) => {
     stage = Stage(width, height)
-    skin = face_of(scene, stage).count(spot => {
-      pixel = tab.color_at(css(sea), spot.x * stage.scale, spot.y * stage.scale)
-      (pixel.r - 0xf0).abs() + (pixel.g - 0xbd).abs() + (pixel.b - 0x8e).abs() < 15
-    })
-
+    skin = face_of(scene, stage).count(spot => has_colour(tab, spot * stage.scale, 0xf0bd8e))
     expect skin >= 5
-  }
+  })
 }

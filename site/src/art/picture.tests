@@ -1,21 +1,16 @@
 // These read the canvas back, to check that it shows what the rules say is happening.
 import test_tabs { BrowserTab, becomes_true, css, wait }
-import ../helpers/pages { dive_in, open_page, open_with, readings, sea, type_keys }
+import ../helpers/pages { dive_in, open_page, open_with, readings, type_keys }
+import ../helpers/pixels { has_colour }
 import ../helpers/pointers { chest, eyes, fingers, herd, legs }
 
 with test_tabs
 
 // Whether a colour shows in the forty pixels to the right of `spot`, which allows for swaying.
 fn shows(tab: BrowserTab, hex: Int, spot: (F64, F64)) -> Bool {
-  for step in 0..40 by 2 {
-    pixel = tab.color_at(css(sea), spot.0 + F64(step), spot.1)
-    red = pixel.r - hex / 0x10000
-    green = pixel.g - hex / 0x100 % 0x100
-    blue = pixel.b - hex % 0x100
-    if red.abs() + green.abs() + blue.abs() < 15 { return true }
-  }
-
-  false
+  List
+    .filled_by(20, step => at(spot.0 + 2.0 * F64(step), spot.1))
+    .any(it => has_colour(tab, it, hex))
 }
 
 test "a net hangs in her way until her fingers loosen it" {

@@ -1,15 +1,11 @@
-import test_tabs { BoundingBox, BrowserTab, becomes_true, css, wait }
-import ../helpers/layouts { fits, windows }
-import ../helpers/pages { dive_in, open_page, sea, type_keys }
+import test_tabs { BoundingBox, becomes_true, css, wait }
+import ../helpers/layouts { fits, in_each_window, windows }
+import ../helpers/pages { dive_in, open_page, type_keys }
+import ../helpers/pixels { has_colour }
 import ../herding/body { Hollow }
 import ../rules/breath { mean_life }
 import ../scene { pass, toss_to, under_way }
 import ../stage { Stage }
-
-fn is_seahorse_yellow(tab: BrowserTab, stage: Stage, spot: Vector) -> Bool {
-  pixel = tab.color_at(css(sea), spot.x * stage.scale, spot.y * stage.scale)
-  (pixel.r - 0xff).abs() + (pixel.g - 0xb9).abs() + (pixel.b - 0x38).abs() < 12
-}
 
 fn grid(corner: Vector, columns: Int, rows: Int, step: F64) -> List<Vector> {
   List.filled_by(columns * rows, i => corner + at(F64(i % columns), F64(i / columns)) * step)
@@ -18,7 +14,7 @@ fn grid(corner: Vector, columns: Int, rows: Int, step: F64) -> List<Vector> {
 test "on a phone, neither the caption nor her hand hides the seahorse" with test_tabs {
   set_time_limit(5m)
   (width, height) = each((390, 800), (568, 320))
-  stage = Stage(width, height)
+  (stage, yellow) = (Stage(width, height), 0xffb938)
   tab = open_page()
   tab.resize(width, height)
   dive_in(tab)
@@ -30,10 +26,10 @@ test "on a phone, neither the caption nor her hand hides the seahorse" with test
   expect becomes_true(10s, () => tab.is_visible("A seahorse."))
 
   lower_half = grid(at(0.0, stage.height / 2.0), (stage.width / 30.0).to_int_clamped(), 16, 30.0)
-  found =
-    lower_half.first_where(spot => is_seahorse_yellow(tab, stage, spot)) else panic("no seahorse")
+  found = lower_half.first_where(spot => has_colour(tab, spot * stage.scale, yellow, within: 12))
+    else panic("no seahorse")
   heights = grid(found - at(40.0, 130.0), 14, 48, 6.0)
-    .filter(spot => is_seahorse_yellow(tab, stage, spot))
+    .filter(spot => has_colour(tab, spot * stage.scale, yellow, within: 12))
     .map(spot => spot.y)
   (top, bottom) = (heights[0], heights[heights.size - 1])
 
@@ -104,10 +100,7 @@ test "no tag or panel covers a creature or a song that she has just noticed" wit
   // The help stops the dive, so that the caption stays while the window changes.
   tab.click("Help")
   moments = [Wonder.seahorse, :first_song].map(wonder => (wonder, noticing(wonder, 5)))
-  for (width, height) in windows {
-    tab.resize(width, height)
-    wait(200ms)
-
+  in_each_window(tab, after: 200ms, (width, height) => {
     // Other wonders have longer captions, so this one is taken to be as wide as the window.
     caption = BoundingBox { ..tab.bounding_box(css(".caption")), x: 0.0, width: F64(width) }
     covers = tab.bounding_boxes(css(".tags li, .slip, .tools")) + [caption]
@@ -115,5 +108,5 @@ test "no tag or panel covers a creature or a song that she has just noticed" wit
       box = box_of(wonder, scene, Stage(width, height))
       expect (width, height, covers.filter(cover => cover.overlaps(box))) == (width, height, [])
     }
-  }
+  })
 }

@@ -1,5 +1,5 @@
 // The windows that the page has to fit, and what covers the sea in each.
-import test_tabs { BoundingBox, BrowserTab, css }
+import test_tabs { BoundingBox, BrowserTab, css, wait }
 
 // Some phones and tablets, held either way.
 pub const windows = screens + screens.map(((short, long)) => (long, short))
@@ -7,6 +7,20 @@ pub const windows = screens + screens.map(((short, long)) => (long, short))
 const screens = [
   (320, 568), (360, 640), (375, 667), (360, 800), (390, 800), (768, 1024), (800, 1280),
 ]
+
+// Gives the tab each of those sizes in turn, and checks it there. `after` gives it time to draw.
+pub fn in_each_window(
+  tab: BrowserTab,
+  check: fn(Int, Int),
+  after: Duration = 0s,
+  among: [(Int, Int)] = windows,
+) {
+  for (width, height) in among {
+    tab.resize(width, height)
+    wait(after)
+    check(width, height)
+  }
+}
 
 pub fn fits(box: BoundingBox, width: Int, height: Int) -> Bool {
   0.0 <= box.x <= F64(width) - box.width and 0.0 <= box.y <= F64(height) - box.height

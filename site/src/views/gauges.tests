@@ -1,5 +1,5 @@
 import test_tabs { BoundingBox, BrowserTab, becomes_true, css, role, wait }
-import ../helpers/layouts { covers_on, fits, windows }
+import ../helpers/layouts { covers_on, fits, in_each_window, windows }
 import ../helpers/pages {
   at_work, call_nana_in_the_garden, dive_in, in_hand, open_page, open_phone, readings, sea,
   type_keys,
@@ -107,11 +107,9 @@ test "with or without its count, each tag shows whole beside its own, in every w
 
   // The help stops the dive, so that no bird fades while the window changes.
   tab.click("Help")
-  for (width, height) in windows {
-    tab.resize(width, height)
-    wait(200ms)
+  in_each_window(tab, after: 200ms, (width, height) => {
     expect (width, height, misplaced_tags(tab, width, height)) == (width, height, [])
-  }
+  })
 }
 
 // The tags that are partly off the screen, under a panel or another tag, or not by their chambers.
@@ -167,9 +165,7 @@ test "the byway's button and Dive again are big enough to tap, and clear of all 
   type_keys(tab, "1 space 3 space")
   wait(4s)
   tab.click("Help")
-  for (width, height) in windows {
-    tab.resize(width, height)
-    wait(200ms)
+  in_each_window(tab, after: 200ms, (width, height) => {
     for target in [css(".byway-button"), css(".dive-again")] {
       button = tab.bounding_box(target)
       expect fits(button, width, height) and min(button.width, button.height) >= 44.0
@@ -178,7 +174,7 @@ test "the byway's button and Dive again are big enough to tap, and clear of all 
       expect (width, height, covers) == (width, height, [button])
       expect Chamber.all.all(chamber => gap_between(button, chamber, Stage(width, height)) > 26.0)
     }
-  }
+  })
 }
 
 test "the route's panel, the tags and the caption follow her through a byway and back" {
@@ -265,22 +261,27 @@ test "every tag takes birds for its chamber and gives them back, in every window
   tab = open_page()
   dive_in(tab)
   type_keys(tab, "h h")
-  for turn, (width, height) in windows[first..min(first + 5, windows.size)] {
-    tab.resize(width, height)
-    wait(200ms)
-    for i, chamber in Chamber.all[1..] {
-      toss(tab, :chest, chamber, corners[(i + turn) % 5], 200ms)
-    }
+  var turn = 0
+  in_each_window(
+    tab,
+    after: 200ms,
+    among: windows[first..min(first + 5, windows.size)],
+    (width, height) => {
+      for i, chamber in Chamber.all[1..] {
+        toss(tab, :chest, chamber, corners[(i + turn) % 5], 200ms)
+      }
 
-    five_each: List<Text> = ["Legs 5", "Fingers 5", "Eyes 5", "Ears 5", "Memory 5"]
-    _ = becomes_true(5s, () => at_work(tab) == five_each)
-    expect (width, height, at_work(tab)) == (width, height, five_each)
-    for i, chamber in Chamber.all[1..] {
-      toss(tab, chamber, :chest, corners[(i + turn) % 5], 200ms)
-    }
+      five_each: List<Text> = ["Legs 5", "Fingers 5", "Eyes 5", "Ears 5", "Memory 5"]
+      _ = becomes_true(5s, () => at_work(tab) == five_each)
+      expect (width, height, at_work(tab)) == (width, height, five_each)
+      for i, chamber in Chamber.all[1..] {
+        toss(tab, chamber, :chest, corners[(i + turn) % 5], 200ms)
+      }
 
-    expect (width, height, at_work(tab), readings(tab)[3]) == (width, height, [], "56")
-  }
+      expect (width, height, at_work(tab), readings(tab)[3]) == (width, height, [], "56")
+      turn += 1
+    },
+  )
 }
 
 test "on a phone, a tag gets as many birds as its chamber has room for, and a press takes them all" {

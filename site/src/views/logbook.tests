@@ -1,7 +1,7 @@
 import json
 import random
 import test_tabs { BrowserTab, becomes_true, css, wait }
-import ../helpers/layouts { fits, windows }
+import ../helpers/layouts { fits, in_each_window }
 import ../helpers/pages {
   at_work, dive_in, go_up, open_page, open_with, readings, supply, type_keys,
 }
@@ -144,15 +144,14 @@ test "both of a report's buttons show whole in every window" {
   tab = open_page()
   dive_in(tab)
   go_up(tab)
-  for (width, height) in windows {
-    tab.resize(width, height)
+  in_each_window(tab, (width, height) => {
     (again, back) = (tab.bounding_box("Dive again"), tab.bounding_box("Back to the chart"))
     book = tab.bounding_box(css("dialog"))
     expect fits(book, width, height)
     expect book.x <= again.x and again.x + again.width < back.x <= book.x + book.width - back.width
     expect again.y == back.y and book.y <= back.y <= book.y + book.height - back.height
     expect not tab.overflows_horizontally(css("dialog, dialog button"))
-  }
+  })
 }
 
 // Things that a list of names shouldn't hold. The last three are names, but only in one list.

@@ -1,6 +1,6 @@
 import json
 import test_tabs { css }
-import ../helpers/layouts { fits, windows }
+import ../helpers/layouts { fits, in_each_window }
 import ../helpers/pages { dive_in, go_up, open_page, open_with, supply }
 import ../rules/byways { Keepsake }
 import ../rules/journal { Journal }
@@ -49,8 +49,7 @@ test "the route shows each byway's price where she'll meet it, clear of the mark
   tab.click("Breathe in")
   tab.click("Help")
   expect tab.texts(css(".byways li")) == ["60", "70"]
-  for (width, height) in windows {
-    tab.resize(width, height)
+  in_each_window(tab, (width, height) => {
     way = tab.bounding_box(css(".way"))
     prices = tab.bounding_boxes(css(".byways li"))
 
@@ -59,7 +58,7 @@ test "the route shows each byway's price where she'll meet it, clear of the mark
       == [27.0, 84.0]
     expect tab.bounding_boxes(css(".stop"))
       .all(stop => not prices.any(price => price.overlaps(stop)))
-  }
+  })
 }
 
 test "the last place stays on a small phone that's held sideways" {
@@ -76,8 +75,7 @@ test "the chart, the logbook and the help fit every window, with nothing found o
     Journal { remembered: Place.all, noticed: Wonder.all, keepsakes: Keepsake.all },
   )
   tab = open_with(json.encode(journal))
-  for (width, height) in windows {
-    tab.resize(width, height)
+  in_each_window(tab, (width, height) => {
     expect tab.bounding_boxes(css("hgroup, .chart, button, .mark"))
       .all(box => fits(box, width, height))
     expect not tab.overflows_horizontally(css(".chart, .chart ol, .place"))
@@ -88,7 +86,7 @@ test "the chart, the logbook and the help fit every window, with nothing found o
       expect not tab.overflows_horizontally(css("dialog"))
       tab.click("Close")
     }
-  }
+  })
 }
 
 const warning = "The saved logbook couldn’t be read."
@@ -142,11 +140,10 @@ test "wherever a logbook is cut short, nothing is guessed, and the chart says so
 test "that warning and Breathe in show whole in every window, clear of the title" {
   set_time_limit(120s)
   tab = open_with(`{"remembered":["garden","cha`)
-  for (width, height) in windows {
-    tab.resize(width, height)
+  in_each_window(tab, (width, height) => {
     expect tab.bounding_boxes(css(".chart, .warning, button")).all(box => fits(box, width, height))
     expect tab.texts(css(".warning")) == [warning] and not tab.overflows_horizontally(css(".chart"))
     expect (width, tab.bounding_box(css(".chart")).overlaps(tab.bounding_box(css("hgroup"))))
       == (width, false)
-  }
+  })
 }
