@@ -1,8 +1,9 @@
 import random
+import ./helpers/dives { enter, keep_working }
 import ./herding/body { Hollow, hollow_of }
-import ./rules/byways { Keepsake, enter }
+import ./rules/byways { Keepsake }
 import ./rules/chambers { Depth, Work }
-import ./rules/dive { Ending, keep_working }
+import ./rules/dive { Ending }
 import ./rules/wonders { wonders_of }
 import ./scene { ease }
 import ./vector { at }

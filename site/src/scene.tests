@@ -1,6 +1,6 @@
 import ./game { glide_handful, skip }
+import ./helpers/dives { enter, swim_to, work_a_tick, work_exactly }
 import ./herding/body { hollow_of }
-import ./rules/byways { enter, swim_to, work_a_tick, work_exactly }
 import ./rules/chambers { Work }
 
 pub fn under_way(place: Place) -> Scene {

@@ -1,57 +1,12 @@
-import ./breath { flock_size }
+import ../helpers/dives { call_nana, enter, swim_to, work_a_tick, work_exactly, work_for }
 import ./dive { Dive, Ending }
 import ./wonders { Attention, Wonder }
-
-// Takes a tick with just these birds at work. Those that have faded are replaced.
-pub fn work_a_tick(edit dive: Dive, work: Work) {
-  var wanted = Chamber.all.flat_map(chamber => List.filled(work.at(chamber), chamber))
-  var posts = List.filled(flock_size, Chamber.chest)
-  for i, life in dive.breath.lives {
-    if life > 0 { posts[i] = wanted.pop() else break }
-  }
-
-  dive.step(posts)
-}
-
-fn work_for(edit dive: Dive, work: Work, ticks: Int) {
-  for _ in 0..ticks { work_a_tick(edit dive, work) }
-}
 
 // Kicks for this many birds' worth.
 fn kick(edit dive: Dive, birds: Int) { work_for(edit dive, Work { legs: 30 }, birds * 40) }
 
-pub fn call_nana(edit dive: Dive) { work_for(edit dive, Work { memory: 5 }, 60) }
-
-// Does just what the dive needs for a tick, and wastes nothing.
-pub fn work_exactly(edit dive: Dive) {
-  var work = Work {}
-  for chamber in Chamber.all.filter(it => dive.is_needed(it)) {
-    count = match chamber {
-      :legs => 30
-      :memory => 5
-      else => 10
-    }
-
-    for _ in 0..count { work.add_one(chamber) }
-  }
-
-  work_a_tick(edit dive, work)
-}
-
-pub fn swim_to(edit dive: Dive, birds: Int) {
-  while dive.swum < birds * mean_life { work_exactly(edit dive) }
-}
-
 fn finish(edit dive: Dive) {
   while dive.ending is none { work_exactly(edit dive) }
-}
-
-// Calls Nana at a byway, and follows her.
-pub fn enter(edit dive: Dive, keepsake: Keepsake) {
-  swim_to(edit dive, keepsake.after)
-  call_nana(edit dive)
-  dive.follow_or_leave()
-  expect dive.quest() == keepsake
 }
 
 fn fetch(edit dive: Dive, keepsake: Keepsake) {
@@ -70,7 +25,7 @@ fn in_the_first_byway() -> Dive {
   dive
 }
 
-test "the byways are where the ticket puts them, at its prices" {
+test "each dive has a byway for her eyes and then one for her ears, at these distances and prices" {
   expect Place.all.map(place => keepsakes_of(place).map(it => (it.after, it.price, it.sense))) == [
     [(18, 50, :eyes), (50, 70, :ears)],
     [(22, 50, :eyes), (72, 70, :ears)],
@@ -248,8 +203,4 @@ test "on the way up she can neither follow Nana nor leave a keepsake" {
   before = copy dive
   dive.follow_or_leave()
   expect dive == before
-}
-
-test "every dive starts with as many to spare as it did before there were byways" {
-  expect Place.all.map(place => Dive(place).spare_birds()) == [189, 155, 124, 98, 77]
 }

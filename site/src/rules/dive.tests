@@ -1,17 +1,4 @@
-// Keeps `count` birds working in a chamber for a while, and replaces them as they fade.
-pub fn keep_working(edit dive: Dive, chamber: Chamber, count: Int, seconds: Int) {
-  for _ in 0..seconds * ticks_per_second {
-    var posts = List.filled(flock_size, Chamber.chest), sent = 0
-    for i, life in dive.breath.lives {
-      if sent == count { break }
-      if life == 0 { continue }
-      posts[i] = chamber
-      sent += 1
-    }
-
-    dive.step(posts)
-  }
-}
+import ../helpers/dives { keep_working }
 
 test "thirty-five birds in her legs take her halfway to the garden in twenty seconds" {
   var dive = Dive(:garden)
@@ -57,4 +44,8 @@ test "looking comes out of the spare birds, and swimming doesn't" {
   expect dive.spare_birds() == 77
   keep_working(edit dive, :eyes, 20, 10)
   expect dive.spare_birds() == 67
+}
+
+test "the five dives start with 189, 155, 124, 98 and 77 birds to spare" {
+  expect Place.all.map(place => Dive(place).spare_birds()) == [189, 155, 124, 98, 77]
 }

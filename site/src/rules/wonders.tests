@@ -1,11 +1,8 @@
-import ./breath { flock_size }
-import ./dive { keep_working }
+import ../helpers/dives { keep_working, work_a_tick, work_in }
 
-// The last birds of the flock are used, since `keep_working` takes the first.
 fn attend(edit attention: Attention, edit dive: Dive, sense: Chamber, birds: Int, ticks: Int) {
-  posts = List.filled(flock_size - birds, Chamber.chest) + List.filled(birds, sense)
   for _ in 0..ticks {
-    dive.step(posts)
+    work_a_tick(edit dive, work_in(sense, birds))
     attention.step(dive)
   }
 }
