@@ -1,10 +1,11 @@
+import ./helpers/playing { drag, pass }
+import ./helpers/scenes {
+  entering, freeing, have_working, reaching, send_handful, skip_to, toss_to, under_way,
+}
 import ./rules/chambers { Chamber }
 import ./rules/places { Place }
 import ./rules/wonders { Wonder }
-import ./scene {
-  Gesture, drag_to, entering, freeing, have_working, pass, reaching, send_handful, skip_to, toss_to,
-  under_way,
-}
+import ./scene { Gesture }
 import ./vector { Vector }
 
 test "someone who does only what the captions say is told every line of the memory, in order" {
@@ -32,7 +33,7 @@ const left_behind = Caption {
 
 test "a drag of a third of a second leaves most birds behind, and for three seconds it says so" {
   var scene = under_way(:garden)
-  drag_to(edit scene, :legs, 20)
+  drag(edit scene, :legs, 20, is_eased: true)
   expect scene.game.heart.beats_a_minute() > 56 and not scene.game.heart.is_racing()
   expect scene.game.flock.held() < 20 and caption_for(scene) == left_behind
   scene.answer(:let_go)
@@ -46,7 +47,7 @@ test "a drag of a third of a second leaves most birds behind, and for three seco
 
 test "birds that trail a calm drag, or find no room, aren't said to be left behind" {
   var scene = under_way(:garden)
-  drag_to(edit scene, :memory, 45)
+  drag(edit scene, :memory, 45, is_eased: true)
   scene.answer(each(Gesture.let_go, Gesture.take_back))
   pass(edit scene, 30)
   expect caption_for(scene) != left_behind
@@ -54,7 +55,7 @@ test "birds that trail a calm drag, or find no room, aren't said to be left behi
 
 test "a racing heart and the way up come before birds that were left behind" {
   var scene = under_way(:garden)
-  drag_to(edit scene, :fingers, 12)
+  drag(edit scene, :fingers, 12, is_eased: true)
   expect caption_for(scene).line == "Her heart is racing, and the flock scatters."
   scene.answer(:turn_back)
   expect caption_for(scene).line == "That’s enough for one breath."
@@ -65,14 +66,14 @@ test "a memory comes before birds that were left behind, and a wonder comes afte
   var scene = under_way(:garden)
   for chamber in [Chamber.legs, :eyes] { send_handful(edit scene, chamber) }
   while scene.just_noticed() is none { scene.step() }
-  drag_to(edit scene, :legs, 20)
+  drag(edit scene, :legs, 20, is_eased: true)
   scene.answer(:let_go)
   expect scene.just_noticed() is not none and caption_for(scene) == left_behind
 
   while not scene.game.dive.has_arrived() { send_handful(edit scene, :legs) }
   send_handful(edit scene, :memory)
   pass(edit scene, 180)
-  drag_to(edit scene, :legs, 20)
+  drag(edit scene, :legs, 20, is_eased: true)
   expect scene.has_just_left_birds_behind() and caption_for(scene).is_memory
 }
 
@@ -86,7 +87,7 @@ test "the first caption says to press and hold only until there's a bird to lead
   scene.answer(:take_back)
   expect caption_for(scene).line.starts_with("Press and hold")
 
-  drag_to(edit scene, :legs, 48)
+  drag(edit scene, :legs, 48, is_eased: true)
   scene.answer(:let_go)
   for _ in 0..60 {
     expect not caption_for(scene).line.starts_with("Press and hold")

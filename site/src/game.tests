@@ -1,96 +1,24 @@
 import random
 import ./helpers/dives { enter, keep_working }
+import ./helpers/games {
+  give_orders, glide, glide_handful, hurried_down, living, shake, stages, trip,
+}
+import ./helpers/herders { Control, controls, herd_by, play_until, played_to, press_on }
+import ./helpers/playing { drag, pass }
 import ./herding/body { Hollow, hollow_of }
 import ./rules/byways { Keepsake }
-import ./rules/chambers { Depth, Work }
+import ./rules/chambers { Work }
 import ./rules/dive { Ending }
 import ./rules/wonders { wonders_of }
-import ./scene { ease }
 import ./vector { at }
 
-pub fn pass(edit game: Game, ticks: Int) {
-  for _ in 0..ticks { game.step() }
-}
+// Only this file can reach inside a Game, so it opens these two ways in for helpers/.
 
 // Moves the dive on with no herding, and leaves the flock where it is.
 pub fn skip(edit game: Game, change: fn(edit Dive)) { change(edit game.dive) }
 
-fn glide(edit game: Game, chamber: Chamber) {
-  game.hand.glide_to(chamber)
-  while not game.hand.has_arrived() { game.step() }
-}
-
-// Herds a handful from one chamber to another, with only the moves that a player has.
-pub fn glide_handful(edit game: Game, from: Chamber, to: Chamber) {
-  glide(edit game, from)
-  game.close_hand()
-  pass(edit game, 45)
-  glide(edit game, to)
-  game.let_go()
-  pass(edit game, 60)
-}
-
-// Gathers a handful with the pointer and drags it in a straight line, without letting go. The page
-// hears where the pointer is once in each frame.
-fn drag(edit game: Game, from: Chamber, to: Chamber, ticks: Int, ticks_a_frame: Int = 1) {
-  (start, end) = (hollow_of(from).middle(), hollow_of(to).middle())
-  game.hand.jump_to(start)
-  game.close_hand()
-  pass(edit game, 45)
-  frames = ticks / ticks_a_frame
-  for frame in 1..=frames {
-    game.hand.follow(start.toward(end, F64(frame) / F64(frames)))
-    pass(edit game, ticks_a_frame)
-  }
-}
-
-// The keyboard's glide waits for the birds. A pointer takes two seconds, however deep she is.
-type Control = keyboard | pointer(ticks_a_frame: Int)
-
-const controls = [Control.keyboard, :pointer(1), :pointer(6)]
-
-fn herd_by(control: Control, edit game: Game, from: Chamber, to: Chamber) {
-  match control {
-    :keyboard => glide_handful(edit game, from, to)
-    :pointer(ticks_a_frame) => {
-      drag(edit game, from, to, 120, ticks_a_frame: ticks_a_frame)
-      game.let_go()
-      pass(edit game, 60)
-    }
-  }
-}
-
-// Plays turns until `is_done`. A herder who gets nowhere fails here, well before any time limit.
-fn play_until(edit game: Game, is_done: fn(Dive) -> Bool, turn: fn(edit Game)) {
-  for _ in 0..500 {
-    if is_done(game.dive) { break }
-    turn(edit game)
-  }
-
-  expect is_done(game.dive)
-}
-
-// Tops up the chamber that the dive needs, if it's short of birds.
-fn press_on(control: Control, edit game: Game) {
-  needed = game.dive.needs()
-  if game.dive.working.at(needed) < needed.enough { herd_by(control, edit game, :chest, needed) }
-  pass(edit game, 30)
-}
-
-// The deepest dive, played until she's this far down.
-fn played_to(depth: Depth) -> Game {
-  var game = Game(:doorstep)
-  play_until(edit game, dive => dive.depth() >= depth, (edit it) => press_on(:keyboard, edit it))
-  game
-}
-
-pub fn shake(edit game: Game, ticks: Int) {
-  game.close_hand()
-  for tick in 0..ticks {
-    game.hand.follow(at(if tick / 8 % 2 == 0 { -110.0 } else { 90.0 }, 0.0))
-    game.step()
-  }
-}
+// Sends the hand off as a digit does, but without waiting for its turn.
+pub fn start_gliding(edit game: Game, chamber: Chamber) { game.hand.glide_to(chamber) }
 
 test "a flock that's left alone rests in her chest, and doesn't fade" {
   var game = Game(:garden)
@@ -119,7 +47,7 @@ test "a handful fills a chamber as far as it has room, and the rest fly home" {
 
 test "a quick touch takes only a few" {
   var game = Game(:garden)
-  game.hand.jump_to(Hollow.chest.middle())
+  game.land_at(Hollow.chest.middle(), none)
   game.close_hand()
   pass(edit game, 6)
   expect game.flock.held() == 6
@@ -148,7 +76,7 @@ test "birds that are let go between chambers fly back to her chest" {
   var game = Game(:garden)
   glide(edit game, :chest)
   game.close_hand()
-  game.hand.glide_to(:fingers)
+  start_gliding(edit game, :fingers)
   pass(edit game, 65)
   expect game.flock.birds.count(bird => bird.hollow != :chest) > 20
   game.let_go()
@@ -171,9 +99,9 @@ test "rough herding makes her heart race, which scatters working and resting bir
 
 test "a beat of a racing heart flings the birds from the hand, and they shy from it for a moment" {
   var game = Game(:garden)
-  game.hand.jump_to(Hollow.chest.middle())
+  game.land_at(Hollow.chest.middle(), none)
   shake(edit game, 120)
-  game.hand.jump_to(Hollow.chest.middle())
+  game.land_at(Hollow.chest.middle(), none)
   while not game.heart.has_just_beaten() { game.step() }
   expect game.flock.birds.count(bird => bird.velocity.length() > 6.0) == 300
   pass(edit game, 20)
@@ -215,21 +143,6 @@ test "the keyboard brings every bird that it has cupped, from any chamber to any
 
     expect living(game).count(bird => bird.home == to) == expected
   }
-}
-
-// The four keys that take birds from one chamber to another.
-fn trip(from: Chamber, to: Chamber) -> List<Order> {
-  [:reach_for(from), :cup_or_let_go, :reach_for(to), :cup_or_let_go]
-}
-
-// Types some keys, and waits until the hand has come to the last of them.
-fn give_orders(edit game: Game, orders: [Order], ticks_apart: Int = 0) {
-  for order in orders {
-    game.give_order(order)
-    pass(edit game, ticks_apart)
-  }
-
-  while not game.orders.is_empty() { game.step() }
 }
 
 test "keys that are typed ahead bring a whole handful home from her legs" {
@@ -345,7 +258,7 @@ fn ticks_to_reach_eyes(take game: Game) -> Int {
   glide(edit game, :chest)
   game.close_hand()
   pass(edit game, 45)
-  game.hand.jump_to(hollow_of(:eyes).middle())
+  game.land_at(hollow_of(:eyes).middle(), none)
   game.let_go()
   var ticks = 0
   while game.dive.working.eyes < 14 {
@@ -362,7 +275,7 @@ test "at forty metres, a drag of two seconds fills any chamber" {
   rooms = [(Chamber.legs, 36), (:fingers, 16), (:eyes, 15), (:ears, 10), (:memory, 6)]
   for (chamber, room) in rooms {
     var game = copy deep
-    drag(edit game, :chest, chamber, 120)
+    drag(edit game, chamber, 120)
     game.let_go()
     game.step()
     expect living(game).count(bird => bird.home == chamber) == room
@@ -377,8 +290,8 @@ test "at forty metres, a drag of two seconds fills any chamber" {
 test "a finger that lifts just short of her memory still fills it, at forty metres" {
   set_time_limit(120s)
   var game = played_to(4000)
-  drag(edit game, :chest, :memory, 120)
-  game.hand.follow(Hollow.memory.middle() + at(0.0, 30.0))
+  drag(edit game, :memory, 120)
+  game.point_at(Hollow.memory.middle() + at(0.0, 30.0), none)
   game.let_go()
   pass(edit game, 300)
   expect game.dive.working.memory == 6
@@ -391,22 +304,9 @@ test "every bird gets to where it was sent, wherever in her the open hand is lef
   for chamber in Chamber.all[1..] { make_move(edit sent, :fill(chamber)) }
   for part in [0.2, 0.5, 0.8] {
     var game = copy sent
-    game.hand.jump_to(hollow.from.toward(hollow.to, part))
+    game.land_at(hollow.from.toward(hollow.to, part), none)
     pass(edit game, 480)
     expect living(game).count(bird => bird.hollow != hollow_of(bird.home)) == 0
-  }
-}
-
-// Holds on her chest for 0.75 s, and then drags straight, easing in and out, without letting go.
-// `tick` takes each step of the drag.
-fn ease_to(edit game: Game, to: Chamber, ticks: Int, tick: fn(edit Game)) {
-  (start, end) = (Hollow.chest.middle(), hollow_of(to).middle())
-  game.hand.jump_to(start)
-  game.close_hand()
-  pass(edit game, 45)
-  for done in 1..=ticks {
-    game.hand.follow(start.toward(end, ease(F64(done), 0.0, F64(ticks))))
-    tick(edit game)
   }
 }
 
@@ -420,7 +320,7 @@ fn step_calmly(edit game: Game) {
 
 test "a calm drag of 0.75 s fills her memory" {
   var game = Game(:garden)
-  ease_to(edit game, :memory, 45, step_calmly)
+  drag(edit game, :memory, 45, is_eased: true, step: step_calmly)
   game.let_go()
   pass(edit game, 240)
   expect game.birds_in(:memory) == 10
@@ -429,7 +329,7 @@ test "a calm drag of 0.75 s fills her memory" {
 test "a calm drag of 1.5 s fills her fingers at forty metres" {
   set_time_limit(120s)
   var game = played_to(4000)
-  ease_to(edit game, :fingers, 90, step_calmly)
+  drag(edit game, :fingers, 90, is_eased: true, step: step_calmly)
   game.let_go()
 
   // The last of them is three seconds behind, and one that has worked before fades after five.
@@ -440,7 +340,7 @@ test "a calm drag of 1.5 s fills her fingers at forty metres" {
 test "the quickest calm drag keeps every bird, to any chamber, even after a rough one" {
   set_time_limit(5m)
   var calmed = hurried_down(each(stages))
-  ease_to(edit calmed, :legs, 20, (edit it) => it.step())
+  drag(edit calmed, :legs, 20, is_eased: true)
   expect calmed.heart.beats_a_minute() > 56
   calmed.take_back()
   pass(edit calmed, 300)
@@ -448,8 +348,20 @@ test "the quickest calm drag keeps every bird, to any chamber, even after a roug
     // Easing peaks at one and a half times the mean speed, and over 10 units a tick is rough.
     distance = hollow_of(chamber).middle().distance_to(Hollow.chest.middle())
     var game = copy calmed
-    ease_to(edit game, chamber, (distance * 0.15).ceil().to_int_clamped(), step_calmly)
+    drag(
+      edit game,
+      chamber,
+      (distance * 0.15).ceil().to_int_clamped(),
+      is_eased: true,
+      step: step_calmly,
+    )
   }
+}
+
+fn jerk_and_fill_fingers(edit game: Game) {
+  drag(edit game, :fingers, 60, jerk: 40.0)
+  game.let_go()
+  pass(edit game, 240)
 }
 
 test "after one jerk, a drag that suits the surface loses its birds at forty metres, at no cost" {
@@ -461,35 +373,11 @@ test "after one jerk, a drag that suits the surface loses its birds at forty met
     (edit it) => glide_handful(edit it, :legs, :chest),
   )
   strength = deep.dive.breath.strength()
-  hurry_to_fingers(edit shallow)
-  hurry_to_fingers(edit deep)
+  jerk_and_fill_fingers(edit shallow)
+  jerk_and_fill_fingers(edit deep)
   expect shallow.dive.working.fingers == 28 and deep.dive.working.fingers == 0
   expect deep.dive.breath.strength() == strength
   expect living(deep).all(bird => bird.hollow == :chest)
-}
-
-fn hurry_to_fingers(edit game: Game) {
-  (start, end) = (Hollow.chest.middle(), Hollow.fingers.middle())
-  game.hand.jump_to(start + at(40.0, 0.0))
-  game.close_hand()
-  game.hand.follow(start)
-  pass(edit game, 45)
-  for tick in 1..=60 {
-    game.hand.follow(start.toward(end, F64(tick) / 60.0))
-    game.step()
-  }
-
-  game.let_go()
-  pass(edit game, 240)
-}
-
-fn living(game: Game) -> List<Bird> {
-  var birds = List<Bird>()
-  for i, bird in game.flock.birds {
-    if game.dive.breath.lives[i] > 0 { birds.push(bird) }
-  }
-
-  birds
 }
 
 test "plain herding finishes every dive with its memory, and birds to spare" {
@@ -556,7 +444,7 @@ test "a careful herder has any keepsake, with every wonder and the memory of its
 
 test "a choice about a byway is made at once, and leaves the hand and the waiting keys alone" {
   var game = Game(:garden)
-  keep_working(edit game.dive, :legs, 20, 18)
+  skip(edit game, (edit dive) => keep_working(edit dive, :legs, 20, 18))
   glide_handful(edit game, :chest, :memory)
   for order in trip(:chest, :legs) { game.give_order(order) }
   while game.flock.held() == 0 { game.step() }
@@ -569,7 +457,7 @@ test "a choice about a byway is made at once, and leaves the hand and the waitin
 
 test "her heart scatters the flock in a byway too" {
   var game = Game(:garden)
-  enter(edit game.dive, :whistle)
+  skip(edit game, (edit dive) => enter(edit dive, :whistle))
   glide_handful(edit game, :chest, :legs)
   glide(edit game, :chest)
   shake(edit game, 120)
@@ -594,7 +482,10 @@ fn scrimp(edit game: Game) {
 test "a thrifty herder has the memory even after spending all but one of the spare birds" {
   set_time_limit(5m)
   var game = Game(each(Place.all))
-  while game.dive.spare_birds() > 1 { keep_working(edit game.dive, :eyes, 20, 1) }
+  while game.dive.spare_birds() > 1 {
+    skip(edit game, (edit dive) => keep_working(edit dive, :eyes, 20, 1))
+  }
+
   play_until(edit game, dive => dive.ending is not none, scrimp)
   expect game.dive.ending == Ending.remembered
 }
@@ -662,24 +553,24 @@ fn let_go_and_check(edit game: Game) {
 
 fn make_move(edit game: Game, move: Move) {
   match move {
-    :point(x, y) => game.hand.follow(at(F64(x) * 4.0, F64(y) * 2.0))
-    :land(x, y) => game.hand.jump_to(at(F64(x) * 4.0, F64(y) * 2.0))
+    :point(x, y) => game.point_at(at(F64(x) * 4.0, F64(y) * 2.0), none)
+    :land(x, y) => game.land_at(at(F64(x) * 4.0, F64(y) * 2.0), none)
     :close => game.close_hand()
     :let_go => let_go_and_check(edit game)
     :take_back => game.take_back()
     :press(order) => game.give_order(order)
     // Moves at random seldom add up to a whole handful in one chamber, or to a racing heart.
     :fill(chamber) => {
-      game.hand.jump_to(Hollow.chest.middle())
+      game.land_at(Hollow.chest.middle(), none)
       game.close_hand()
       for _ in 0..45 { step_and_check(edit game) }
-      game.hand.jump_to(hollow_of(chamber).middle())
+      game.land_at(hollow_of(chamber).middle(), none)
       let_go_and_check(edit game)
     }
     :shake => {
       game.close_hand()
       for tick in 0..24 {
-        game.hand.follow(at(if tick / 4 % 2 == 0 { -110.0 } else { 90.0 }, 0.0))
+        game.point_at(at(if tick / 4 % 2 == 0 { -110.0 } else { 90.0 }, 0.0), none)
         step_and_check(edit game)
       }
 
@@ -689,22 +580,6 @@ fn make_move(edit game: Game, move: Move) {
 
   for _ in 0..21 { step_and_check(edit game) }
 }
-
-// The deepest dive after some seconds of very hard work. Skipping the herding makes this quick.
-fn hurried_down(seconds: Int) -> Game {
-  var game = Game(:doorstep)
-  for _ in 0..seconds {
-    needed = game.dive.needs()
-    keep_working(edit game.dive, needed, if needed == :legs { 100 } else { needed.enough }, 1)
-  }
-
-  // This brings the birds inside her chest, which has folded.
-  game.step()
-  game
-}
-
-// The surface, the way down, the net and the bottom.
-const stages = [0, 20, 26, 45]
 
 test "the stages of a hurried dive fold her, and fade the flock" {
   dives = stages.map(seconds => hurried_down(seconds).dive)

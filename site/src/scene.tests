@@ -1,73 +1,7 @@
-import ./game { glide_handful, skip }
-import ./helpers/dives { enter, swim_to, work_a_tick, work_exactly }
-import ./herding/body { hollow_of }
-import ./rules/chambers { Work }
+import ./helpers/scenes { freeing, under_way }
 
-pub fn under_way(place: Place) -> Scene {
-  var scene = Scene()
-  scene.breathe_in(place)
-  while not scene.is_herding() { scene.step() }
-  scene
-}
-
-pub fn send_handful(edit scene: Scene, chamber: Chamber) {
-  glide_handful(edit scene.game, :chest, chamber)
-}
-
-pub fn pass(edit scene: Scene, ticks: Int) {
-  for _ in 0..ticks { scene.step() }
-}
-
-// Holds on her chest for 0.75 s, and then drags straight, easing in and out, without letting go.
-pub fn drag_to(edit scene: Scene, chamber: Chamber, ticks: Int) {
-  (start, end) = (hollow_of(:chest).middle(), hollow_of(chamber).middle())
-  scene.answer(:press(start, none))
-  pass(edit scene, 45)
-  for done in 1..=ticks {
-    scene.answer(:point(start.toward(end, ease(F64(done), 0.0, F64(ticks))), none))
-    scene.step()
-  }
-}
-
-// Gathers a handful and lets it go over a chamber, before the hand has had time to be rough.
-pub fn toss_to(edit scene: Scene, chamber: Chamber) {
-  scene.answer(:press(hollow_of(:chest).middle(), none))
-  pass(edit scene, 45)
-  scene.answer(:point(hollow_of(chamber).middle(), none))
-  scene.answer(:let_go)
-}
-
-pub fn skip_to(edit scene: Scene, birds: Int) {
-  skip(edit scene.game, (edit dive) => swim_to(edit dive, birds))
-}
-
-pub fn have_working(edit scene: Scene, work: Work) {
-  skip(edit scene.game, (edit dive) => work_a_tick(edit dive, work))
-}
-
-pub fn entering(keepsake: Keepsake) -> Scene {
-  var scene = under_way(keepsake.place)
-  skip(edit scene.game, (edit dive) => enter(edit dive, keepsake))
-  scene
-}
-
-pub fn reaching(keepsake: Keepsake) -> Scene {
-  var scene = entering(keepsake)
-  while scene.game.dive.needs() == :legs { skip(edit scene.game, work_exactly) }
-  scene
-}
-
-// The scene on the tick when a keepsake comes free.
-pub fn freeing(keepsake: Keepsake) -> Scene {
-  var scene = reaching(keepsake)
-  for chamber in [Chamber.fingers, keepsake.sense] { toss_to(edit scene, chamber) }
-  for _ in 0..20 * 60 {
-    if scene.game.dive.keepsakes.is_empty() { scene.step() }
-  }
-
-  expect scene.game.dive.keepsakes == [keepsake]
-  scene
-}
+// Only this file can reach inside a Scene, so it opens this way in for helpers/.
+pub fn change_game(edit scene: Scene, change: fn(edit Game)) { change(edit scene.game) }
 
 // Ticks as the page does, and returns how many breaths she took.
 fn count_breaths(edit scene: Scene, ticks: Int) -> Int {

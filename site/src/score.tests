@@ -1,5 +1,5 @@
+import ./helpers/scenes { freeing, send_handful, under_way }
 import ./rules/chambers { Chamber }
-import ./scene { freeing, send_handful, under_way }
 
 test "whales sing only for her ears, and Nana's tune plays only for her memory" {
   chamber = each(Chamber.fingers, Chamber.ears, Chamber.memory)

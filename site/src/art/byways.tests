@@ -2,8 +2,10 @@ import test_tabs { BoundingBox, BrowserTab, becomes_true, wait }
 import ../helpers/layouts { covers_on, fits, in_each_window, windows }
 import ../helpers/pages { call_nana_in_the_garden, open_page, type_keys }
 import ../helpers/pixels { has_colour }
+import ../helpers/playing { pass }
+import ../helpers/scenes { entering }
 import ../herding/body { Hollow }
-import ../scene { Gesture, entering, pass }
+import ../scene { Gesture }
 
 fn nook_box(stage: Stage) -> BoundingBox {
   corner = (nook(stage) - at(nook_radius, nook_radius)) * stage.scale

@@ -2,9 +2,10 @@ import test_tabs { BoundingBox, css, wait }
 import ../helpers/layouts { covers_on, fits, in_each_window, windows }
 import ../helpers/pages { call_nana_in_the_garden, open_page, type_keys }
 import ../helpers/pixels { has_colour }
+import ../helpers/playing { pass }
+import ../helpers/scenes { entering, skip_to, under_way }
 import ../herding/body { Hollow }
 import ../rules/places { Place }
-import ../scene { entering, pass, skip_to, under_way }
 
 // Points all over her face, from her ear to her nose and from her brow to her chin.
 fn face_of(scene: Scene, stage: Stage) -> List<Vector> {

@@ -2,9 +2,10 @@ import test_tabs { BoundingBox, becomes_true, css, wait }
 import ../helpers/layouts { fits, in_each_window, windows }
 import ../helpers/pages { dive_in, open_page, type_keys }
 import ../helpers/pixels { has_colour }
+import ../helpers/playing { pass }
+import ../helpers/scenes { toss_to, under_way }
 import ../herding/body { Hollow }
 import ../rules/breath { mean_life }
-import ../scene { pass, toss_to, under_way }
 import ../stage { Stage }
 
 fn grid(corner: Vector, columns: Int, rows: Int, step: F64) -> List<Vector> {

@@ -39,7 +39,7 @@ test "her chest's tag holds steady while the birds in her legs fade" {
   expect readings(tab)[0] == "260"
 }
 
-fn shake(tab: BrowserTab) {
+fn shake_the_mouse(tab: BrowserTab) {
   point(tab, chest)
   tab.pointer_down()
   for spot in [legs, eyes, legs, chest] {
@@ -54,7 +54,7 @@ test "shaking the flock makes her heart race, and she calms when it stops" {
   set_time_limit(120s)
   tab = open_page()
   dive_in(tab)
-  shake(tab)
+  shake_the_mouse(tab)
   expect tab.is_visible("Her heart is racing, and the flock scatters.")
   wait(9s)
   expect readings(tab)[3] == "56"
@@ -67,7 +67,7 @@ test "the way up takes six seconds by the clock, even while her heart races" {
   dive_in(tab)
   herd(tab, chest, legs)
   wait(6s)
-  shake(tab)
+  shake_the_mouse(tab)
   expect tab.is_visible("Her heart is racing, and the flock scatters.")
   expect readings(tab)[2] == "1 m"
   tab.click("Go up")
