@@ -72,3 +72,10 @@ pub fn at_work(tab: BrowserTab) -> List<Text> { tab.texts(css(".tags .done:not(.
 
 // The count on the hand, if it's cupped.
 pub fn in_hand(tab: BrowserTab) -> List<Text> { tab.texts(css(".hand-count")) }
+
+pub fn expect_a_fresh_dive(tab: BrowserTab, title: Str, spare_birds: Int) {
+  expect tab.is_visible("Go up") and tab.count(css("dialog")) == 0
+  expect tab.texts(css(".route p")) == [title]
+  expect readings(tab) == ["300", "{spare_birds}", "0 m", "56"]
+  expect tab.is_visible("Handful 40") and tab.is_visible("Chest 300")
+}
