@@ -1,4 +1,5 @@
 // The words at the foot of a dive, which tell its story and say what to do next.
+import ./animation { has_just_left_birds_behind, just_freed, just_noticed }
 import ./rules/breath { reserve }
 import ./rules/byways { Detour, Keepsake, enough_pairs }
 import ./rules/chambers { Work }
@@ -33,15 +34,15 @@ pub fn caption_for(scene: Scene) -> Caption {
     return Caption { line, is_memory: true }
   }
 
-  if scene.just_freed() is some(keepsake) {
+  if just_freed(scene) is some(keepsake) {
     return say("{story.keepsake_name(keepsake)}.", story.keepsake_story(keepsake))
   }
 
-  if scene.has_just_left_birds_behind() {
+  if has_just_left_birds_behind(scene) {
     return say("Some birds were left behind.", "Lead them more slowly.")
   }
 
-  if scene.just_noticed() is some(wonder) {
+  if just_noticed(scene) is some(wonder) {
     return say("{story.name_of(wonder)}.", story.remark_on(wonder))
   }
 

@@ -59,22 +59,22 @@ test "a racing heart and the way up come before birds that were left behind" {
   expect caption_for(scene).line == "Her heart is racing, and the flock scatters."
   scene.answer(:turn_back)
   expect caption_for(scene).line == "That’s enough for one breath."
-  expect scene.has_just_left_birds_behind()
+  expect has_just_left_birds_behind(scene)
 }
 
 test "a memory comes before birds that were left behind, and a wonder comes after" {
   var scene = under_way(:garden)
   for chamber in [Chamber.legs, :eyes] { send_handful(edit scene, chamber) }
-  while scene.just_noticed() is none { scene.step() }
+  while just_noticed(scene) is none { scene.step() }
   drag(edit scene, :legs, 20, is_eased: true)
   scene.answer(:let_go)
-  expect scene.just_noticed() is not none and caption_for(scene) == left_behind
+  expect just_noticed(scene) is not none and caption_for(scene) == left_behind
 
   while not scene.game.dive.has_arrived() { send_handful(edit scene, :legs) }
   send_handful(edit scene, :memory)
   pass(edit scene, 180)
   drag(edit scene, :legs, 20, is_eased: true)
-  expect scene.has_just_left_birds_behind() and caption_for(scene).is_memory
+  expect has_just_left_birds_behind(scene) and caption_for(scene).is_memory
 }
 
 test "the first caption says to press and hold only until there's a bird to lead" {

@@ -1,7 +1,8 @@
-// All that's on the stage: the game, the breath that leads into it, and how awake each sense looks.
+// The rules around a game: breathing in, the player's gestures, each tick, coming afloat and diving
+// again. How all that looks is in animation.stet.
+import ./animation { Animation }
 import ./game { Game, Order, has_kept_a_calm_handful, has_the_same_finds, only_workers_faded }
-import ./rules/breath { flock_size, mean_life, ticks_per_second }
-import ./rules/byways { Detour, Keepsake }
+import ./rules/breath { flock_size, ticks_per_second }
 import ./rules/chambers { Chamber }
 import ./rules/dive {
   Ending, ascent_ticks, has_followed_or_left, has_kept_to_her_byway, has_risen_a_tick,
@@ -13,23 +14,7 @@ import ./vector { Vector }
 
 // The birds tumble in first, and then she ducks under.
 pub const inhale_ticks = 3 * ticks_per_second
-const duck_ticks = 2 * ticks_per_second
-
-// How long she dwells on something that she has noticed, and how long it then takes to drift off.
-const dwell_ticks = 5 * ticks_per_second
-const drift_ticks = 2 * ticks_per_second
-
-// How long a keepsake's story is shown.
-pub const story_ticks = 8 * ticks_per_second
-
-// How long the player is told that birds were left behind.
-const straggler_ticks = 3 * ticks_per_second
-
-// Nana goes on ahead for this last part of the way.
-const last_stretch = 12 * mean_life
-
-const chamber_count = Chamber.all.size
-const wonder_count = Wonder.all.size
+pub const duck_ticks = 2 * ticks_per_second
 
 pub type Act = afloat | inhaling(ticks: Int) | diving
 
@@ -55,24 +40,8 @@ pub type Scene {
   // Whether the player has asked for another breath at this place, which she has yet to take.
   pub readonly will_dive_again: Bool = false,
   pub readonly ticks: Int = 0,
-  // The tick on which she last noticed something.
-  pub readonly latest_notice: Int = 0,
-  // The tick on which a keepsake last came free.
-  pub readonly latest_freeing: Int = 0,
-  // The tick on which the hand last left a bird behind.
-  latest_straggler: Int? = none,
-  // How far through her kicks she is, as an angle.
-  pub readonly stroke: F64 = 0.0,
-  // This is 0 while Nana swims alongside, and 1 once she has gone ahead.
-  pub readonly nanas_lead: F64 = 0.0,
-  // The byway that she's in or has just left, how far it has closed around her, and how far she has
-  // turned round in it. Those go from 0 to 1.
-  pub readonly latest_detour: Detour? = none,
-  pub readonly seclusion: F64 = 0.0,
-  pub readonly turn: F64 = 0.0,
-  vigours: [F64; chamber_count] = [0.0; chamber_count],
-  // How many ticks it is since each wonder was in range and still to be noticed.
-  ticks_since_beckoning: [F64; wonder_count] = [0.0; wonder_count],
+  // How it all looks. It follows the game, and no rule reads it.
+  pub readonly animation: Animation,
 }
   // Only a tick or a new breath changes the birds' lives, her keepsakes or the act, or touches a
   // rescue.
@@ -93,76 +62,15 @@ pub type Scene {
 pub fn Scene.new() -> Scene {
   claim result.act == :afloat and not result.will_dive_again
 
-  Scene { game: Game(:garden) }
-}
-
-// Rises smoothly from 0 to 1 as `value` goes from `from` to `to`.
-pub fn ease(value: F64, from: F64, to: F64) -> F64 {
-  part = ((value - from) / (to - from)).clamp(0.0, 1.0)
-  part * part * (3.0 - 2.0 * part)
-}
-
-// Moves a value toward 1 or toward 0, at a pace that gets from one to the other in two thirds of a
-// second.
-fn slid(value: F64, is_rising: Bool) -> F64 {
-  if is_rising { min(value + 0.025, 1.0) } else { max(value - 0.025, 0.0) }
+  Scene { game: Game(:garden), animation: Animation() }
 }
 
 pub fn Scene.seconds(self) -> F64 { F64(@ticks) / F64(ticks_per_second) }
-
-// How fully a chamber is working, from 0 to 1. It lags a little, so that nothing flickers.
-pub fn Scene.vigour(self, chamber: Chamber) -> F64 { @vigours[Int(chamber)] }
-
-pub fn Scene.just_noticed(self) -> Wonder? {
-  if @ticks - @latest_notice < dwell_ticks { @game.attention.noticed.last() } else { none }
-}
-
-pub fn Scene.just_freed(self) -> Keepsake? {
-  if @ticks - @latest_freeing < story_ticks { @game.dive.keepsakes.last() } else { none }
-}
-
-// How far a wonder has come to meet her, from 0 to 1. It comes as she takes it in, and stays while
-// she dwells on it.
-pub fn Scene.nearness(self, wonder: Wonder) -> F64 {
-  stay = if @game.attention.noticed.has(wonder) { dwell_ticks } else { 0 }
-  gone = ease(@ticks_since_beckoning[Int(wonder)], F64(stay), F64(stay + drift_ticks))
-  ease(@game.attention.progress(wonder), 0.0, 1.0) * (1.0 - gone)
-}
-
-pub fn Scene.has_just_left_birds_behind(self) -> Bool {
-  @latest_straggler is some(tick) and @ticks - tick < straggler_ticks
-}
-
-// She goes ahead to show a byway, and to wait at her place.
-fn Scene.is_nana_ahead(self) -> Bool {
-  dive = @game.dive
-  dive.byway_near() is not none
-    or dive.detour is not none
-    or dive.place.swim_work() - dive.swum <= last_stretch
-}
 
 pub fn Scene.is_herding(self) -> Bool { @act == :diving and @game.dive.ending is none }
 
 pub fn Scene.can_dive_again(self) -> Bool {
   not @will_dive_again and (@act == :diving or @game.dive.has_surfaced())
-}
-
-// This is 0 while her head is above the water, and 1 once she's swimming below it.
-pub fn Scene.submersion(self) -> F64 {
-  match @act {
-    :afloat => 0.0
-    :inhaling(ticks) => ease(F64(ticks - inhale_ticks), 0.0, F64(duck_ticks))
-    :diving => 1.0 - ease(F64(@game.dive.ticks_risen), 60.0, F64(ascent_ticks))
-  }
-}
-
-// How far her layers have opened to show the hollows inside, from 0 to 1.
-pub fn Scene.openness(self) -> F64 {
-  match @act {
-    :afloat => 0.0
-    :inhaling(ticks) => ease(F64(ticks), 0.0, 40.0)
-    :diving => ease(F64(ascent_ticks - @game.dive.ticks_risen), 0.0, 30.0)
-  }
 }
 
 pub fn Scene.breathe_in(edit self, place: Place) {
@@ -324,33 +232,13 @@ pub fn Scene.step(edit self) {
       :diving
     }
     :diving => {
-      noticed = @game.attention.noticed.size
-      freed = @game.dive.keepsakes.size
       @game.step()
-      if @game.dive.keepsakes.size > freed { @latest_freeing = @ticks }
-      if @game.attention.noticed.size > noticed { @latest_notice = @ticks }
-      if @game.flock.has_stragglers { @latest_straggler = @ticks }
       if not @is_herding() { @game.take_back() }
       if @game.dive.has_surfaced() { @act = :afloat }
     }
   }
 
-  for chamber in Chamber.all {
-    wanted = F64(@game.dive.working.useful(chamber)) / F64(chamber.enough)
-    @vigours[Int(chamber)] += (wanted - @vigour(chamber)) * 0.03
-  }
-
-  for wonder in Wonder.all {
-    is_beckoning = wonder.is_in_range(@game.dive) and not @game.attention.noticed.has(wonder)
-    edit ticks = @ticks_since_beckoning[Int(wonder)]
-    ticks = if is_beckoning { 0.0 } else { ticks + 1.0 }
-  }
-
-  if @game.dive.detour is some(detour) { @latest_detour = detour }
-  @seclusion = slid(@seclusion, @game.dive.detour is not none and @is_herding())
-  @turn = if @seclusion == 0.0 { 0.0 } else { slid(@turn, @latest_detour?.has_turned == true) }
-  @nanas_lead = slid(@nanas_lead, @is_nana_ahead())
-  @stroke += 0.012 + @vigour(:legs) * 0.04 + F64(@game.dive.working.legs) * 0.001
+  @animation.follow(@game, @ticks, @is_herding())
 }
 
 // The whole rescue, by the step that the page takes. Whatever her heart is doing, and whatever the
@@ -402,32 +290,4 @@ pub fn go_round_again(edit scene: Scene, gestures_by_tick: [List<Gesture>]) -> G
   surfaced = scene.game
   scene.set_off_if_asked()
   surfaced
-}
-
-test "she can't take a second breath until she has surfaced" {
-  var scene = Scene()
-  scene.breathe_in(:chapel)
-  for _ in 0..400 {
-    scene.step()
-    scene.breathe_in(:wreck)
-  }
-
-  expect scene.is_herding() and scene.submersion() == 1.0 and scene.game.dive.place == :chapel
-  scene.game.turn_back()
-  for _ in 0..ascent_ticks { scene.step() }
-  scene.breathe_in(:wreck)
-  expect scene.game.dive.place == :wreck
-}
-
-test "a rescue opens the hand" {
-  var scene = Scene()
-  scene.breathe_in(:garden)
-  while not scene.is_herding() { scene.step() }
-  scene.game.give_order(:reach_for(:chest))
-  scene.game.give_order(:cup_or_let_go)
-  for _ in 0..90 { scene.step() }
-  expect scene.game.flock.held() == 40
-  scene.game.turn_back()
-  scene.step()
-  expect scene.game.flock.held() == 0 and not scene.game.hand.is_cupped
 }

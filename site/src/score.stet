@@ -43,7 +43,7 @@ fn under_water(scene: Scene) -> List<Tone> {
     tones.push(Tone {
       pitches,
       seconds: 4.0,
-      loudness: 0.02 + 0.12 * scene.vigour(:ears),
+      loudness: 0.02 + 0.12 * scene.animation.vigour(:ears),
       attack: 1.4,
     })
   }
@@ -52,7 +52,7 @@ fn under_water(scene: Scene) -> List<Tone> {
     tones.push(chime(nanas_tune[scene.ticks / 36 % nanas_tune.size], 0.08))
   }
 
-  if scene.latest_notice == scene.ticks or scene.latest_freeing == scene.ticks {
+  if scene.animation.latest_notice == scene.ticks or scene.animation.latest_freeing == scene.ticks {
     tones.extend([12, 19, 28].map(note => chime(note, 0.06)))
   }
 

@@ -1,4 +1,5 @@
 // Where things stand in a window of any shape. In a tall window she dives head first.
+import ./animation { submersion }
 import ./scene { Scene }
 import ./vector { Vector, at }
 
@@ -43,7 +44,7 @@ pub fn Stage.floating_pose(self) -> Pose {
 }
 
 pub fn Stage.pose(self, scene: Scene) -> Pose {
-  (floating, swimming, under) = (@floating_pose(), @swimming_pose(), scene.submersion())
+  (floating, swimming, under) = (@floating_pose(), @swimming_pose(), submersion(scene))
   bob = at(0.0, (scene.seconds() * 0.9).sin() * (7.0 - 4.0 * under))
   Pose {
     origin: floating.origin.toward(swimming.origin, under) + bob,

@@ -1,9 +1,10 @@
 // The paper birds, in the sky, on their way in, and inside her.
 import browser
 import math { tau }
+import ../easing { ease }
 import ../rules/breath { mean_life }
 import ../rules/chambers { Chamber }
-import ../scene { Scene, ease, inhale_ticks }
+import ../scene { Scene, inhale_ticks }
 import ../vector { Vector, at }
 import ./colour { ink, plumage }
 import ./diver { mouth }

@@ -2,9 +2,11 @@
 // end.
 import browser
 import math { pi, tau }
+import ../animation { just_freed, story_ticks }
+import ../easing { ease }
 import ../rules/breath { mean_life }
 import ../rules/byways { Detour, Keepsake, keepsakes_of, knot_work }
-import ../scene { Scene, ease, story_ticks }
+import ../scene { Scene }
 import ../stage { Stage }
 import ../vector { Vector, at, heading }
 import ./colour { Colour, cream, gold, ink, plumage }
@@ -31,7 +33,7 @@ fn doorway_spot(keepsake: Keepsake, scene: Scene, look: Outlook) -> Vector {
 
 // Each shows the colours of the byway behind it, which she can remember even with her eyes shut.
 pub fn draw_doorways(pen: Pen, scene: Scene, look: Outlook) {
-  sight = max(look.sight, scene.vigour(:memory))
+  sight = max(look.sight, scene.animation.vigour(:memory))
   for keepsake in keepsakes_of(look.place) {
     spot = doorway_spot(keepsake, scene, look)
     if -200.0 < spot.x < look.stage.width + 200.0 {
@@ -56,14 +58,19 @@ pub fn draw_trail(pen: Pen, scene: Scene, look: Outlook, from: Vector) {
   for spark in 0..16 {
     part = ((F64(spark) + look.seconds * 2.0) / 16.0).floor_mod(1.0)
     spot = from.toward(bend, part).toward(bend.toward(to, part), part)
-    disc(pen, gold, spot, 8.0 * (part * pi).sin().sqrt() * ease(scene.vigour(:memory), 0.0, 0.2))
+    disc(
+      pen,
+      gold,
+      spot,
+      8.0 * (part * pi).sin().sqrt() * ease(scene.animation.vigour(:memory), 0.0, 0.2),
+    )
   }
 }
 
 // A byway opens out from its doorway, until it fills the stage.
 pub fn draw_byway(pen: Pen, scene: Scene, outside: Outlook) {
-  if scene.seclusion == 0.0 { return }
-  detour = scene.latest_detour else return
+  if scene.animation.seclusion == 0.0 { return }
+  detour = scene.animation.latest_detour else return
   stage = outside.stage
   look = Outlook {
     ..outside,
@@ -72,9 +79,14 @@ pub fn draw_byway(pen: Pen, scene: Scene, outside: Outlook) {
   }
 
   pen.save()
-  if scene.seclusion < 1.0 {
+  if scene.animation.seclusion < 1.0 {
     centre = doorway_spot(detour.keepsake, scene, outside)
-    disc(pen, cream, centre, ease(scene.seclusion, 0.0, 1.0) * (stage.width + stage.height))
+    disc(
+      pen,
+      cream,
+      centre,
+      ease(scene.animation.seclusion, 0.0, 1.0) * (stage.width + stage.height),
+    )
     pen.clip()
   }
 
@@ -83,9 +95,9 @@ pub fn draw_byway(pen: Pen, scene: Scene, outside: Outlook) {
 
   // Her chambers have to stay under the hand. So when she turns round, it's the scenery that turns.
   pen.translate(stage.width / 2.0, 0)
-  pen.scale((scene.turn * pi).cos(), 1)
+  pen.scale((scene.animation.turn * pi).cos(), 1)
   pen.translate(-stage.width / 2.0, 0)
-  if 0.0 < scene.turn < 1.0 {
+  if 0.0 < scene.animation.turn < 1.0 {
     pen.begin_path()
     pen.rect(0, 0, stage.width, stage.height)
     pen.clip()
@@ -181,8 +193,9 @@ fn draw_tied_keepsake(pen: Pen, detour: Detour, look: Outlook) {
 
 // It shines there while its story is told, and then goes into her hand.
 pub fn draw_freed_keepsake(pen: Pen, scene: Scene, look: Outlook, hand: Vector) {
-  keepsake = scene.just_freed() else return
-  taken = ease(F64(scene.ticks - scene.latest_freeing), F64(story_ticks - 40), F64(story_ticks))
+  keepsake = just_freed(scene) else return
+  taken =
+    ease(F64(scene.ticks - scene.animation.latest_freeing), F64(story_ticks - 40), F64(story_ticks))
   placed(pen, nook(look.stage).toward(hand, taken), size: 1.0 - taken, () => {
     for ray in 0..12 {
       way = heading(F64(ray) * tau / 12.0 + look.seconds * 0.3)

@@ -33,10 +33,10 @@ test "no two byways share their colours or their props, and no two keepsakes a c
 test "a byway closes around her, and opens again when she leaves it or is carried up" {
   var scene = entering(:compass)
   pass(edit scene, 41)
-  expect scene.seclusion == 1.0 and scene.turn == 0.0
+  expect scene.animation.seclusion == 1.0 and scene.animation.turn == 0.0
   scene.answer(each(Gesture.follow_or_leave, Gesture.turn_back))
   pass(edit scene, 41)
-  expect scene.seclusion == 0.0
+  expect scene.animation.seclusion == 0.0
 }
 
 // How many of some points in the keepsake's nook have a colour.

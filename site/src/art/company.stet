@@ -1,8 +1,9 @@
 // Those who swim with her: Button the seal, Nana when she's remembered, and a distant whale.
 import browser
+import ../easing { ease }
 import ../rules/dive { Dive }
 import ../rules/places { memory_work }
-import ../scene { Scene, ease }
+import ../scene { Scene }
 import ../stage { Pose, Stage }
 import ../vector { Vector, at }
 import ./byways { draw_trail }
@@ -82,6 +83,7 @@ pub const whale = [
 pub fn draw_seal(pen: Pen, scene: Scene, look: Outlook, pose: Pose) {
   risen = F64(scene.game.dive.ticks_risen)
   carrying = if scene.act == :diving { ease(risen, 0.0, 70.0) } else { 1.0 - look.submersion }
+
   wander = at((look.seconds * 0.4).sin() * 26.0, (look.seconds * 0.9).sin() * 9.0)
   beside = look.stage.spot(at(-540.0, 150.0), at(-265.0, 170.0)) + wander
   position = beside.toward(pose.to_stage(at(-60.0, 150.0)), carrying)
@@ -96,8 +98,8 @@ data Berth { position: Vector, width: F64 }
 // folds edge on and unfolds there.
 fn berth_of(scene: Scene, stage: Stage) -> Berth {
   bob = at(0.0, scene.seconds().sin() * 8.0)
-  width = ease((scene.nanas_lead - 0.5).abs(), 0.0, 0.5)
-  if scene.nanas_lead < 0.5 {
+  width = ease((scene.animation.nanas_lead - 0.5).abs(), 0.0, 0.5)
+  if scene.animation.nanas_lead < 0.5 {
     return Berth { position: stage.spot(at(-290.0, -222.0), at(196.0, -340.0)) + bob, width }
   }
 
@@ -108,7 +110,7 @@ fn berth_of(scene: Scene, stage: Stage) -> Berth {
 pub fn draw_nana(pen: Pen, scene: Scene, look: Outlook) {
   berth = berth_of(scene, look.stage)
   draw_trail(pen, scene, look, berth.position)
-  faded(pen, ease(scene.vigour(:memory), 0.0, 0.2), () => {
+  faded(pen, ease(scene.animation.vigour(:memory), 0.0, 0.2), () => {
     placed(pen, berth.position, () => {
       pen.scale(berth.width, 1)
       pen.rotate(look.stage.swimming_pose().tilt)
@@ -139,7 +141,7 @@ fn draw_sparks(pen: Pen, seconds: F64) {
 pub fn draw_whale(pen: Pen, scene: Scene, look: Outlook, ear: Vector) {
   position = look.stage.spot(at(570.0, -270.0), at(170.0, -480.0))
     + at(0.0, (look.seconds * 0.5).sin() * 12.0)
-  faded(pen, scene.vigour(:ears) * 0.85, () => {
+  faded(pen, scene.animation.vigour(:ears) * 0.85, () => {
     for strand in 0..3 {
       strip_through(
         pen,

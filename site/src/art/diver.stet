@@ -1,5 +1,6 @@
 // The diver's paper silhouette, in her body's own coordinates.
 import browser
+import ../animation { submersion }
 import ../scene { Scene }
 import ../vector { Vector, at, heading }
 import ./colour { Colour, cream, gold, ink, rgb }
@@ -41,7 +42,7 @@ const ear =
 pub fn draw_diver(pen: Pen, scene: Scene) {
   raised(pen, () => {
     draw_far_limbs(pen, scene)
-    draw_ribbons(pen, scene.seconds() + scene.stroke)
+    draw_ribbons(pen, scene.seconds() + scene.animation.stroke)
     draw_top_sheet(pen, scene)
   })
 
@@ -56,27 +57,27 @@ pub fn draw_diver(pen: Pen, scene: Scene) {
 
   strip(pen, hair_shine, 2.5, strands)
   strip(pen, far_skin, 4.0, ear)
-  draw_face(pen, scene.vigour(:eyes) + 1.0 - scene.submersion())
+  draw_face(pen, scene.animation.vigour(:eyes) + 1.0 - submersion(scene))
 }
 
 fn draw_top_sheet(pen: Pen, scene: Scene) {
-  draw_lower_leg(pen, at(-410.0, 18.0), scene.stroke, kick_size(scene), suit, gold)
+  draw_lower_leg(pen, at(-410.0, 18.0), scene.animation.stroke, kick_size(scene), suit, gold)
   cut(pen, skin, head)
   strip(pen, suit, 60.0, "M70 46 L180 150 L312 154")
   draw_her_hand(pen, scene)
   cut(pen, suit, torso)
 }
 
-fn kick_size(scene: Scene) -> F64 { 0.25 + 0.75 * scene.vigour(:legs) }
+fn kick_size(scene: Scene) -> F64 { 0.25 + 0.75 * scene.animation.vigour(:legs) }
 
 fn draw_far_limbs(pen: Pen, scene: Scene) {
-  stroke = scene.stroke + 3.1
+  stroke = scene.animation.stroke + 3.1
   placed(pen, at(-240.0, 8.0), turn: -0.16 + 0.2 * kick_size(scene) * (stroke + 0.8).sin(), () => {
     cut(pen, far_suit, "M0 -60 L-165 -41 V41 L0 60 Z")
     draw_lower_leg(pen, at(-165.0, 0.0), stroke, kick_size(scene), far_suit, rgb(0xd99a36))
   })
 
-  placed(pen, at(50.0, 30.0), turn: 0.07 * (scene.stroke * 0.5).sin(), () => {
+  placed(pen, at(50.0, 30.0), turn: 0.07 * (scene.animation.stroke * 0.5).sin(), () => {
     cut(
       pen,
       far_skin,
@@ -112,7 +113,8 @@ fn draw_ribbons(pen: Pen, flutter: F64) {
 fn draw_her_hand(pen: Pen, scene: Scene) {
   palm = at(384.0, 156.0)
   for finger, length in [66.0, 88.0, 95.0, 90.0, 76.0] {
-    fidget = (scene.seconds() * 9.0 + F64(finger) * 1.7).sin() * 0.12 * scene.vigour(:fingers)
+    fidget =
+      (scene.seconds() * 9.0 + F64(finger) * 1.7).sin() * 0.12 * scene.animation.vigour(:fingers)
     angle = if finger == 0 { -1.2 } else { F64(finger) * 0.22 - 0.5 }
     knuckle = palm + heading(angle * 1.7) * 30.0
     strip_through(pen, skin, 18.0, [knuckle, palm + heading(angle + fidget) * length])

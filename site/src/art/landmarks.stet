@@ -16,7 +16,7 @@ pub fn draw_landmark(pen: Pen, scene: Scene, look: Outlook) {
   if x > look.stage.width + 400.0 { return }
 
   // She can remember its colours, even with her eyes shut.
-  sight = max(look.sight, scene.vigour(:memory))
+  sight = max(look.sight, scene.animation.vigour(:memory))
   size = if look.stage.is_tall { 0.8 } else { 1.0 }
   placed(pen, at(x, look.ground(x) + 14.0), size: size, () => {
     draw_cutout(pen, landmark_of(dive.place), look.seconds * 0.5, sight: sight)

@@ -1,7 +1,8 @@
 // A lost net across her way, in her body's coordinates so that it always meets her fingers.
 import browser
+import ../easing { ease }
 import ../rules/dive { Dive }
-import ../scene { ease }
+import ../scene
 import ../vector { Vector, at }
 import ./colour { gold, rgb }
 import ./outlook { Outlook, distance_on }

@@ -1,7 +1,9 @@
 // How the sea looks to her in one frame.
+import ../animation { submersion }
+import ../easing { ease }
 import ../rules/places { Place }
 import ../rules/wonders { range }
-import ../scene { Scene, ease }
+import ../scene { Scene }
 import ../stage { Stage }
 import ../vector { at }
 import ./colour { Colour, rgb }
@@ -41,7 +43,7 @@ pub data Outlook {
 
 pub fn Outlook.new(scene: Scene, stage: Stage) -> Outlook {
   dive = scene.game.dive
-  submersion = scene.submersion()
+  submersion = submersion(scene)
   at_her_chin = stage.floating_pose().to_stage(at(300.0, 30.0)).y
   overhead = 60.0 - F64(dive.depth()) * 0.4
   Outlook {
@@ -51,7 +53,7 @@ pub fn Outlook.new(scene: Scene, stage: Stage) -> Outlook {
     seconds: scene.seconds(),
     submersion,
     // She needs no birds to see while her head is in the air.
-    sight: max(scene.vigour(:eyes), 1.0 - submersion),
+    sight: max(scene.animation.vigour(:eyes), 1.0 - submersion),
     travelled: distance_on(stage, dive.swum),
     waterline: at_her_chin + (max(overhead, -160.0) - at_her_chin) * submersion,
   }

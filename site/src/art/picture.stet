@@ -1,5 +1,6 @@
 // Lays every sheet of the picture, from the back to the front.
 import browser
+import ../animation { just_noticed, openness }
 import ../herding/body { hollow_of }
 import ../scene { Scene }
 import ../stage { Pose, Stage }
@@ -33,11 +34,11 @@ pub fn draw(pen: Pen, scene: Scene, stage: Stage, sharpness: F64) {
   draw_sea(pen, scene, look, pose)
   placed(pen, pose.origin, turn: pose.tilt, () => {
     draw_diver(pen, scene)
-    faded(pen, 1.0 - scene.seclusion, () => draw_net(pen, scene.game.dive, look))
+    faded(pen, 1.0 - scene.animation.seclusion, () => draw_net(pen, scene.game.dive, look))
   })
 
   draw_seal(pen, scene, look, pose)
-  if scene.just_noticed() is some(wonder) { draw_wonder(pen, wonder, scene, look) }
+  if just_noticed(scene) is some(wonder) { draw_wonder(pen, wonder, scene, look) }
   draw_freed_keepsake(pen, scene, look, pose.to_stage(hollow_of(:fingers).middle()))
   sky = pose.to_body(stage.spot(at(530.0, -290.0), at(170.0, -370.0)))
   placed(pen, pose.origin, turn: pose.tilt, () => draw_herding(pen, scene, pose.tilt, sky))
@@ -45,9 +46,9 @@ pub fn draw(pen: Pen, scene: Scene, stage: Stage, sharpness: F64) {
 
 fn draw_sea(pen: Pen, scene: Scene, look: Outlook, pose: Pose) {
   ear = pose.to_stage(hollow_of(:ears).middle())
-  if scene.seclusion < 1.0 { draw_route(pen, scene, look, ear) }
+  if scene.animation.seclusion < 1.0 { draw_route(pen, scene, look, ear) }
   draw_byway(pen, scene, look)
-  faded(pen, scene.seclusion, () => draw_whale(pen, scene, look, ear))
+  faded(pen, scene.animation.seclusion, () => draw_whale(pen, scene, look, ear))
   draw_passing_wonders(pen, scene, look)
   draw_nana(pen, scene, look)
 }
@@ -68,7 +69,7 @@ fn draw_route(pen: Pen, scene: Scene, look: Outlook, ear: Vector) {
 }
 
 fn draw_herding(pen: Pen, scene: Scene, tilt: F64, sky: Vector) {
-  openness = scene.openness()
+  openness = openness(scene)
   faded(pen, openness * 3.0, () => draw_hollows(pen, scene.game.dive.depth(), openness))
   draw_aim(pen, scene)
   if scene.is_herding() { draw_hand(pen, scene.game.hand, tilt) }

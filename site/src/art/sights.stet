@@ -1,8 +1,10 @@
 // The creatures on her way. Each drifts by as a folded packet, unless she looks at it.
 import browser
 import math { pi, tau }
+import ../animation { just_noticed, nearness }
+import ../easing { ease }
 import ../rules/wonders { Wonder, range, wonders_of }
-import ../scene { Scene, ease }
+import ../scene { Scene }
 import ../vector { Vector, at }
 import ./colour { cream, ink, plumage }
 import ./creatures { cutout_of }
@@ -16,9 +18,9 @@ const notes = "M-10 16 V-18 L20 -25 V9 M-10 16 A6 5 0 1 0 -10 17 M20 9 A6 5 0 1 
 // byway there are none, once any that had come to meet her has drifted off.
 pub fn draw_passing_wonders(pen: Pen, scene: Scene, look: Outlook) {
   for wonder in wonders_of(look.place) {
-    is_near = wonder.lead(scene.game.dive).abs() <= range * 3 / 2 or scene.nearness(wonder) > 0.0
-    if is_near and scene.just_noticed() != wonder {
-      opacity = max(1.0 - scene.seclusion, scene.nearness(wonder))
+    is_near = wonder.lead(scene.game.dive).abs() <= range * 3 / 2 or nearness(scene, wonder) > 0.0
+    if is_near and just_noticed(scene) != wonder {
+      opacity = max(1.0 - scene.animation.seclusion, nearness(scene, wonder))
       faded(pen, opacity, () => draw_wonder(pen, wonder, scene, look))
     }
   }
@@ -30,7 +32,7 @@ pub fn draw_wonder(pen: Pen, wonder: Wonder, scene: Scene, look: Outlook) {
     if wonder.sense == :eyes {
       draw_creature(pen, wonder, look, progress)
     } else {
-      draw_song(pen, look.seconds, scene.vigour(:ears), progress)
+      draw_song(pen, look.seconds, scene.animation.vigour(:ears), progress)
     }
   })
 }
@@ -45,7 +47,7 @@ fn spot_of(wonder: Wonder, scene: Scene, look: Outlook) -> Vector {
     look.stage.spot(at(560.0, 10.0), at(68.0, 483.0))
   }
 
-  at(x, look.ground(x) - 85.0).toward(open_water + at(0.0, look.fall()), scene.nearness(wonder))
+  at(x, look.ground(x) - 85.0).toward(open_water + at(0.0, look.fall()), nearness(scene, wonder))
     + at(0.0, (look.seconds * 1.3).sin() * 7.0)
 }
 

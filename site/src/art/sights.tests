@@ -43,7 +43,7 @@ test "on a phone, neither the caption nor her hand hides the seahorse" with test
 fn noticing(wonder: Wonder, lead: Int) -> Scene {
   var scene = under_way(wonder.place)
   for turn in 0..20_000 {
-    if scene.just_noticed() == wonder { break }
+    if just_noticed(scene) == wonder { break }
     if turn % 240 == 0 {
       needed = scene.game.dive.needs()
       if scene.game.birds_in(needed) < needed.enough { toss_to(edit scene, needed) }
@@ -57,7 +57,7 @@ fn noticing(wonder: Wonder, lead: Int) -> Scene {
     scene.step()
   }
 
-  expect scene.just_noticed() == wonder
+  expect just_noticed(scene) == wonder
   scene
 }
 
@@ -80,7 +80,7 @@ test "however early or late she notices a wonder, it stays in the window and cle
   set_time_limit(5m)
   wonder = each(Wonder.all)
   var scene = noticing(wonder, each(17, -1))
-  while scene.just_noticed() == wonder {
+  while just_noticed(scene) == wonder {
     for (width, height) in windows {
       stage = Stage(width, height)
       box = box_of(wonder, scene, stage)

@@ -1,8 +1,9 @@
 // Passing time and dragging, for a game or for the scene that holds one.
+import ../easing { ease }
 import ../game { Game }
 import ../herding/body { hollow_of }
 import ../rules/chambers { Chamber }
-import ../scene { Scene, ease }
+import ../scene { Scene }
 import ../vector { Vector, at }
 
 pub trait Playable {

@@ -1,10 +1,10 @@
 // How to play.
 import widgets/dialog
 import widgets/shortcuts
-import ../session/keyboard
 import ../rules/breath { reserve }
 import ../rules/byways { enough_pairs }
 import ../rules/chambers { Chamber }
+import ../session/keyboard
 
 table use_of(chamber: Chamber) -> Str {
   :chest   => "They rest here, and don’t fade."
