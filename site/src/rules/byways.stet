@@ -87,6 +87,10 @@ pub fn Detour.percent_done(self) -> Int {
 
 pub fn Detour.turn_round(edit self) { @has_turned = true }
 
+// The next three restate Detour.step, with bare numbers in place of way_out, enough_pairs and
+// knot_work. Keep them apart from it. If they shared its parts, a slip in one would change the
+// claim along with the code, and the proof would still pass.
+
 // The kicks of one tick that get her anywhere. All do, as far as the keepsake or her route.
 pub spec fn useful_kicks(work: Work, detour: Detour) -> Int {
   way_out = (detour.keepsake.price - 10) * mean_life / 2

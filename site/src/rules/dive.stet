@@ -261,6 +261,9 @@ pub fn Dive.turn_back(edit self) {
   if @ending is none { @ending = :turned_back }
 }
 
+// This restates offer and birds_lacking_for, with a bare 14 for a byway's range. Keep it apart from
+// them, or a slip in one would change the claim along with the code, and the proof would still
+// pass.
 pub spec fn can_follow_nana(dive: Dive, keepsake: Keepsake) -> Bool {
   dive.ending is none
     and dive.detour is none

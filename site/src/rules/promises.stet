@@ -1,8 +1,9 @@
-// The promises that are about a whole dive, and not about one step of it.
+// The promises that are about a whole dive, and not about one step of it. The promise of a
+// rescue is come_afloat, in scene.stet.
 import ./breath { Breath, Life, flock_size, longest_life, mean_life }
 import ./byways { Keepsake }
 import ./chambers { Chamber }
-import ./dive { Dive, Ending, ascent_ticks, can_follow_nana, has_kept_to_her_byway }
+import ./dive { Dive, Ending, can_follow_nana, has_kept_to_her_byway }
 import ./places { Place }
 
 // The breath that went on anything but the swim, the net and the memory. That includes byways.
@@ -166,17 +167,4 @@ pub fn fetch_thriftily(keepsake: Keepsake) -> Dive {
   proof few_birds_have_little_strength(dive.breath.lives)
   follow_thriftily(edit dive, keepsake)
   dive
-}
-
-// Whatever the birds do for the next six seconds, a diver whose flock is low reaches the surface,
-// with thirty birds still in her.
-pub fn carry_up(edit dive: Dive, posts_by_tick: [[Chamber; flock_size]]) {
-  require dive.breath.is_low() and posts_by_tick.size == ascent_ticks
-  claim dive.depth() == 0 and dive.breath.birds == 30
-
-  for tick, posts in posts_by_tick {
-    invariant dive.breath.birds == 30 and dive.ticks_risen >= tick
-
-    dive.step(posts)
-  }
 }

@@ -81,6 +81,9 @@ pub fn Attention.progress(self, wonder: Wonder) -> F64 {
 
 // A wonder that's still to be noticed, within fourteen birds' swim of her, is due the work of its
 // sense, up to enough. None is near in a byway.
+//
+// This restates is_in_range and Work.useful in bare numbers, on purpose. If it shared them, a slip
+// in one would change the claim along with the code, and the proof would still pass.
 spec fn due_to(wonder: Wonder, attention: Attention, dive: Dive) -> Int {
   is_near = wonder.place == dive.place
     and dive.detour is none
@@ -101,7 +104,9 @@ pub spec fn has_paid_a_tick(was: Attention, now: Attention, dive: Dive) -> Bool 
 pub fn Attention.step(edit self, dive: Dive) {
   claim has_paid_a_tick(old self, self, dive)
 
-  // She notices only what's near her, and only with birds at work in the right sense.
+  // She notices only what's near her, and only with birds at work in the right sense. That follows
+  // from the claim above, but doesn't use due_to. So it catches a slip that's made both there and
+  // in the code, such as paying for a song with her eyes.
   claim every wonder: Wonder {
     if not wonder.is_in_range(dive) or dive.working.at(wonder.sense) == 0 {
       @noticed.has(wonder) == old @noticed.has(wonder)
