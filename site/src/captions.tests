@@ -2,7 +2,8 @@ import ./helpers/playing { drag, pass }
 import ./helpers/scenes {
   entering, freeing, have_working, reaching, send_handful, skip_to, toss_to, under_way,
 }
-import ./rules/chambers { Chamber }
+import ./rules/byways { Keepsake }
+import ./rules/chambers { Chamber, Work }
 import ./rules/places { Place }
 import ./rules/wonders { Wonder }
 import ./scene { Gesture }
