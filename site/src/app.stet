@@ -10,13 +10,16 @@ import ./session/pointer
 import ./session/saving
 import ./session/taps
 import ./sound
-import ./views/gauges {
-  BywayButton, Captions, DiveAgainButton, Gauges, HandCount, HandfulButton, Route, Tags,
-}
+import ./views/buttons { BywayButton, DiveAgainButton, HandfulButton }
+import ./views/caption { Captions }
+import ./views/gauges { Gauges }
+import ./views/hand_count { HandCount }
 import ./views/help { Help }
 import ./views/logbook { Logbook, Report }
+import ./views/route { Route }
 import ./views/sea_canvas { SeaCanvas }
 import ./views/shore { Chart, Title }
+import ./views/tags { Tags }
 
 // Birds are made only for a diver who's afloat, and only the scene's tick moves a dive on.
 claim never uses Breath.new except [Scene.breathe_in, Scene.new]

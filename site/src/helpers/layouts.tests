@@ -1,5 +1,9 @@
 // The windows that the page has to fit, and what covers the sea in each.
 import test_tabs { BoundingBox, BrowserTab, css, wait }
+import ../herding/body { hollow_of }
+import ../rules/chambers { Chamber }
+import ../stage { Stage }
+import ../vector { at }
 
 // Some phones and tablets, held either way.
 pub const windows = screens + screens.map(((short, long)) => (long, short))
@@ -41,4 +45,14 @@ pub fn covers_on(tab: BrowserTab, width: Int, height: Int) -> List<BoundingBox> 
 
   tab.bounding_boxes(css(".tags li, .gauges, .route, .handful, .tools, .byway-button, .dive-again"))
     + [room]
+}
+
+// How near a box comes to a chamber, in her body's units. Her ears' chamber has a radius of 30.
+pub fn gap_between(box: BoundingBox, chamber: Chamber, stage: Stage) -> F64 {
+  gaps = List.filled_by(81, i => {
+    spot = at(box.x + box.width * F64(i % 9) / 8.0, box.y + box.height * F64(i / 9) / 8.0)
+    hollow_of(chamber).gap_to(stage.swimming_pose().to_body(spot / stage.scale), 0)
+  })
+
+  gaps.min() else panic("there are 81")
 }

@@ -1,8 +1,7 @@
 // Herding by a mouse or a finger.
-import page
 import ../present
-import ../rules/chambers { Chamber }
 import ../vector { Vector, at }
+import ../views/tags { tag_at }
 import ./viewport
 
 // `spot` is in her body's units, and `pixel` in the window's.
@@ -19,15 +18,6 @@ fn pointer_of(event: PointerEvent) -> Pointer {
   Pointer { id: event.id, spot, pixel: at(event.client_x, event.client_y) }
 }
 
-// A tag's size depends on its count and its font, so it's measured as it's drawn.
-fn Pointer.tag(self) -> Chamber? {
-  Chamber.all.first_where(chamber => {
-    page.rect(".tags .in-{chamber.name}") is some(box)
-      and box.x <= @pixel.x <= box.x + box.width
-      and box.y <= @pixel.y <= box.y + box.height
-  })
-}
-
 pub fn move(event: PointerEvent) {
   pointer = pointer_of(event)
   is_holder = @holder?.id == event.id
@@ -36,7 +26,7 @@ pub fn move(event: PointerEvent) {
   // The keyboard keeps the hand only while it's cupped or a key is waiting. At any other time, as
   // between a digit and Space, a nudge of the mouse takes it.
   is_free = @holder is none and not present.now.game.is_hand_busy()
-  if is_free or is_holder { present.answer(:point(pointer.spot, pointer.tag())) }
+  if is_free or is_holder { present.answer(:point(pointer.spot, tag_at(pointer.pixel))) }
 }
 
 pub fn press(event: PointerEvent) {
@@ -52,7 +42,7 @@ pub fn press(event: PointerEvent) {
 
 fn close_under_holder() {
   if @holder is some(holder) and present.now.is_herding() {
-    present.answer(:press(holder.spot, holder.tag()))
+    present.answer(:press(holder.spot, tag_at(holder.pixel)))
   }
 }
 
@@ -71,7 +61,7 @@ pub fn let_go(event: PointerEvent) {
 
   // A tag grows as birds arrive, and may have come under a pointer that was keeping still.
   pointer = pointer_of(event)
-  if pointer.tag() is some(tag) { present.answer(:point(pointer.spot, tag)) }
+  if tag_at(pointer.pixel) is some(tag) { present.answer(:point(pointer.spot, tag)) }
   present.answer(:let_go)
 }
 

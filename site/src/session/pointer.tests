@@ -1,6 +1,6 @@
 import test_tabs { becomes_true, css, wait }
 import ../helpers/pages { at_work, dive_in, in_hand, open_page, readings, sea, type_keys }
-import ../helpers/pointers { chest, fingers, herd, lead, lead_calmly, legs, point }
+import ../helpers/pointers { chest, eyes, fingers, herd, lead, lead_calmly, legs, point }
 
 with test_tabs
 
@@ -107,4 +107,22 @@ test "neither a moving mouse nor its right button takes a cupped hand from the k
   tab.press("space")
   always(() => readings(tab)[3] == "56", () => wait(3s))
   expect at_work(tab) == ["Eyes 26"]
+}
+
+test "a second finger doesn't steal the hand, and a touch that's interrupted costs no birds" {
+  set_time_limit(120s)
+  is_interrupted = each(false, true)
+  tab = open_page()
+  dive_in(tab)
+  tab.finger_down(css(sea), chest.0, chest.1)
+  tab.finger_down(css(sea), eyes.0, eyes.1, finger: 2)
+  tab.finger_up(finger: 2)
+  for x in [480.0, 400.0, 320.0] {
+    wait(800ms)
+    tab.finger_move(css(sea), x, 340.0)
+  }
+
+  if is_interrupted { tab.cancel_touch() } else { tab.finger_up() }
+  wait(2s)
+  expect at_work(tab).join("") == if is_interrupted { "" } else { "Legs 40" }
 }

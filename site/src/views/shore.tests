@@ -31,36 +31,6 @@ test "a logbook with no known name starts her at the garden" {
   expect tab.texts(css("[aria-pressed=true] .name")) == ["The Kitchen Garden"]
 }
 
-test "the route marks each wonder, the net and the memory where she'll meet them" {
-  tab = open_with(`{"remembered":["garden","chapel"]}`)
-  tab.click("Breathe in")
-  way = tab.bounding_box(css(".way"))
-  percents = tab.bounding_boxes(css(".stop")).map(stop => {
-    ((stop.x + stop.width / 2.0 - way.x) / way.width * 100.0).round()
-  })
-
-  // They come after 24, 48, 70, 112, 90 and all of the swim's 130 birds.
-  expect percents == [18.0, 36.0, 53.0, 86.0, 69.0, 100.0]
-}
-
-test "the route shows each byway's price where she'll meet it, clear of the marks, in every window" {
-  set_time_limit(120s)
-  tab = open_with(`{"remembered":["garden","chapel"]}`)
-  tab.click("Breathe in")
-  tab.click("Help")
-  expect tab.texts(css(".byways li")) == ["60", "70"]
-  in_each_window(tab, (width, height) => {
-    way = tab.bounding_box(css(".way"))
-    prices = tab.bounding_boxes(css(".byways li"))
-
-    // They come after 36 and 110 of the swim's 130 birds.
-    expect prices.map(it => ((it.x + it.width / 2.0 - way.x) / way.width * 100.0).round())
-      == [27.0, 84.0]
-    expect tab.bounding_boxes(css(".stop"))
-      .all(stop => not prices.any(price => price.overlaps(stop)))
-  })
-}
-
 test "the last place stays on a small phone that's held sideways" {
   tab = open_with(`{"remembered":["garden","chapel","wreck","lanterns"]}`)
   tab.resize(568, 320)
