@@ -30,3 +30,9 @@ pub fn Vector.limited_to(self, longest: F64) -> Vector {
 pub fn Vector.toward(self, other: Vector, fraction: F64) -> Vector {
   self + (other - self) * fraction
 }
+
+// The point that's this fraction of the way to `end`, along a curve that leans toward `bend`. With
+// a `pull` below 1, it's slower to turn for the end.
+pub fn Vector.curving(self, bend: Vector, end: Vector, fraction: F64, pull: F64 = 1.0) -> Vector {
+  @toward(bend, fraction).toward(bend.toward(end, fraction * pull), fraction)
+}

@@ -62,14 +62,13 @@ fn wheeling(index: Int, seconds: F64) -> Vector {
 // The way from the sky to her lips, down her throat and into her chest.
 fn tumbling(index: Int, start: Vector, perch: Vector, progress: F64) -> Vector {
   if progress < 0.5 {
-    part = ease(progress, 0.0, 1.0) * 2.0
     before_lips = mouth + at(190.0, 0.0)
-    return start.toward(before_lips, part).toward(before_lips.toward(mouth, part), part)
+    return start.curving(before_lips, mouth, ease(progress, 0.0, 1.0) * 2.0)
   }
 
   part = min(progress * 2.0 - 1.0, 1.0)
   throat = at(40.0, -40.0 + 50.0 * quirk(index, 6))
-  mouth.toward(throat, part).toward(throat.toward(perch, part * part), part)
+  mouth.curving(throat, perch, part, pull: part)
 }
 
 // The bird points along `facing`, whose length is its size.

@@ -14,7 +14,9 @@ import ./cutout { draw_cutout }
 import ./furnishings { palette_near, prop_near, tile_size, wall_of }
 import ./keepsakes { keepsake_cutout }
 import ./outlook { Outlook, Palette, distance_on }
-import ./paper { Pen, cut, disc, faded, placed, polygon, raised, strip, strip_through }
+import ./paper {
+  Pen, closing_ring, cut, disc, edge_across, faded, placed, polygon, raised, strip, strip_through,
+}
 import ./seabed { draw_bank, draw_sand }
 import ./water { draw_specks }
 
@@ -54,23 +56,18 @@ fn draw_doorway(pen: Pen, frame: Colour, beyond: Palette, sight: F64) {
 pub fn draw_trail(pen: Pen, scene: Scene, look: Outlook, from: Vector) {
   keepsake = scene.game.dive.offer() else return
   to = doorway_spot(keepsake, scene, look) - at(0.0, 110.0)
-  bend = at(from.x, to.y)
+  strength = ease(scene.animation.vigour(:memory), 0.0, 0.2)
   for spark in 0..16 {
     part = ((F64(spark) + look.seconds * 2.0) / 16.0).floor_mod(1.0)
-    spot = from.toward(bend, part).toward(bend.toward(to, part), part)
-    disc(
-      pen,
-      gold,
-      spot,
-      8.0 * (part * pi).sin().sqrt() * ease(scene.animation.vigour(:memory), 0.0, 0.2),
-    )
+    spot = from.curving(at(from.x, to.y), to, part)
+    disc(pen, gold, spot, 8.0 * (part * pi).sin().sqrt() * strength)
   }
 }
 
-// A byway opens out from its doorway, until it fills the stage.
 pub fn draw_byway(pen: Pen, scene: Scene, outside: Outlook) {
-  if scene.animation.seclusion == 0.0 { return }
-  detour = scene.animation.latest_detour else return
+  animation = scene.animation
+  if animation.seclusion == 0.0 { return }
+  detour = animation.latest_detour else return
   stage = outside.stage
   look = Outlook {
     ..outside,
@@ -79,33 +76,37 @@ pub fn draw_byway(pen: Pen, scene: Scene, outside: Outlook) {
   }
 
   pen.save()
-  if scene.animation.seclusion < 1.0 {
-    centre = doorway_spot(detour.keepsake, scene, outside)
-    disc(
-      pen,
-      cream,
-      centre,
-      ease(scene.animation.seclusion, 0.0, 1.0) * (stage.width + stage.height),
-    )
-    pen.clip()
-  }
+  clip_to_opening(pen, stage, doorway_spot(detour.keepsake, scene, outside), animation.seclusion)
+  draw_backdrop(pen, look)
+  turn_scenery(pen, stage, animation.turn)
+  draw_passage(pen, detour.keepsake, look, outside.palette)
+  if not detour.has_freed_keepsake() { draw_tied_keepsake(pen, detour, look) }
+  pen.restore()
+}
 
+// A byway opens out from its doorway, until it fills the stage.
+fn clip_to_opening(pen: Pen, stage: Stage, centre: Vector, seclusion: F64) {
+  if seclusion == 1.0 { return }
+  disc(pen, cream, centre, ease(seclusion, 0.0, 1.0) * (stage.width + stage.height))
+  pen.clip()
+}
+
+// This shows on either side of the scenery while it turns.
+fn draw_backdrop(pen: Pen, look: Outlook) {
   pen.fill_style = look.palette.dark.seen(look.sight).css()
-  pen.fill_rect(0, 0, stage.width, stage.height)
+  pen.fill_rect(0, 0, look.stage.width, look.stage.height)
+}
 
-  // Her chambers have to stay under the hand. So when she turns round, it's the scenery that turns.
+// Her chambers have to stay under the hand. So when she turns round, it's the scenery that turns.
+fn turn_scenery(pen: Pen, stage: Stage, turn: F64) {
   pen.translate(stage.width / 2.0, 0)
-  pen.scale((scene.animation.turn * pi).cos(), 1)
+  pen.scale((turn * pi).cos(), 1)
   pen.translate(-stage.width / 2.0, 0)
-  if 0.0 < scene.animation.turn < 1.0 {
+  if 0.0 < turn < 1.0 {
     pen.begin_path()
     pen.rect(0, 0, stage.width, stage.height)
     pen.clip()
   }
-
-  draw_passage(pen, detour.keepsake, look, outside.palette)
-  if not detour.has_freed_keepsake() { draw_tied_keepsake(pen, detour, look) }
-  pen.restore()
 }
 
 fn draw_passage(pen: Pen, keepsake: Keepsake, look: Outlook, outside: Palette) {
@@ -154,11 +155,7 @@ fn draw_wall(pen: Pen, look: Outlook) {
 
 fn draw_roof(pen: Pen, look: Outlook) {
   width = look.stage.width
-  edge = List.filled_by(101, step => {
-    x = F64(step) * width / 100.0
-    at(x, 130.0 - ((x + look.travelled) / 140.0).sin().abs() * 70.0)
-  })
-
+  edge = edge_across(width, x => 130.0 - ((x + look.travelled) / 140.0).sin().abs() * 70.0)
   colour = look.palette.sand.toward(look.palette.dark, 0.4).seen(look.sight)
   raised(pen, () => polygon(pen, colour, edge + [at(width, 0.0), at(0.0, 0.0)]))
 }
@@ -183,19 +180,15 @@ fn draw_tied_keepsake(pen: Pen, detour: Detour, look: Outlook) {
       })
     }
 
-    pen.stroke_style = plumage(detour.keepsake.sense).css()
-    pen.line_width = 8
-    pen.begin_path()
-    pen.arc(0, 0, nook_radius - 4.0, -pi / 2.0, slack * tau - pi / 2.0)
-    pen.stroke()
+    closing_ring(pen, plumage(detour.keepsake.sense), 8.0, nook_radius - 4.0, slack)
   })
 }
 
 // It shines there while its story is told, and then goes into her hand.
 pub fn draw_freed_keepsake(pen: Pen, scene: Scene, look: Outlook, hand: Vector) {
   keepsake = just_freed(scene) else return
-  taken =
-    ease(F64(scene.ticks - scene.animation.latest_freeing), F64(story_ticks - 40), F64(story_ticks))
+  told = F64(scene.ticks - scene.animation.latest_freeing)
+  taken = ease(told, F64(story_ticks - 40), F64(story_ticks))
   placed(pen, nook(look.stage).toward(hand, taken), size: 1.0 - taken, () => {
     for ray in 0..12 {
       way = heading(F64(ray) * tau / 12.0 + look.seconds * 0.3)

@@ -83,7 +83,6 @@ pub const whale = [
 pub fn draw_seal(pen: Pen, scene: Scene, look: Outlook, pose: Pose) {
   risen = F64(scene.game.dive.ticks_risen)
   carrying = if scene.act == :diving { ease(risen, 0.0, 70.0) } else { 1.0 - look.submersion }
-
   wander = at((look.seconds * 0.4).sin() * 26.0, (look.seconds * 0.9).sin() * 9.0)
   beside = look.stage.spot(at(-540.0, 150.0), at(-265.0, 170.0)) + wander
   position = beside.toward(pose.to_stage(at(-60.0, 150.0)), carrying)

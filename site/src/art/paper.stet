@@ -1,7 +1,7 @@
 // Cutting shapes out of paper, and laying them on one another.
 import browser
-import math { tau }
-import ../vector { Vector }
+import math { pi, tau }
+import ../vector { Vector, at }
 import ./colour { Colour }
 
 pub type Pen = CanvasRenderingContext2D
@@ -62,6 +62,23 @@ pub fn disc(pen: Pen, colour: Colour, centre: Vector, radius: F64) {
   pen.begin_path()
   pen.arc(centre.x, centre.y, radius, 0, tau)
   pen.fill()
+}
+
+// A ring around the origin, which closes clockwise from its top as `progress` goes from 0 to 1.
+pub fn closing_ring(pen: Pen, colour: Colour, width: F64, radius: F64, progress: F64) {
+  pen.stroke_style = colour.css()
+  pen.line_width = width
+  pen.begin_path()
+  pen.arc(0, 0, radius, -pi / 2.0, progress * tau - pi / 2.0)
+  pen.stroke()
+}
+
+// The points of an edge that runs from 0 to `width`.
+pub fn edge_across(width: F64, height_at: fn(F64) -> F64) -> List<Vector> {
+  List.filled_by(101, step => {
+    x = F64(step) * width / 100.0
+    at(x, height_at(x))
+  })
 }
 
 fn join_up(pen: Pen, points: [Vector]) {

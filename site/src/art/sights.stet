@@ -1,6 +1,5 @@
 // The creatures on her way. Each drifts by as a folded packet, unless she looks at it.
 import browser
-import math { pi, tau }
 import ../animation { just_noticed, nearness }
 import ../easing { ease }
 import ../rules/wonders { Wonder, range, wonders_of }
@@ -10,7 +9,7 @@ import ./colour { cream, ink, plumage }
 import ./creatures { cutout_of }
 import ./cutout { draw_cutout }
 import ./outlook { Outlook, distance_on }
-import ./paper { Pen, cut, disc, faded, placed, raised, strip }
+import ./paper { Pen, closing_ring, cut, disc, faded, placed, raised, strip }
 
 const notes = "M-10 16 V-18 L20 -25 V9 M-10 16 A6 5 0 1 0 -10 17 M20 9 A6 5 0 1 0 20 10"
 
@@ -78,7 +77,5 @@ fn draw_song(pen: Pen, seconds: F64, hearing: F64, progress: F64) {
 
   faded(pen, 0.6, () => disc(pen, ink, Vector {}, 48.0))
   strip(pen, plumage(:ears), 5.0, notes)
-  pen.begin_path()
-  pen.arc(0, 0, 48, -pi / 2.0, progress * tau - pi / 2.0)
-  pen.stroke()
+  closing_ring(pen, plumage(:ears), 5.0, 48.0, progress)
 }

@@ -3,7 +3,7 @@ import browser
 import ../vector { Vector, at }
 import ./colour { Colour, cream, gold, ink, rgb }
 import ./outlook { Outlook, palette_of }
-import ./paper { Pen, cut, disc, faded, placed, polygon, quirk, raised, strip }
+import ./paper { Pen, cut, disc, edge_across, faded, placed, polygon, quirk, raised, strip }
 
 const sheets = 7
 
@@ -64,8 +64,7 @@ pub fn draw_water(pen: Pen, look: Outlook) {
 // A sheet right across the stage, from its top edge down to `bottom`.
 pub fn draw_sheet(pen: Pen, look: Outlook, colour: Colour, bottom: F64, edge_at: fn(F64) -> F64) {
   width = look.stage.width
-  edge =
-    List.filled_by(101, step => at(F64(step) * width / 100.0, edge_at(F64(step) * width / 100.0)))
+  edge = edge_across(width, edge_at)
   shadow =
     edge.map(point => point - at(0.0, 6.0)) + edge.reversed().map(point => point + at(0.0, 1.0))
   faded(pen, 0.1, () => polygon(pen, ink, shadow))
