@@ -144,6 +144,18 @@ test "a keepsake's name and story show for eight seconds, and then she's told to
   expect caption_for(scene).advice.starts_with("Lead birds to her legs to swim back.")
 }
 
+test "a keepsake's story comes before birds that were left behind, but not a racing heart or the way up" {
+  var scene = freeing(:goggles)
+  drag(edit scene, :legs, 20, is_eased: true)
+  expect has_just_left_birds_behind(scene) and caption_for(scene).line == "My first goggles."
+  scene.answer(:take_back)
+  drag(edit scene, :fingers, 12, is_eased: true)
+  expect caption_for(scene).line == "Her heart is racing, and the flock scatters."
+  scene.answer(:turn_back)
+  expect caption_for(scene).line == "That’s enough for one breath."
+  expect just_freed(scene) is not none
+}
+
 test "someone who does only what the captions say gets through a byway with its keepsake" {
   keepsake = each(Keepsake.goggles, Keepsake.conch)
   var scene = entering(keepsake)
